@@ -1,0 +1,112 @@
+// Takes a cell's text apart, without deciding which number is the day and which is the month.
+import text_search
+import unicode
+import ./names
+
+// The count of digits matters, since "04" may be a year and "4" may not.
+pub data Number { value: Int, digits: Int }
+
+pub type Shape =
+  | numbers(first: Number, second: Number, third: Number)  // 03/04/26
+  | around_name(first: Number, month: Int, last: Number)   // 03-Apr-26
+  | in_known_order(year: Number, month: Int, day: Number)  // April 3, 26 or 2026/04/03
+  | day_count(days: DayCount)                              // 46115
+
+pub type DayCount = Int where 1 <= it <= 99_999
+
+pub data Written { shape: Shape, weekday: Int? = none }
+
+type Token = number(Number) | word(Text)
+
+const digits = ascii_set("0123456789")
+const letters = ascii_set_where(c => c is 'a'..='z')
+const punctuation = ascii_set(" \t/\\-.,'()")
+
+// Reads a date that has no time of day after it. Returns none if the text isn't shaped like one.
+pub fn parse(text: Str) -> Written? {
+  var tokens = try tokenize(simplify(text))
+  weekday = take_weekday(edit tokens)
+  Written { shape: try shape_of(tokens), weekday }
+}
+
+// Lowers the case, and replaces the accents, dashes and spaces that ASCII lacks.
+fn simplify(text: Str) -> Text {
+  if text.bytes.all(byte => byte < 128) { return text.lower_ascii() }
+  text_search.fold(unicode.nfkc(text)).replace("–", "-").replace("’", "'")
+}
+
+fn tokenize(text: Str) -> List<Token>? {
+  // Without this, a negative number would be read as a day count.
+  if text.trim().starts_with("-") { return none }
+
+  var tokens = List<Token>(), at = 0
+  while at < text.size {
+    start = at
+    if digits.has(text[at]) {
+      at = text.bytes.skip(at, digits)
+      tokens.push(:number(Number { value: try text[start..at].to_int(), digits: at - start }))
+    } else if letters.has(text[at]) {
+      at = text.bytes.skip(at, letters)
+      if not names.is_filler(text[start..at]) { tokens.push(:word(text[start..at])) }
+    } else if punctuation.has(text[at]) {
+      at += 1
+    } else {
+      return none
+    }
+  }
+
+  tokens
+}
+
+// A date has one part or three, so only a part beyond those can be a weekday. That tells the "mar"
+// of martes from the "mar" of March. A word that could be either of two weekdays is just dropped.
+fn take_weekday(edit tokens: List<Token>) -> Int? {
+  if tokens.size != 2 and tokens.size != 4 { return none }
+  for at in [0, tokens.size - 1] {
+    :word(word) = tokens[at] else continue
+    weekdays = names.weekdays_called(word)
+    if weekdays.is_empty() { continue }
+    _ = tokens.remove(at)
+    return if weekdays.size == 1 { weekdays[0] } else { none }
+  }
+
+  none
+}
+
+fn shape_of(tokens: [Token]) -> Shape? {
+  match tokens {
+    [:number(packed)] if packed.digits == 8 => unpack(packed.value)
+    [:number(count)] if count.digits <= 5 => :day_count(try DayCount.of(count.value))
+    [:number(first), :number(second), :number(third)] if second.digits <= 2 => {
+      if first.digits == 4 { return :in_known_order(first, second.value, third) }
+      :numbers(first, second, third)
+    }
+    [:number(first), :word(name), :number(last)] => {
+      month = try month_called(name)
+      if first.digits == 4 { return :in_known_order(first, month, last) }
+      if last.digits == 4 { return :in_known_order(last, month, first) }
+      :around_name(first, month, last)
+    }
+    [:word(name), :number(day), :number(year)] => :in_known_order(year, try month_called(name), day)
+    else => none
+  }
+}
+
+fn month_called(name: Str) -> Int? {
+  [month] = names.months_called(name) else return none
+  month
+}
+
+// Splits 03042026 or 20260403. No month is 19 or 20, so one can't be taken for the other.
+fn unpack(packed: Int) -> Shape? {
+  (front, back) = (packed / 10_000, packed % 10_000)
+  if back / 100 is 19 | 20 {
+    :numbers(pair(front / 100), pair(front % 100), Number { value: back, digits: 4 })
+  } else if front / 100 is 19 | 20 {
+    :in_known_order(Number { value: front, digits: 4 }, back / 100, pair(back % 100))
+  } else {
+    none
+  }
+}
+
+fn pair(value: Int) -> Number { Number { value, digits: 2 } }

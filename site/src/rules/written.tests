@@ -1,0 +1,54 @@
+fn full(value: Int) -> Number { Number { value, digits: 4 } }
+
+test "three numbers are kept in the order they were written" {
+  text = each("03/04/2026", "03.04.2026", " 03-04-2026 ", "03 04 2026", "03042026", "03–04–2026")
+  expect parse(text) == Written { shape: :numbers(pair(3), pair(4), full(2026)) }
+}
+
+test "a full year and a month's name leave no doubt about the order" {
+  text = each(
+    "2026/03/14",
+    "20260314",
+    "14 March 2026",
+    "Mar 14th, 2026",
+    "the 14th of MARCH 2026",
+    "2026-Mar-14",
+    "14. März 2026",
+    "14 mars 2026",
+    "14 de marzo de 2026",
+    "14\u{a0}março 2026",
+  )
+  expect parse(text) == Written { shape: :in_known_order(full(2026), 3, pair(14)) }
+}
+
+expect parse("03-Apr-26")?.shape == Shape.around_name(pair(3), 4, pair(26))
+expect parse("46115")?.shape == Shape.day_count(46115)
+
+test "a weekday may come first or last" {
+  text = each("Tue 03/03/26", "03/03/26 (Tuesday)", "mar. 3 mars 2026", "Tues, Mar 3 2026")
+  expect parse(text)?.weekday == 2
+}
+
+test "a word that could be two weekdays is no evidence" {
+  expect parse("Do 05.03.26") == Written { shape: :numbers(pair(5), pair(3), pair(26)) }
+}
+
+test "other text isn't a date" {
+  text = each(
+    "",
+    "soon",
+    "03/04",
+    "March 2026",
+    "1/2/3/4",
+    "3 jui 2026",
+    "0",
+    "-46115",
+    "123456",
+    "12345678",
+    "03/04/2026?",
+    "99999999999999999999",
+    "3/004/2026",
+    "三月",
+  )
+  expect parse(text) is none
+}
