@@ -79,7 +79,7 @@ fn shape_of(tokens: [Token]) -> Shape? {
     [:number(count)] if count.digits <= 5 => :day_count(try DayCount.of(count.value))
     [:number(first), :number(second), :number(third)] if second.digits <= 2 => {
       if first.digits == 4 { return :in_known_order(first, second.value, third) }
-      :numbers(first, second, third)
+      if first.digits <= 2 { :numbers(first, second, third) } else { none }
     }
     [:number(first), :word(name), :number(last)] => {
       month = try month_called(name)

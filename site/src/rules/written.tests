@@ -48,6 +48,7 @@ test "other text isn't a date" {
     "03/04/2026?",
     "99999999999999999999",
     "3/004/2026",
+    "003/4/2026",
     "三月",
   )
   expect parse(text) is none

@@ -1,0 +1,90 @@
+// Lists everything that a written date could mean. Nothing is judged here, so a reading may have a
+// thirteenth month.
+import time { Date }
+import ./formats { Format }
+import ./written { DayCount, Number, Shape }
+
+// `format` is none if the text means this whatever its office's format is.
+pub data Reading { format: Format?, year: Int, month: Int, day: Int }
+
+// The calendar's rule, stated apart from the library that the code uses.
+pub spec fn is_on_calendar(year: Int, month: Int, day: Int) -> Bool {
+  is_leap = year % 4 == 0 and (year % 100 != 0 or year % 400 == 0)
+  length = match month {
+    2 => if is_leap { 29 } else { 28 }
+    4 | 6 | 9 | 11 => 30
+    else => 31
+  }
+
+  0 <= year <= 9999 and 1 <= month <= 12 and 1 <= day <= length
+}
+
+pub fn Reading.date(self) -> Date? {
+  claim (result is not none) == is_on_calendar(@year, @month, @day)
+
+  // Nothing rolls into the next month.
+  claim if result is some(date) { (date.year, date.month, date.day) == (@year, @month, @day) }
+
+  Date.of(@year, @month, @day)
+}
+
+pub fn readings_of(shape: Shape) -> List<Reading> {
+  match shape {
+    :numbers(first, second, third) => {
+      day_first = in_each_century(:day_first, third, second.value, first)
+      month_first = in_each_century(:month_first, third, first.value, second)
+      day_first + month_first + in_each_century(:year_first, first, second.value, third)
+    }
+    :around_name(first, month, last) => in_each_century(:day_then_name, last, month, first)
+      + in_each_century(:year_then_name, first, month, last)
+    :in_known_order(year, month, day) => in_each_century(none, year, month, day)
+    :day_count(days) => [counted_from_1900(days), counted_from_1904(days)]
+  }
+}
+
+// A two-digit year has a reading in each century, since choosing one would be a guess.
+fn in_each_century(format: Format?, year: Number, month: Int, day: Number) -> List<Reading> {
+  if day.digits > 2 { return [] }
+  reading = Reading { format, year: year.value, month, day: day.value }
+  match year.digits {
+    2 => [
+      Reading { ..reading, year: 1900 + year.value },
+      Reading { ..reading, year: 2000 + year.value },
+    ]
+    4 if year.value >= 1000 => [reading]
+    else => []
+  }
+}
+
+// These are each system's count for 1 January 1970, where the library's day numbers start.
+const offset_from_1900 = 25_569
+const offset_from_1904 = 24_107
+
+// Excel counts a 29 February 1900, which never was. So day 60 is an impossible date, and the days
+// before it are out by one.
+fn counted_from_1900(days: DayCount) -> Reading {
+  if days == 60 {
+    return Reading { format: :from_1900, year: 1900, month: 2, day: 29 }
+  }
+
+  correction = if days < 60 { 1 } else { 0 }
+  reading_for(:from_1900, Date.from_day_number(days + correction - offset_from_1900))
+}
+
+// Workbooks that began on an older Mac count from 1 January 1904.
+fn counted_from_1904(days: DayCount) -> Reading {
+  reading_for(:from_1904, Date.from_day_number(days - offset_from_1904))
+}
+
+fn reading_for(format: Format, date: Date) -> Reading {
+  Reading { format, year: date.year, month: date.month, day: date.day }
+}
+
+// Both ways of reading a date such as 03/04/2026 are always put forward.
+pub proof fn both_orders_are_read(first: Number, second: Number, year: Number) {
+  require first.digits <= 2 and second.digits <= 2 and year.digits == 4 and year.value >= 1000
+  claim readings_of(:numbers(first, second, year)) == [
+    Reading { format: :day_first, year: year.value, month: second.value, day: first.value },
+    Reading { format: :month_first, year: year.value, month: first.value, day: second.value },
+  ]
+}
