@@ -1,0 +1,70 @@
+// What is written in a cell when the table leaves.
+//
+// A date that wasn't converted leaves with a mark in front of it. That stops a spreadsheet from
+// guessing at it, and it's what makes a second run harmless: the evidence is different by then,
+// since the neighbors have been converted, but only the user's choice can change a marked cell.
+import time { Date }
+import unicode
+import ./time_of_day
+import ./written { Written }
+
+const open_mark = "[open] "
+const rejected_mark = "[rejected] "
+
+// The evidence settles a date, and the user chooses one.
+pub type Outcome = settled(date: Date) | chosen(date: Date) | open | rejected
+
+pub fn Outcome.date(self) -> Date? {
+  match self {
+    :settled(date) | :chosen(date) => date
+    :open | :rejected => none
+  }
+}
+
+// Whether the cell says that it has no date. Such a cell is left alone.
+pub fn is_empty(text: Str) -> Bool {
+  unicode.trim(text).lower_ascii() is "" | "-" | "–" | "—" | "n/a" | "na" | "none" | "null" | "tbd"
+}
+
+pub fn parse(text: Str) -> Written? { written.parse(time_of_day.split(unmarked(text)).0) }
+
+pub fn unmarked(text: Str) -> Str {
+  unicode.trim(text.strip_prefix(open_mark) else text.trim_prefix(rejected_mark))
+}
+
+pub fn is_marked(text: Str) -> Bool {
+  text.starts_with(open_mark) or text.starts_with(rejected_mark)
+}
+
+// Whether this is a real date, written as 2026-04-03, with or without a time.
+pub fn is_uniform(text: Str) -> Bool {
+  text.size >= 10
+    and Date.parse(text.bytes[..10]) is not none
+    and time_of_day.is_suffix(text.bytes[10..])
+}
+
+pub fn is_finished(text: Str) -> Bool { is_uniform(text) or is_marked(text) }
+
+pub fn rewrite(text: Str, outcome: Outcome) -> Text {
+  claim is_finished(result)
+  claim if is_finished(text) and outcome is not :chosen(_) { result == text }
+  claim if outcome is :open { result == text or result == "[open] {text}" }
+  claim if outcome is :rejected { result == text or result == "[rejected] {text}" }
+  claim if outcome is :chosen(date) { Date.parse(result.bytes[..10]) == date }
+  claim if outcome is :settled(date) and not is_finished(text) {
+    Date.parse(result.bytes[..10]) == date
+  }
+
+  if is_finished(text) and outcome is not :chosen(_) { return text }
+  match outcome {
+    :settled(date) | :chosen(date) => "{date}{time_of_day.split(unmarked(text)).1}"
+    :open => "{open_mark}{text}"
+    :rejected => "{rejected_mark}{text}"
+  }
+}
+
+// This holds whatever the evidence makes of the cell on the second run.
+pub proof fn a_second_run_changes_no_cell(text: Str, first: Outcome, second: Outcome) {
+  require second is not :chosen(_)
+  claim rewrite(rewrite(text, first), second) == rewrite(text, first)
+}

@@ -1,0 +1,19 @@
+const april_3 = Date { year: 2026, month: 4, day: 3 }
+
+expect rewrite("3/4/26", :settled(april_3)) == "2026-04-03"
+expect rewrite(" 3/4/26 2:30 PM ", :settled(april_3)) == "2026-04-03 2:30 PM"
+expect rewrite("3/4/26", :open) == "[open] 3/4/26"
+expect rewrite("2026-02-30", :rejected) == "[rejected] 2026-02-30"
+
+test "only a choice takes a mark off" {
+  expect rewrite("[open] 3/4/26 14:30", :settled(april_3)) == "[open] 3/4/26 14:30"
+  expect rewrite("[open] 3/4/26 14:30", :rejected) == "[open] 3/4/26 14:30"
+  expect rewrite("[open] 3/4/26 14:30", :chosen(april_3)) == "2026-04-03 14:30"
+}
+
+test "a marked cell is still read, so that it can be answered later" {
+  expect parse("3/4/26") is not none
+  expect parse(each("[open] 3/4/26", "[rejected] 3/4/26 9:00")) == parse("3/4/26")
+}
+
+expect is_empty(" N/A ") and is_empty("\u{a0}") and not is_empty("soon")
