@@ -12,6 +12,13 @@ pub type Shape =
   | in_known_order(year: Number, month: Int, day: Number)  // April 3, 26 or 2026/04/03
   | day_count(days: DayCount)                              // 46115
 
+pub fn Shape.has_full_year(self) -> Bool {
+  match self {
+    :numbers(_, _, year) | :in_known_order(year, _, _) => year.digits == 4
+    :around_name(_, _, _) | :day_count(_) => false
+  }
+}
+
 pub type DayCount = Int where 1 <= it <= 99_999
 
 pub data Written { shape: Shape, weekday: Int? = none }

@@ -1,0 +1,102 @@
+// One date in the sheet, with each of its readings and whatever has been held against them.
+import time { Date }
+import ./cell
+import ./formats { Family, Format }
+import ./readings { Reading }
+
+// The kinds of evidence, in the order in which they're told.
+pub type Stage = as_written | months | years | weekdays | hints | answers
+
+pub fn latest(stages: [Stage]) -> Stage { stages.max_by(stage => Int(stage)) else :as_written }
+
+pub type Reason =
+  | impossible_number
+  | outside_years
+  | wrong_weekday
+  | earlier_than(column: Size)
+  | later_than(column: Size)
+  | format_ruled_out(stage: Stage)
+
+pub fn Reason.stage(self) -> Stage {
+  match self {
+    :impossible_number => :months
+    :outside_years => :years
+    :wrong_weekday => :weekdays
+    :earlier_than(_) | :later_than(_) => :hints
+    :format_ruled_out(stage) => stage
+  }
+}
+
+// Both count from 0, and the row of headings counts as a row.
+pub data Place { row: Size, column: Size }
+
+pub data Struck { reading: Reading, reason: Reason }
+
+// What the user has said: which date this very cell is, or which format its office uses.
+pub data Answer { date: Date? = none, format: Format? = none }
+
+pub type Entry {
+  pub readonly place: Place,
+  pub readonly office: Text,
+  pub readonly text: Text,
+  pub readonly answer: Answer,
+  pub readonly weekday: Int?,
+  pub readonly family: Family?,
+  pub readonly has_full_year: Bool,
+  pub readonly survivors: List<Reading>,
+  pub readonly struck: List<Struck> = [],
+  // Whether the clues from this office contradict each other.
+  pub is_disputed: Bool = false,
+}
+
+pub fn Entry.new(
+  text: Str,
+  place: Place = Place { row: 0, column: 0 },
+  office: Str = "",
+  answer: Answer = Answer {},
+) -> Entry {
+  written = cell.parse(text)
+  all = written.map(it => readings.readings_of(it.shape)) else []
+  Entry {
+    place,
+    office,
+    text,
+    answer,
+    weekday: written?.weekday,
+    family: all.first()?.format?.family,
+    has_full_year: written?.shape.has_full_year() else false,
+    survivors: all,
+  }
+}
+
+// Strikes out each surviving reading that there's an objection to. This is the only way in which
+// evidence acts, so it can never invent a date, or drop one without a reason.
+pub fn Entry.strike(edit self, objection: pure fn(Reading) -> Reason?) {
+  claim @survivors == (old @survivors).filter(reading => objection(reading) is none)
+  claim @survivors.size + @struck.size == old @survivors.size + old @struck.size
+
+  var kept = List<Reading>()
+  for reading in @survivors {
+    match objection(reading) {
+      some(reason) => @struck.push(Struck { reading, reason })
+      none => kept.push(reading)
+    }
+  }
+
+  @survivors = kept
+}
+
+// A date that's impossible, or that the user has corrected, says nothing about its neighbors.
+pub fn Entry.is_evidence(self) -> Bool {
+  @survivors.any(reading => reading.date() is some(date) and (@answer.date else date) == date)
+}
+
+// The surviving readings in the format that the user gave, or all of them if none is.
+pub fn Entry.remaining(self) -> List<Reading> {
+  answered = @in_answered_format()
+  if answered.is_empty() { @survivors } else { answered }
+}
+
+pub fn Entry.in_answered_format(self) -> List<Reading> {
+  @survivors.filter(reading => reading.format is not none and reading.format == @answer.format)
+}

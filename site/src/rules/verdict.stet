@@ -1,0 +1,85 @@
+// Decides whether a date is converted. Nothing else does.
+import time { Date }
+import ./cell { Outcome }
+import ./entry { Answer, Entry, Stage, latest }
+import ./readings { Reading, is_on_calendar }
+
+spec fn means(reading: Reading, date: Date) -> Bool {
+  (reading.year, reading.month, reading.day) == (date.year, date.month, date.day)
+}
+
+pub type Verdict { pub readonly entry: Entry, pub readonly outcome: Outcome }
+  // The evidence converts a date only if every surviving reading is that very date.
+  claim if @outcome is :settled(date) {
+    @entry.survivors.size > 0 and every reading in @entry.survivors { means(reading, date) }
+  }
+  // Otherwise the user picked the date, or a format in which it's the only one left.
+  claim if @outcome is :chosen(date) and @entry.answer.date != date {
+    @entry.answer.format is not none
+      and (any reading in @entry.survivors { reading.format == @entry.answer.format })
+      and every reading in @entry.survivors {
+        reading.format != @entry.answer.format or means(reading, date)
+      }
+  }
+  claim if @entry.answer.date is some(date) { @outcome == :chosen(date) }
+  // A date is rejected exactly when nothing on the calendar is left, and the user hasn't fixed it.
+  claim (@outcome == :rejected)
+    == (@entry.answer.date is none
+      and every it in @entry.survivors { not is_on_calendar(it.year, it.month, it.day) })
+
+pub fn Verdict.new(take entry: Entry) -> Verdict {
+  outcome = decide(entry)
+  Verdict { entry, outcome }
+}
+
+fn decide(entry: Entry) -> Outcome {
+  if entry.answer.date is some(date) { return :chosen(date) }
+  if entry.survivors.all(reading => reading.date() is none) { return :rejected }
+  if not needs_confirming(entry) and only_date(entry.survivors) is some(date) {
+    return :settled(date)
+  }
+
+  if only_date(entry.in_answered_format()) is some(date) { return :chosen(date) }
+  :open
+}
+
+// When an office's clues disagree, one of them is wrong and we can't tell which. So there, a clue
+// isn't enough to get rid of a reading that's on the calendar.
+fn needs_confirming(entry: Entry) -> Bool {
+  cell.is_marked(entry.text)
+    or (entry.is_disputed and entry.struck.any(it => it.reading.date() is not none))
+}
+
+fn only_date(all: [Reading]) -> Date? {
+  date = try (try all.first()).date()
+  if all.all(reading => reading.date() == date) { date } else { none }
+}
+
+// Caution mustn't turn into asking about everything.
+pub proof fn a_clear_date_is_converted(entry: Entry, date: Date) {
+  require entry.answer == Answer {} and not entry.is_disputed and not cell.is_marked(entry.text)
+  require entry.survivors.size > 0 and every reading in entry.survivors { means(reading, date) }
+  claim Verdict(entry).outcome == :settled(date)
+}
+
+// The stage that left a converted date with just one meaning.
+pub fn Verdict.settled_at(self) -> Stage? {
+  match @outcome {
+    :settled(date) => {
+      rivals = @entry.struck.filter(it => it.reading.date() != date)
+      latest(rivals.map(it => it.reason.stage()))
+    }
+    :chosen(_) => :answers
+    :open | :rejected => none
+  }
+}
+
+// The different dates that the user can choose among, in the order of their formats.
+pub fn Verdict.choices(self) -> List<Date> {
+  var dates = List<Date>()
+  for reading in @entry.remaining() {
+    if reading.date() is some(date) and not dates.has(date) { dates.push(date) }
+  }
+
+  dates
+}

@@ -1,0 +1,65 @@
+import ./clues { Years }
+
+const only_2026 = Years { first: 2026, last: 2026 }
+
+// The verdict on a date that has no neighbors.
+fn alone(text: Str, years: Years? = none, answer: Answer = Answer {}) -> Text {
+  var lone = Entry(text, answer: answer)
+  clues.apply(edit lone, years)
+  verdict = Verdict(lone)
+  match verdict.outcome {
+    :settled(date) | :chosen(date) => "{date} by {verdict.settled_at()?.name else "nothing"}"
+    :open => "open: {verdict.choices().map(date => "{date}").join(" ")}"
+    :rejected => "rejected"
+  }
+}
+
+test "each clue can settle a date" {
+  expect alone("3 April 2026") == "2026-04-03 by as_written"
+  expect alone("04/04/2026") == "2026-04-04 by as_written"
+  expect alone("13/04/2026") == "2026-04-13 by months"
+  expect alone("12/31/2026") == "2026-12-31 by months"
+  expect alone("13/04/26", years: only_2026) == "2026-04-13 by years"
+  expect alone("46115", years: only_2026) == "2026-04-03 by years"
+  expect alone("Wed 03/04/2026") == "2026-03-04 by weekdays"
+}
+
+test "two readings stay open" {
+  expect alone("12/04/2026") == "open: 2026-04-12 2026-12-04"
+  expect alone("Apr 3, 26") == "open: 1926-04-03 2026-04-03"
+  expect alone("46115") == "open: 2026-04-03 2030-04-04"
+
+  // Both of these are Wednesdays.
+  expect alone("Wed 01/07/2026") == "open: 2026-07-01 2026-01-07"
+}
+
+test "an impossible date is rejected" {
+  text = each(
+    "31/04/2026",
+    "29 Feb 2026",
+    "29 Feb 1900",
+    "2026-02-30",
+    "13/13/2026",
+    "0/4/2026",
+    "Mon 3 April 2026",
+    "soon",
+  )
+  expect alone(text) == "rejected"
+}
+
+expect alone("29/02/2000") == "2000-02-29 by months"
+expect alone("13/04/2019", years: only_2026) == "2019-04-13 by months"
+
+test "a slip isn't mistaken for another format" {
+  expect alone("31/04/26", years: Years { first: 2000, last: 2040 }) == "open: 2031-04-26"
+  expect alone("31/04/26", years: only_2026) == "rejected"
+}
+
+test "an answer settles only what it decides" {
+  day_first = Answer { format: :day_first }
+  expect alone("03/04/2026", answer: day_first) == "2026-04-03 by answers"
+  expect alone("03/04/26", answer: day_first) == "open: 1926-04-03 2026-04-03"
+  expect alone("31/04/2026", answer: day_first) == "rejected"
+  expect alone("31/04/2026", answer: Answer { date: Date.of(2026, 4, 30) })
+    == "2026-04-30 by answers"
+}
