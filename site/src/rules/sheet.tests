@@ -1,0 +1,37 @@
+test "tabs, commas and semicolons are told apart" {
+  text = each("a\tb\n1,5\t2", "a,b\r\n\"1,5\",2\r\n", "\u{feff}a;b\n1,5;2\n\n", "\na;b\n1,5;2")
+  expect read(text).rows == [["a", "b"], ["1,5", "2"]]
+}
+
+test "one column of dates isn't split at its commas, and keeps its gaps" {
+  expect read("Due\nMarch 3, 2026\n\nMay 4, 2026").rows
+    == [["Due"], ["March 3, 2026"], [""], ["May 4, 2026"]]
+}
+
+expect read("a\tb\n12\" pipe").rows == [["a", "b"], ["12\" pipe", ""]]
+expect read("a;\"b\tc\"").rows == [["a", "b\tc"]]
+expect read(" \n\t\n") fails :empty
+expect read("a,b\n1,\"2") fails :bad_quotes(2)
+expect read("Office,Due\nLeeds,March 3, 2026") fails :too_many_cells(2)
+
+table Piece  | text: Str {
+  word       | "é"
+  comma      | ","
+  semicolon  | ";"
+  tab        | "\t"
+  quote      | "\""
+  line_break | "\n"
+  space      | " "
+}
+
+fn spelled(pieces: [Piece]) -> Text { pieces.map(piece => "{piece.text}").join("") }
+
+test "what is written reads back the same" (
+  cells: List<(List<Piece>, List<Piece>)>,
+  separator: Separator,
+) {
+  var rows = List<List<Text>>()
+  for (left, right) in cells { rows.push([spelled(left), spelled(right)]) }
+  rows.push(["last", "row"])
+  expect read(write(rows, separator)) == Sheet { rows, separator }
+}
