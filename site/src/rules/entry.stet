@@ -39,34 +39,37 @@ pub type Entry {
   pub readonly place: Place,
   pub readonly office: Text,
   pub readonly text: Text,
-  pub readonly answer: Answer,
   pub readonly weekday: Int?,
   pub readonly family: Family?,
   pub readonly has_full_year: Bool,
   pub readonly survivors: List<Reading>,
   pub readonly struck: List<Struck> = [],
+  pub answer: Answer = Answer {},
   // Whether the clues from this office contradict each other.
   pub is_disputed: Bool = false,
 }
 
-pub fn Entry.new(
-  text: Str,
-  place: Place = Place { row: 0, column: 0 },
-  office: Str = "",
-  answer: Answer = Answer {},
-) -> Entry {
+pub fn Entry.new(text: Str, place: Place = Place { row: 0, column: 0 }, office: Str = "") -> Entry {
   written = cell.parse(text)
   all = written.map(it => readings.readings_of(it.shape)) else []
   Entry {
     place,
     office,
     text,
-    answer,
     weekday: written?.weekday,
     family: all.first()?.format?.family,
     has_full_year: written?.shape.has_full_year() else false,
     survivors: all,
   }
+}
+
+// Evidence may change an entry's readings, but none of this.
+pub spec fn Entry.is_same_cell(self, other: Entry) -> Bool {
+  @place == other.place
+    and @office == other.office
+    and @text == other.text
+    and @family == other.family
+    and @answer == other.answer
 }
 
 // Strikes out each surviving reading that there's an objection to. This is the only way in which
@@ -84,6 +87,20 @@ pub fn Entry.strike(edit self, objection: pure fn(Reading) -> Reason?) {
   }
 
   @survivors = kept
+}
+
+// Strikes out a format's readings. One that's struck already keeps the earlier of its two reasons.
+pub fn Entry.rule_out(edit self, format: Format, stage: Stage) {
+  reason = Reason.format_ruled_out(stage)
+  for edit it in @struck {
+    if it.reading.format == format and Int(stage) < Int(it.reason.stage()) { it.reason = reason }
+  }
+
+  @strike(reading => if reading.format == format { reason } else { none })
+}
+
+pub fn Entry.struck_in(self, format: Format?) -> List<Struck> {
+  @struck.filter(it => it.reading.format == format)
 }
 
 // A date that's impossible, or that the user has corrected, says nothing about its neighbors.

@@ -26,6 +26,8 @@ pub fn are_circular(hints: [Hint]) -> Bool {
 
 // `shares_format` says that the row's dates can be taken to be written in the same way.
 pub fn apply(edit row: List<Entry>, hints: [Hint], shares_format: Bool) {
+  claim row.size == old row.size and every i in 0..row.size { row[i].is_same_cell(old row[i]) }
+
   // What one hint strikes out may let another go further.
   loop {
     before = row.sum(entry => entry.survivors.size)
@@ -35,6 +37,8 @@ pub fn apply(edit row: List<Entry>, hints: [Hint], shares_format: Bool) {
 }
 
 fn apply_one(edit row: List<Entry>, hint: Hint, shares_format: Bool) {
+  claim row.size == old row.size and every i in 0..row.size { row[i].is_same_cell(old row[i]) }
+
   first = row.find_where(entry => entry.place.column == hint.earlier) else return
   second = row.find_where(entry => entry.place.column == hint.later) else return
   if not row[first].is_evidence() or not row[second].is_evidence() { return }

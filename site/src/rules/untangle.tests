@@ -1,0 +1,80 @@
+import time { Date }
+import ./clues { Years }
+import ./hints { Hint }
+import ./settings { DateAnswer, FormatAnswer }
+
+const plain = Settings { has_headings: false, office_column: 0, date_columns: [1, 2] }
+const hinted = Settings { ..plain, hints: [Hint { earlier: 1, later: 2 }] }
+
+// Takes and returns a table whose rows are separated by " | ".
+fn run(text: Str, settings: Settings = plain) -> Text {
+  table = sheet.read(text.replace(" | ", "\n"))
+  rewritten(table, untangle(table, settings).verdicts).map(row => row.join(",")).join(" | ")
+}
+
+test "an impossible month settles its own office, and no other" {
+  expect run("A,03/04/2026 | B,03/04/2026 | a ,13/04/2026")
+    == "A,2026-04-03 | B,[open] 03/04/2026 | a ,2026-04-13"
+}
+
+test "a weekday settles its office" {
+  expect run("A,05/06/2026 | A,Wed 03/04/2026") == "A,2026-05-06 | A,2026-03-04"
+}
+
+test "a hint settles its office" {
+  text = "A,09/02/2026,03/03/2026 | A,01/02/2026,"
+  expect run(text, settings: hinted) == "A,2026-02-09,2026-03-03 | A,2026-02-01,"
+  expect run(text) == "A,[open] 09/02/2026,2026-03-03 | A,[open] 01/02/2026,"
+}
+
+test "rows with no office are no evidence for each other" {
+  expect run(",13/04/2026 | ,03/04/2026") == ",2026-04-13 | ,[open] 03/04/2026"
+}
+
+test "without an office column, the sheet is one office" {
+  expect run("A,13/04/2026 | B,03/04/2026", settings: Settings { ..plain, office_column: none })
+    == "A,2026-04-13 | B,2026-04-03"
+}
+
+test "dates in other families, and impossible ones, are no evidence" {
+  neighbor = each("13 April 2026", "2026-04-13", "31/04/2026", "Tue 13/04/2026")
+  expect run("A,03/04/2026 | A,{neighbor}").starts_with("A,[open] 03/04/2026")
+}
+
+test "a majority doesn't outvote one contradiction" {
+  expect run("A,13/04/2026 | A,14/04/2026 | A,04/15/2026 | A,03/04/2026")
+    == "A,2026-04-13 | A,2026-04-14 | A,2026-04-15 | A,[open] 03/04/2026"
+}
+
+test "a clue that contradicts its office doesn't settle even its own date" {
+  text = "A,13/04/2026 | A,Wed 03/04/2026"
+  expect run(text) == "A,2026-04-13 | A,[open] Wed 03/04/2026"
+  expect run(text, settings: Settings { ..plain, mixed_offices: ["A"] })
+    == "A,2026-04-13 | A,2026-03-04"
+}
+
+test "31 April is rejected in a day-first office, and isn't read as 2031" {
+  wide = Settings { ..plain, years: Years { first: 2000, last: 2040 } }
+  expect run("A,13/04/2026 | A,31/04/26", settings: wide) == "A,2026-04-13 | A,[rejected] 31/04/26"
+}
+
+test "evidence that comes later doesn't overrule an answer" {
+  answered = Settings { ..hinted, formats: [FormatAnswer { office: "A", format: :month_first }] }
+  expect run("A,09/02/2026,3 March 2026 | A,01/02/2026,", settings: answered)
+    == "A,[open] 09/02/2026,2026-03-03 | A,2026-01-02,"
+}
+
+test "correcting a date withdraws its evidence, and confirming it doesn't" {
+  (month, neighbor) = each((4, "2026-04-03"), (5, "[open] 03/04/2026"))
+  answer = DateAnswer {
+    place: Place { row: 0, column: 1 },
+    date: Date { year: 2026, month, day: 13 },
+  }
+
+  expect run("A,13/04/2026 | A,03/04/2026", settings: Settings { ..plain, dates: [answer] })
+    == "A,{answer.date} | A,{neighbor}"
+}
+
+test "empty cells and other columns are left alone" {
+  expect run("A,n/a,,13/04/2026") == "A,n/a,,13/04/2026"
+}
