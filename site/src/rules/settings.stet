@@ -4,6 +4,7 @@ import ./clues { Years }
 import ./entry { Place }
 import ./formats { Family, Format }
 import ./hints { Hint }
+import ./sheet { Sheet }
 
 pub data FormatAnswer { office: Text, format: Format }
 pub data DateAnswer { place: Place, date: Date }
@@ -18,6 +19,11 @@ pub data Settings {
   mixed_offices: List<Text> = [],
   formats: List<FormatAnswer> = [],
   dates: List<DateAnswer> = [],
+}
+
+pub fn Settings.fits(self, sheet: Sheet) -> Bool {
+  @date_columns.all(column => column < sheet.width())
+    and not (@office_column is some(office) and office >= sheet.width())
 }
 
 pub fn Settings.first_row(self) -> Size {

@@ -8,6 +8,7 @@ pub table Separator | byte: csv.Separator | extension: Str {
 }
 
 pub data Sheet { rows: List<List<Text>>, separator: Separator }
+  where every row in rows { row.size == rows[0].size }
 
 pub type Problem = empty | bad_quotes(line: Int) | too_many_cells(row: Int)
 

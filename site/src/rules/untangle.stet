@@ -12,36 +12,66 @@ import ./verdict { Verdict }
 
 pub const whole_sheet = "The whole sheet"
 
-// There's a verdict for each date cell that isn't empty, in the sheet's order.
-pub data Findings { habits: List<Habit>, verdicts: List<Verdict> }
+pub data Findings {
+  habits: List<Habit>,
+  // There's one for each date cell that isn't empty, in the sheet's order.
+  verdicts: List<Verdict>,
+  // The table as it leaves.
+  rows: List<List<Text>>,
+}
+
+spec fn is_date_cell(place: Place, sheet: Sheet, settings: Settings) -> Bool {
+  settings.first_row() <= place.row < sheet.rows.size
+    and place.column < sheet.rows[place.row].size
+    and settings.date_columns.has(place.column)
+    and not cell.is_empty(sheet.rows[place.row][place.column])
+}
 
 // An entry holds its own cell's text, and no answer but those that the user gave.
 spec fn is_from(entry: Entry, sheet: Sheet, settings: Settings) -> Bool {
-  Place { row, column } = entry.place
-  row < sheet.rows.size
-    and column < sheet.rows[row].size
-    and settings.date_columns.has(column)
-    and entry.text == sheet.rows[row][column]
+  is_date_cell(entry.place, sheet, settings)
+    and entry.text == sheet.rows[entry.place.row][entry.place.column]
     and entry.answer.date == settings.date_for(entry.place)
     and entry.answer.format == settings.format_for(entry.office, entry.family)
 }
 
 pub fn untangle(sheet: Sheet, settings: Settings) -> Findings {
+  require settings.fits(sheet)
   claim every it in result.verdicts { is_from(it.entry, sheet, settings) }
   claim if not settings.has_answers() {
     every it in result.verdicts { it.outcome is not :chosen(_) }
   }
 
+  // A sheet whose dates are all uniform or marked, as they are when one leaves, comes back the
+  // same.
+  spec is_finished = every place: Place {
+    if is_date_cell(place, sheet, settings) {
+      cell.is_finished(sheet.rows[place.row][place.column])
+    }
+  }
+
+  claim if is_finished and not settings.has_answers() { result.rows == sheet.rows }
+
   entries = judged_by_row(sheet, settings)
   habits = habits_of(entries, settings)
-  Findings {
-    verdicts: entries.map(entry => judged_by_office(entry, habits)),
-    habits: habits.values(),
-  }
+  verdicts = entries.map(entry => judged_by_office(entry, habits))
+  rows = rewritten(sheet, verdicts)
+  Findings { habits: habits.values(), verdicts, rows }
 }
 
-// The table as it leaves.
-pub fn rewritten(sheet: Sheet, verdicts: [Verdict]) -> List<List<Text>> {
+fn rewritten(sheet: Sheet, verdicts: [Verdict]) -> List<List<Text>> {
+  claim result.size == sheet.rows.size
+
+  // No cell changes except as its own verdict says.
+  claim every row in 0..result.size {
+    result[row].size == sheet.rows[row].size and every column in 0..result[row].size {
+      result[row][column] == sheet.rows[row][column] or any it in verdicts {
+        it.entry.place == Place { row, column }
+          and result[row][column] == cell.rewrite(sheet.rows[row][column], it.outcome)
+      }
+    }
+  }
+
   var rows = sheet.rows
   for verdict in verdicts {
     Place { row, column } = verdict.entry.place
@@ -67,6 +97,7 @@ fn judged_by_row(sheet: Sheet, settings: Settings) -> List<Entry> {
 }
 
 fn judged_by_cell(sheet: Sheet, row: Size, office: Str, settings: Settings) -> List<Entry> {
+  proved require row >= settings.first_row()
   claim every entry in result { is_from(entry, sheet, settings) }
 
   var entries = List<Entry>()

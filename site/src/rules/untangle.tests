@@ -9,7 +9,8 @@ const hinted = Settings { ..plain, hints: [Hint { earlier: 1, later: 2 }] }
 // Takes and returns a table whose rows are separated by " | ".
 fn run(text: Str, settings: Settings = plain) -> Text {
   table = sheet.read(text.replace(" | ", "\n"))
-  rewritten(table, untangle(table, settings).verdicts).map(row => row.join(",")).join(" | ")
+  date_columns = settings.date_columns.filter(column => column < table.width())
+  untangle(table, Settings { ..settings, date_columns }).rows.map(row => row.join(",")).join(" | ")
 }
 
 test "an impossible month settles its own office, and no other" {

@@ -1,0 +1,114 @@
+// Makes up true dates, has offices write them down, and checks what the rules make of the sheet.
+import time { Date }
+import ./clues { Years }
+import ./hints { Hint }
+import ./settings { Settings }
+import ./sheet { Separator, Sheet }
+import ./untangle { untangle }
+
+type Order = dmy | mdy | ymd
+type Style = full_year | short_year | named | count
+data Office { order: Order, counts_from_1904: Bool }
+
+type Day = Int where 1 <= it <= 31
+type Delay = Int where 0 <= it <= 60
+data Cell { style: Style, has_weekday: Bool }
+
+data Sale {
+  is_north: Bool,
+  is_next_year: Bool,
+  month: time.Month,
+  day: Day,
+  delay: Delay,
+  cells: (Cell, Cell),
+}
+
+const weekday_names = ["Mon", "Tue", "Wed", "Thu", "Fri", "Sat", "Sun"]
+const bare = Settings { office_column: 0, date_columns: [1, 2] }
+
+fn told(knows_years: Bool, knows_order: Bool) -> Settings {
+  var settings = bare
+  if knows_years { settings.years = Years { first: 2008, last: 2016 } }
+  if knows_order { settings.hints = [Hint { earlier: 1, later: 2 }] }
+  settings
+}
+
+// The years are 2011 and 2012, which can pass for a day or a month.
+fn Sale.dates(self) -> List<Date> {
+  first = Date { year: if @is_next_year { 2012 } else { 2011 }, month: @month, day: 1 }
+  ordered = first.with_day(@day)
+  [ordered, ordered.plus_days(@delay) else panic("the year is in range")]
+}
+
+fn Office.write(self, date: Date, cell: Cell) -> Text {
+  (d, m) = (date.day.zero_pad(2), date.month.zero_pad(2))
+  y = if cell.style == :full_year { date.year } else { date.year - 2000 }
+  name = time.month_names[date.month - 1]
+  start = if @counts_from_1904 {
+    Date { year: 1904, month: 1, day: 1 }
+  } else {
+    Date { year: 1899, month: 12, day: 30 }
+  }
+
+  text = match (cell.style, @order) {
+    (:count, _) => "{time.days_between(start, date)}"
+    (:named, :ymd) => "{y}-{name}-{d}"
+    (:named, _) => "{d}-{name}-{y}"
+    (_, :dmy) => "{d}.{m}.{y}"
+    (_, :mdy) => "{m}/{d}/{y}"
+    (_, :ymd) => "{y}/{m}/{d}"
+  }
+
+  if cell.has_weekday { "{weekday_names[date.weekday() - 1]}, {text}" } else { text }
+}
+
+fn Sale.row(self, writer: Office) -> List<Text> {
+  [
+    if @is_north { "North" } else { "South" },
+    writer.write(@dates()[0], @cells.0),
+    writer.write(@dates()[1], @cells.1),
+  ]
+}
+
+fn sheet_of(take rows: List<List<Text>>) -> Sheet {
+  rows.insert(0, ["Office", "Ordered", "Shipped"])
+  Sheet { rows, separator: :tab }
+}
+
+test "a date is converted to the truth, or left open with the truth among its choices" (
+  north: Office,
+  south: Office,
+  sales: List<Sale>,
+  knows_years: Bool,
+  knows_order: Bool,
+) {
+  table = sheet_of(sales.map(sale => sale.row(if sale.is_north { north } else { south })))
+  findings = untangle(table, told(knows_years, knows_order))
+  expect findings.verdicts.size == 2 * sales.size
+  expect not findings.habits.any(habit => habit.is_disputed())
+  for verdict in findings.verdicts {
+    truth = sales[verdict.entry.place.row - 1].dates()[verdict.entry.place.column - 1]
+    if verdict.outcome == :open {
+      expect verdict.choices().has(truth) and verdict.choices().size > 1
+    } else {
+      expect verdict.outcome == :settled(truth)
+    }
+  }
+}
+
+// Here each row has its own writer, so the offices contradict themselves.
+test "the text that leaves is the same after a second run, whatever that run is told" (
+  sales: List<(Sale, Office)>,
+  junk: Text,
+  separator: Separator,
+  knows: (Bool, Bool, Bool, Bool),
+) {
+  var rows = sales.map(((sale, writer)) => sale.row(writer))
+  rows.push(["North", "31/04/12 9:30", junk])
+  first = sheet_of(rows)
+  output = sheet.write(untangle(first, told(knows.0, knows.1)).rows, separator)
+
+  second = sheet.read(output)
+  again = untangle(second, told(knows.2, knows.3)).rows
+  expect sheet.write(again, second.separator) == output
+}
