@@ -1,0 +1,18 @@
+fn guessed(text: Str) -> Settings { settings_for(sheet.read(text)) }
+
+test "the office and the dates are found, and ids and amounts are left out" {
+  text = "Id,Website,Sales office,When,Total\n46001,a.example,Leeds,3/4/26,12\n46002,b.example,York,46115,45000.5"
+  expect guessed(text) == Settings { office_column: 2, date_columns: [3] }
+}
+
+test "bare numbers are dates only under a heading that says so" {
+  expect guessed("Invoice,Due date,Amount due\n46115,46115,120").date_columns == [1]
+}
+
+test "a first row that has a date isn't headings" {
+  expect guessed("Leeds,3/4/26\nYork,5/4/26") == Settings { has_headings: false, date_columns: [1] }
+}
+
+test "a column that has been through the page is found again" {
+  expect guessed("When\n[rejected] soon\n[open] 46115\n2026-04-03").date_columns == [0]
+}
