@@ -14,6 +14,17 @@ const rejected_mark = "[rejected] "
 // The evidence settles a date, and the user chooses one.
 pub type Outcome = settled(date: Date) | chosen(date: Date) | open | rejected
 
+pub type OutcomeKind = settled | chosen | open | rejected
+
+pub fn Outcome.kind(self) -> OutcomeKind {
+  match self {
+    :settled(_) => :settled
+    :chosen(_) => :chosen
+    :open => :open
+    :rejected => :rejected
+  }
+}
+
 pub fn Outcome.date(self) -> Date? {
   match self {
     :settled(date) | :chosen(date) => date

@@ -1,4 +1,5 @@
 // Everything that the user has said about a sheet.
+import json { Json }
 import time { Date }
 import ./clues { Years }
 import ./entry { Place }
@@ -20,6 +21,8 @@ pub data Settings {
   formats: List<FormatAnswer> = [],
   dates: List<DateAnswer> = [],
 }
+
+pub Settings is Json
 
 pub fn Settings.fits(self, sheet: Sheet) -> Bool {
   @date_columns.all(column => column < sheet.width())

@@ -20,6 +20,14 @@ pub data Findings {
   rows: List<List<Text>>,
 }
 
+pub fn Findings.verdict_at(self, place: Place) -> read Verdict? {
+  index = @verdicts.partition_point(
+    it => (it.entry.place.row, it.entry.place.column) < (place.row, place.column)
+  )
+  found = try @verdicts.get(index)
+  if found.entry.place == place { found } else { none }
+}
+
 spec fn is_date_cell(place: Place, sheet: Sheet, settings: Settings) -> Bool {
   settings.first_row() <= place.row < sheet.rows.size
     and place.column < sheet.rows[place.row].size

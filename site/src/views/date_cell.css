@@ -1,0 +1,10 @@
+.date {
+  background: color-mix(in srgb, var(--tone) 11%, transparent);
+  border-radius: 6px;
+  color: var(--tone);
+  font-family: var(--font-date);
+  font-weight: 600;
+  padding: 0.2rem 0.45rem;
+}
+
+small { margin-inline-start: 0.6rem }

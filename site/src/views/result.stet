@@ -1,0 +1,48 @@
+// The table as it will leave, with each date beside what was written.
+import fields
+import extra/data_table { DataTable }
+import ../rules/entry { Place }
+import ../work
+import ./date_cell { DateCell }
+
+// A sheet's columns aren't known in advance, so the table searches `words`, which has all of them.
+data Line { row: Size, words: Text }
+Line is fields.Fields
+
+fn columns_for(headings: [Text]) -> List<data_table.Column> {
+  var columns: List<data_table.Column> = [
+    data_table.column("row", "Row", width: 72, also_shows: ["words"]),
+  ]
+  for index, heading in headings {
+    columns.push(data_table.column("{index}", heading, has_data: false))
+  }
+
+  columns
+}
+
+fn lines_of(rows: [List<Text>], first_row: Size) -> List<Line> {
+  var lines = List<Line>()
+  for row in first_row..rows.size {
+    lines.push(Line { row: row + 1, words: rows[row].join(" ") })
+  }
+
+  lines
+}
+
+pub view Result() {
+  live columns = columns_for(work.headings)
+  live lines = lines_of(work.findings.rows, work.told.first_row())
+  live table = data_table.table(@lines, line => "{line.row}", @columns)
+
+  <div class="panel">
+    <DataTable table={@table} label="Your table" empty="The sheet has no rows under its headings.">
+      view cell(line, field) {
+        if field.to_int() is some(column) {
+          <DateCell place={Place { row: line.row - 1, column }}/>
+        } else {
+          <span class="muted">"{line.row}"</span>
+        }
+      }
+    </DataTable>
+  </div>
+}
