@@ -1,22 +1,50 @@
 import widgets/dialog
+import widgets/shortcuts
 import widgets/toasts
+import widgets/tooltips
+import ./views/describe { Describe }
 import ./views/result { Result }
 import ./views/start { Start }
 import ./views/top_bar { TopBar }
 import ./work
 
+type Command = undo | redo
+
+const commands = [
+  shortcuts.Command { id: Command.undo, label: "Undo", keys: "mod+z" },
+  shortcuts.Command { id: Command.redo, label: "Redo", keys: "mod+shift+z" },
+]
+
 view Page() {
-  <div>
+  var listener = shortcuts.Listener()
+
+  <div
+    on.keydown={
+      command = @listener.press(event, commands) else return
+      match command {
+        :undo => work.go_back()
+        :redo => work.go_forward()
+      }
+    }
+  >
     <TopBar/>
     if work.is_open { <Workspace/> } else { <Start/> }
     <dialog.ConfirmDialog/>
     <toasts.ToastList/>
+    <tooltips.Tooltips/>
   </div>
 }
 
 view Workspace() {
   <main>
     <h1 class="sr-only" tabindex="-1" autofocus>"Your sheet"</h1>
+    <Step
+      id="describe"
+      title="Describe the sheet"
+      summary="The more you can say for certain, the less you'll be asked."
+    >
+      <Describe/>
+    </Step>
     <Step
       id="table"
       title="Take the table"

@@ -1,5 +1,5 @@
-import test_tabs { css, open_tab, role }
-import ./helpers { open_sample, open_sheet }
+import test_tabs { css, open_tab }
+import ./helpers { dates, open_sample, open_sheet }
 
 with test_tabs
 
@@ -8,9 +8,9 @@ const untangled: List<Text> = ["2026-04-13", "2026-04-03", "[open] 03/04/2026"]
 
 test "a pasted sheet is untangled, and outlasts a reload" {
   tab = open_sheet(two_offices)
-  expect tab.texts(css("#table .date")) == untangled
+  expect dates(tab) == untangled
   tab.reload()
-  expect tab.texts(css("#table .date")) == untangled
+  expect dates(tab) == untangled
 }
 
 test "a paste that can't be read says why, and stays to be mended" {
@@ -30,7 +30,7 @@ test "a dropped file is opened if it's text" {
   expect tab.has_text(css("form .alert"), "That file isn't UTF-8 text.")
   tab.add_file("due.tsv", "text/plain", two_offices.bytes)
   tab.drop_files(css(".drop-zone"), ["due.tsv"])
-  expect tab.texts(css("#table .date")) == untangled
+  expect dates(tab) == untangled
 }
 
 test "a sheet is put away only if the user agrees" {

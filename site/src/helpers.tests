@@ -1,4 +1,4 @@
-import test_tabs { BrowserTab, open_tab }
+import test_tabs { BrowserTab, css, open_tab }
 
 pub fn open_sample() -> BrowserTab {
   tab = open_tab("/")
@@ -12,3 +12,9 @@ pub fn open_sheet(text: Str) -> BrowserTab {
   tab.click("Untangle")
   tab
 }
+
+// The four counts in the top bar.
+pub fn tally(tab: BrowserTab) -> Text { tab.texts(css(".counts > span")).join(", ") }
+
+// The dates on the table's first page, as they'll leave.
+pub fn dates(tab: BrowserTab) -> List<Text> { tab.texts(css("#table .date")) }

@@ -1,6 +1,7 @@
 // The sheet that's open, and what the user has said about it. Everything else follows from those.
 import json { Json }
 import storage
+import extra/undo
 import ./rules/guess
 import ./rules/settings { Settings }
 import ./rules/sheet { Sheet, read }
@@ -21,18 +22,46 @@ pub live is_open = not @table.rows.is_empty()
 pub live told = if @saved.value.settings.fits(@table) { @saved.value.settings } else { Settings {} }
 pub live findings = untangle(@table, @told)
 
-pub fn open(pasted: Str) {
-  @saved.set(Saved { text: pasted, settings: guess.settings_for(read(pasted)) })
-}
-
-pub fn open_sample() {
-  @saved.set(Saved { text: sample.text, settings: sample.told })
-}
-
-pub fn close() { @saved.set(Saved {}) }
-
 // A column's heading, or its number if it has none.
 pub live headings = List.filled_by(@table.width(), column => {
-  heading = if @told.has_headings { @table.cell(0, column).trim() } else { "" }
-  if heading.is_empty() { "Column {column + 1}" } else { "{heading}" }
+  name = if @told.has_headings { @table.cell(0, column).trim() } else { "" }
+  if name.is_empty() { "Column {column + 1}" } else { "{name}" }
 })
+
+pub fn heading(column: Size) -> Text { @headings.get(column) else "" }
+
+var history = undo.History<Settings>.new()
+pub live can_undo = @history.can_undo()
+pub live can_redo = @history.can_redo()
+
+pub fn open(pasted: Str) {
+  begin(Saved { text: pasted, settings: guess.settings_for(read(pasted)) })
+}
+
+pub fn open_sample() { begin(Saved { text: sample.text, settings: sample.told }) }
+
+pub fn close() { begin(Saved {}) }
+
+// Each change is one step to undo.
+pub fn change(make_change: fn(edit Settings)) {
+  var next = copy @told
+  @history.change(edit next, make_change)
+  keep(next)
+}
+
+pub fn go_back() {
+  var next = copy @told
+  if @history.undo(edit next) { keep(next) }
+}
+
+pub fn go_forward() {
+  var next = copy @told
+  if @history.redo(edit next) { keep(next) }
+}
+
+fn begin(fresh: Saved) {
+  @history.clear()
+  @saved.set(fresh)
+}
+
+fn keep(next: Settings) { @saved.set(Saved { text: @text, settings: next }) }

@@ -47,3 +47,25 @@ pub fn Settings.format_for(self, office: Str, family: Family?) -> Format? {
 pub fn Settings.date_for(self, place: Place) -> Date? {
   @dates.first_where(it => it.place == place)?.date
 }
+
+// What was said about the old offices doesn't carry over, even to one that has the same name.
+pub fn Settings.set_office_column(edit self, column: Size?) {
+  if column == @office_column { return }
+  (@office_column, @mixed_offices, @formats) = (column, [], [])
+}
+
+pub fn Settings.set_date_column(edit self, column: Size, has_dates: Bool) {
+  @date_columns.retain(other => other != column)
+  if has_dates {
+    @date_columns.push(column)
+    @date_columns.sort()
+  } else {
+    @hints.retain(hint => hint.earlier != column and hint.later != column)
+    @dates.retain(answer => answer.place.column != column)
+  }
+}
+
+// Whether a hint is new, and agrees with the others.
+pub fn Settings.can_add(self, hint: Hint) -> Bool {
+  not hints.with_implied(@hints).has(hint) and not hints.are_circular(@hints + [hint])
+}

@@ -1,0 +1,138 @@
+// Where the user says which columns are which, and what else they know.
+import icons { Icon }
+import ../rules/clues { Year, Years }
+import ../rules/hints { Hint }
+import ../work
+
+pub view Describe() {
+  <div class="panel parts">
+    <OfficeColumn/>
+    <DateColumns/>
+    <YearRange key={work.told.years?.label() else ""}/>
+    <Hints/>
+  </div>
+}
+
+view OfficeColumn() {
+  <div class="part">
+    <h3>"Which column names the office?"</h3>
+    <select
+      aria-label="Office column"
+      value={work.told.office_column}
+      on.change={work.change(it => it.set_office_column(value))}
+    >
+      <option value="">"None: it's all one office"</option>
+      for column, heading in work.headings key column {
+        if not work.told.date_columns.has(column) { <option value="{column}">{heading}</option> }
+      }
+    </select>
+    <label>
+      <input
+        type="checkbox"
+        checked={work.told.has_headings}
+        on.change={work.change(it => it.has_headings = checked)}
+      />
+      "The first row has headings"
+    </label>
+  </div>
+}
+
+view DateColumns() {
+  <div class="part" role="group" aria-label="Date columns">
+    <h3>"Which columns hold dates?"</h3>
+    <div class="chips">
+      for column, heading in work.headings key column {
+        if column == work.told.office_column { continue }
+        <label class="chip">
+          <input
+            type="checkbox"
+            checked={work.told.date_columns.has(column)}
+            on.change={work.change(it => it.set_date_column(column, checked))}
+          />
+          {heading}
+        </label>
+      }
+    </div>
+  </div>
+}
+
+// The range is used only when it's sent, so that a half-typed one never settles anything.
+view YearRange() {
+  var first: Year? = work.told.years?.first
+  var last: Year? = work.told.years?.last
+  var is_refused = false
+  live is_changed = (@first, @last) != (work.told.years?.first, work.told.years?.last)
+
+  fn submit() {
+    match (@first, @last) {
+      (none, none) => work.change(it => it.years = none)
+      (some(from), some(to)) if from <= to =>
+        work.change(it => it.years = Years { first: from, last: to })
+      else => @is_refused = true
+    }
+  }
+
+  <form class="part" on.submit={submit()} on.input={@is_refused = false}>
+    <h3>"Which years does it cover?"</h3>
+    <div class="line">
+      <input id="first-year" aria-label="First year" inputmode="numeric" value={edit @first}/>
+      "to"
+      <input aria-label="Last year" inputmode="numeric" value={edit @last}/>
+      <button aria-label="Set the years" class.primary={@is_changed} disabled={not @is_changed}>
+        "Set"
+      </button>
+    </div>
+    if @is_refused {
+      <small class="danger" role="alert">
+        "Give both years with the earlier first, or neither."
+      </small>
+    } else {
+      <small class="muted">"This places two-digit years and day counts."</small>
+    }
+  </form>
+}
+
+fn wording(hint: Hint) -> Text {
+  "{work.heading(hint.earlier)} before {work.heading(hint.later)}"
+}
+
+view Hints() {
+  live columns = work.told.date_columns
+  live offered = @columns
+    .flat_map(earlier => @columns.map(later => Hint { earlier, later }))
+    .filter(hint => work.told.can_add(hint))
+
+  fn add(choice: Str) {
+    hint = @offered.get(choice.to_int() else return) else return
+    work.change(it => it.hints.push(hint))
+  }
+
+  <div class="part" tabindex="-1">
+    <h3>"What has to come first?"</h3>
+    for hint in work.told.hints key (hint.earlier, hint.later) {
+      <div class="hint">
+        <span>{wording(hint)}</span>
+        <button
+          class="ghost icon small"
+          aria-label="Remove {wording(hint)}"
+          on.click={work.change(it => it.hints.retain(other => other != hint))}
+        >
+          <Icon name={icons.x}/>
+        </button>
+      </div>
+    }
+    if not @offered.is_empty() {
+      <select aria-label="Add a hint" value="" on.change={add(value)}>
+        <option value="">"Add a hint…"</option>
+        for index, hint in @offered key index { <option value="{index}">{wording(hint)}</option> }
+      </select>
+    }
+    <small class="muted">
+      if @columns.size < 2 {
+        "A hint needs two columns of dates."
+      } else {
+        "The same day counts as in order."
+      }
+    </small>
+  </div>
+}

@@ -1,0 +1,64 @@
+import test_tabs { css, role }
+import ../helpers { dates, open_sample, open_sheet, tally }
+
+with test_tabs
+
+test "the office column decides whose evidence is shared" {
+  tab = open_sheet("Who,Due\nAnn,13/04/2026\nBob,03/04/2026")
+  tab.type("Office column", "Who")
+  expect dates(tab) == ["2026-04-13", "[open] 03/04/2026"]
+  tab.type("Office column", "None: it's all one office")
+  expect dates(tab) == ["2026-04-13", "2026-04-03"]
+}
+
+test "a column and a first row that were guessed wrong can be put right" {
+  tab = open_sheet("soon\n46115")
+  expect dates(tab) == []
+  tab.click(role(:checkbox, "soon"))
+  expect dates(tab) == ["[open] 46115"]
+  tab.click("The first row has headings")
+  expect dates(tab) == ["[rejected] soon", "[open] 46115"]
+}
+
+test "the years count only when both are given, in order, and set" {
+  tab = open_sheet("Due\n13/04/26")
+  tab.type("First year", "2020")
+  tab.type("Last year", each("", "2019"))
+  tab.click("Set the years")
+  expect tab.is_visible("Give both years with the earlier first, or neither.")
+  tab.type("Last year", "2026")
+  expect dates(tab) == ["[open] 13/04/26"]
+  tab.click("Set the years")
+  expect dates(tab) == ["2026-04-13"]
+  tab.click("Undo")
+  expect dates(tab) == ["[open] 13/04/26"] and tab.value("First year") == ""
+}
+
+test "a hint can be removed and added, and its opposite isn't offered" {
+  tab = open_sample()
+  expect tally(tab) == "41 settled, 0 chosen, 10 open, 2 rejected"
+  expect not tab.is_visible("Add a hint")
+  tab.click("Remove Ordered before Shipped")
+  expect tally(tab) == "34 settled, 0 chosen, 17 open, 2 rejected"
+  tab.type("Add a hint", "Ordered before Shipped")
+  expect tally(tab) == "41 settled, 0 chosen, 10 open, 2 rejected"
+}
+
+test "a hint goes with its column, and the keys undo and redo that" {
+  tab = open_sample()
+  tab.click(role(:checkbox, "Shipped"))
+  expect tab.count(css(".hint")) == 0
+  tab.press("ctrl+z")
+  expect tab.count(css(".hint")) == 1 and tab.is_disabled("Undo")
+  tab.press("ctrl+shift+z")
+  expect tab.count(css(".hint")) == 0 and tab.is_disabled("Redo")
+}
+
+test "undo doesn't reach back into another sheet" {
+  tab = open_sample()
+  tab.click("Remove Ordered before Shipped")
+  tab.click("New sheet")
+  tab.click("Put it away")
+  tab.click("Try the sample")
+  expect tab.is_disabled("Undo")
+}
