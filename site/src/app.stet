@@ -3,6 +3,7 @@ import widgets/shortcuts
 import widgets/toasts
 import widgets/tooltips
 import ./views/describe { Describe }
+import ./views/evidence { Evidence }
 import ./views/result { Result }
 import ./views/start { Start }
 import ./views/top_bar { TopBar }
@@ -44,6 +45,13 @@ view Workspace() {
       summary="The more you can say for certain, the less you'll be asked."
     >
       <Describe/>
+    </Step>
+    <Step
+      id="evidence"
+      title="Follow the evidence"
+      summary="Each thread is a format that an office might be using. Choose a stage to see which it cut, and why."
+    >
+      <Evidence/>
     </Step>
     <Step
       id="table"

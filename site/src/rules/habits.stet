@@ -76,6 +76,8 @@ pub fn Habit.apply(self, edit entry: Entry) {
   claim if @is_disputed() { entry.survivors == old entry.survivors and entry.is_disputed }
 
   entry.is_disputed = @is_disputed()
-  if entry.is_disputed { return }
+
+  // A date with no readings left keeps its own reasons for that.
+  if entry.is_disputed or entry.survivors.is_empty() { return }
   for it in @exclusions { entry.rule_out(it.format, it.stage) }
 }

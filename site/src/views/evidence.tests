@@ -1,0 +1,48 @@
+import test_tabs { BrowserTab, css }
+import ../helpers { open_sample, open_sheet }
+
+with test_tabs
+
+fn reasons(tab: BrowserTab, stage: Str) -> List<Text> {
+  tab.click(css("[role=tab] span", text: stage))
+  tab.texts(css(".report article p"))
+}
+
+test "each stage counts the dates that it settled" {
+  tab = open_sample()
+  expect tab.texts(css("[role=tab] small"))
+    == ["5 dates", "8 dates", "12 dates", "9 dates", "7 dates", "0 dates"]
+  expect tab.texts(css(".report li")) == [
+    "03/02/2026 → 3 Feb 2026",
+    "06/02/2026 → 6 Feb 2026",
+    "25/02/2026 → 25 Feb 2026",
+    "and 5 more",
+  ]
+  _ = reasons(tab, "Years")
+  expect tab.texts(css(".report h3 small"))
+    == ["10 dates settled", "1 date settled", "1 date settled"]
+}
+
+test "each stage names the row that ruled a format out" {
+  tab = open_sample()
+
+  // London has two impossible months, and the hint goes against month first in row 12.
+  expect reasons(tab, "Impossible months") == [
+    "Not month first. Row 7 has 25/02/2026, and there is no month 25. 3 rows say so",
+    "Not month first. Row 3 has 26/01/09, and there is no month 26. 3 rows say so",
+  ]
+  expect reasons(tab, "Years")[1]
+    == "Not counted from 1904. Row 8 has 46058, and 2030 is outside the sheet's years. 3 rows say so"
+  expect reasons(tab, "Weekdays")
+    == ["Not day first. Row 9 has Wed 3/4/26, and 3 Apr 2026 is a Friday. 2 rows say so"]
+  expect reasons(tab, "Hints") == [
+    "Not month first. Row 10 has 09.02.2026, and 2 Sep 2026 would be after the Shipped date. Only this row says so",
+  ]
+}
+
+test "a stage says when it has nothing to go on, or can't use what it has" {
+  tab = open_sheet("Due\n13/04/2026\n04/13/2026")
+  expect tab.texts(css(".report .badge.danger"))
+    == ["Disputed, so not used", "Disputed, so not used"]
+  expect reasons(tab, "Hints") == [] and tab.is_visible("You haven't given any hints.")
+}
