@@ -10,7 +10,6 @@ pub data Exclusion { format: Format, stage: Stage, witness: Entry, row_count: In
 pub data Habit {
   office: Text,
   family: Family,
-  date_count: Int,
   // False if its dates aren't taken to share a format, so that each one is judged alone.
   is_shared: Bool,
   answer: Format?,
@@ -30,7 +29,6 @@ pub fn Habit.new(family: Family, entries: [Entry], is_shared: Bool) -> Habit {
   Habit {
     office: entries[0].office,
     family,
-    date_count: entries.size,
     is_shared,
     answer: entries[0].answer.format,
     exclusions,
@@ -69,6 +67,13 @@ pub fn Habit.standing(self, after: Stage = :answers) -> List<Format> {
 // Whether the clues leave no format at all, or go against the user's answer.
 pub fn Habit.is_disputed(self) -> Bool {
   @standing().is_empty() or (@answer is some(format) and not @standing().has(format))
+}
+
+// The office's one format, if the evidence or the user has named it.
+pub fn Habit.conclusion(self) -> Format? {
+  if @answer is not none { return @answer }
+  [format] = @standing() else return none
+  format
 }
 
 pub fn Habit.apply(self, edit entry: Entry) {

@@ -69,3 +69,8 @@ pub fn Settings.set_date_column(edit self, column: Size, has_dates: Bool) {
 pub fn Settings.can_add(self, hint: Hint) -> Bool {
   not hints.with_implied(@hints).has(hint) and not hints.are_circular(@hints + [hint])
 }
+
+pub fn Settings.set_mixed(edit self, office: Str, is_mixed: Bool) {
+  @mixed_offices.retain(other => other != office)
+  if is_mixed { @mixed_offices.push(office) }
+}

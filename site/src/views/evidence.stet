@@ -4,6 +4,7 @@ import ../report/stages { Account }
 import ../report/wording
 import ../rules/entry { Stage }
 import ../work
+import ./loom { Loom }
 import ./parts { Conversion, ShowMore, Testimony, first_batch }
 
 pub view Evidence() {
@@ -22,6 +23,7 @@ pub view Evidence() {
         <small>"{stages.settled_count(work.findings, item).with_noun("date", "dates")}"</small>
       }
     </tabs.Tabs>
+    <Loom selected={@stage}/>
     <tabs.Panel id="stages"><StageReport stage={@stage} key={@stage}/></tabs.Panel>
   </div>
 }

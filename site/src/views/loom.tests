@@ -1,0 +1,41 @@
+import test_tabs { BrowserTab, css }
+import ../helpers { dates, open_sample, open_sheet }
+
+with test_tabs
+
+fn end_of_thread(tab: BrowserTab, format: Str) -> Text {
+  points = tab.attribute(css("polyline[data-format={format}]"), "points") else ""
+  points.cut_last(' ').1 else ""
+}
+
+test "each office's threads are cut at the stage that ruled them out" {
+  tab = open_sample()
+  expect tab.texts(css(".loom .office b"))
+    == ["London", "Osaka", "Chicago", "Berlin", "Toronto", "No office"]
+  expect tab.texts(css(".loom .outcome b")) == [
+    "Day first", "Year first", "From 1900", "Month first", "Day first", "Still tangled",
+    "Each date alone",
+  ]
+  expect tab.texts(css(".cut[data-stage=years]")) == ["day first", "from 1904", "year first"]
+  expect tab.texts(css(".cut[data-stage=weekdays]")) == ["day first"]
+}
+
+test "the surviving thread runs straight to the end, and a cut one stops in its stage" {
+  tab = open_sheet("Due\n13/04/2026")
+  expect end_of_thread(tab, "day_first") == "100.00,50.0"
+  expect end_of_thread(tab, "month_first") == "20.00,17.0"
+}
+
+test "clues that disagree cut nothing" {
+  tab = open_sheet("Due\n13/04/2026\n04/13/2026")
+  expect tab.texts(css(".loom .outcome b")) == ["Clues disagree"] and tab.count(css(".cut")) == 0
+  expect end_of_thread(tab, "month_first").starts_with("100.00,")
+}
+
+test "an office that mixes formats has each date judged alone" {
+  tab = open_sheet("Office,Due\nLeeds,13/04/2026\nLeeds,03/04/2026")
+  tab.click("Leeds mixes formats")
+  expect dates(tab) == ["2026-04-13", "[open] 03/04/2026"]
+  tab.click("Leeds mixes formats")
+  expect dates(tab) == ["2026-04-13", "2026-04-03"]
+}
