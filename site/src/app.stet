@@ -2,6 +2,7 @@ import widgets/dialog
 import widgets/shortcuts
 import widgets/toasts
 import widgets/tooltips
+import ./views/asking { Questions }
 import ./views/describe { Describe }
 import ./views/evidence { Evidence }
 import ./views/result { Result }
@@ -52,6 +53,13 @@ view Workspace() {
       summary="Each thread is a format that an office might be using. Choose a stage to see which it cut, and why."
     >
       <Evidence/>
+    </Step>
+    <Step
+      id="questions"
+      title="Decide what's left"
+      summary="Answer for a whole office, or a date at a time. Anything that you skip stays open."
+    >
+      <Questions/>
     </Step>
     <Step
       id="table"

@@ -74,3 +74,10 @@ pub fn Settings.set_mixed(edit self, office: Str, is_mixed: Bool) {
   @mixed_offices.retain(other => other != office)
   if is_mixed { @mixed_offices.push(office) }
 }
+
+// An answer of none takes the last one back.
+pub fn Settings.answer_format(edit self, office: Str, family: Family, answer: Format?) {
+  if @format_for(office, family) == answer { return }
+  @formats.retain(it => it.office != office or it.format.family != family)
+  if answer is some(format) { @formats.push(FormatAnswer { office, format }) }
+}

@@ -1,5 +1,7 @@
 // Where the user says which columns are which, and what else they know.
 import icons { Icon }
+import time
+import ../report/questions
 import ../rules/clues { Year, Years }
 import ../rules/hints { Hint }
 import ../work
@@ -86,10 +88,32 @@ view YearRange() {
       <small class="danger" role="alert">
         "Give both years with the earlier first, or neither."
       </small>
+    } else if work.told.years is none {
+      <YearOffers/>
     } else {
       <small class="muted">"This places two-digit years and day counts."</small>
     }
   </form>
+}
+
+view YearOffers() {
+  var this_year = Year.of(time.date(Clock.now()).year)
+  live written = questions.years_written(work.findings)
+
+  <div class="chips">
+    if @written is some(years) {
+      <YearOffer years={years} tip="The years that the sheet writes in full"/>
+    }
+    if @this_year is some(last) and last > 2000 and @written != (Years { first: 2000, last }) {
+      <YearOffer years={Years { first: 2000, last }} tip="This century so far"/>
+    }
+  </div>
+}
+
+view YearOffer(years: Years, tip: Literal) {
+  <button type="button" class="small" data-tip={tip} on.click={work.change(it => it.years = years)}>
+    "Use {years.label()}"
+  </button>
 }
 
 fn wording(hint: Hint) -> Text {

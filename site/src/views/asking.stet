@@ -1,0 +1,100 @@
+// The questions about whole offices.
+import ../report/questions { Choice, Question }
+import ../report/wording
+import ../rules/formats { Format }
+import ../work
+import ./parts { Conversion, ShowMore, Testimony, first_batch }
+
+const examples_shown = 3
+
+pub view Questions() {
+  var shown = first_batch
+  live all = questions.questions(work.findings, work.told.hints)
+  live waiting = if work.told.years is none {
+    questions.waiting_for_years(work.findings)
+  } else {
+    0
+  }
+
+  if @waiting > 0 {
+    <div class="alert warning years">
+      <span>
+        "A two-digit year or a day count can't be placed until you say which years the sheet covers. That holds up {@waiting.with_noun("date", "dates")}."
+      </span>
+      <button on.click={Window.focus("first-year")}>"Give the years"</button>
+    </div>
+  }
+  <div class="questions">
+    for question in @all.first_items(@shown) key (question.habit.office, question.habit.family) {
+      <QuestionCard question={question}/>
+    }
+  </div>
+  <ShowMore shown={edit @shown} total={@all.size}/>
+}
+
+view QuestionCard(question: Question) {
+  live habit = question.habit
+  live subject = "{wording.office(@habit.office)}, {@habit.family.label}"
+
+  fn answer(format: Format?) {
+    (office, family) = (@habit.office, @habit.family)
+    work.change(it => it.answer_format(office, family, format))
+  }
+
+  <article class="panel">
+    <header>
+      <hgroup>
+        <h3>"{wording.office(@habit.office)}: how should its {@habit.family.label} be read?"</h3>
+        <p>"The evidence leaves {question.date_count.with_noun("date", "dates")} to you."</p>
+      </hgroup>
+      <button
+        class="ghost small"
+        aria-label="Take back: {@subject}"
+        disabled={@habit.answer is none}
+        on.click={answer(none)}
+      >
+        "Take back"
+      </button>
+    </header>
+    <div class="choices">
+      for choice in question.choices {
+        <button
+          class="plain choice"
+          data-format={choice.format}
+          aria-pressed={choice.format == @habit.answer}
+          on.click={answer(choice.format)}
+        >
+          <Preview choice={choice}/>
+        </button>
+      }
+    </div>
+    if @habit.is_disputed() {
+      <div class="dispute">
+        <p>
+          if @habit.standing().is_empty() {
+            "No one format fits all of its dates."
+          } else {
+            "Your answer goes against the evidence."
+          }
+        </p>
+        for exclusion in @habit.exclusions key exclusion.format {
+          <p><Testimony exclusion={exclusion}/></p>
+        }
+      </div>
+    }
+  </article>
+}
+
+view Preview(choice: Choice) {
+  <b>{wording.capitalized(choice.format.label)}</b>
+  for index, (text, date) in choice.conversions.first_items(examples_shown) key index {
+    <span class="example"><Conversion text={text} date={date}/></span>
+  }
+  <small class="total">"Converts {choice.conversions.size.with_noun("date", "dates")}."</small>
+  if choice.gap is some(gap) {
+    <small class="gap">
+      "{work.heading(gap.hint.earlier)} to {work.heading(gap.hint.later)} would typically take "
+      <strong>{gap.days.with_noun("day", "days")}</strong>"."
+    </small>
+  }
+}
