@@ -3,6 +3,7 @@ import widgets/shortcuts
 import widgets/toasts
 import widgets/tooltips
 import ./views/asking { Questions }
+import ./views/case_list { CaseList }
 import ./views/describe { Describe }
 import ./views/evidence { Evidence }
 import ./views/result { Result }
@@ -60,6 +61,7 @@ view Workspace() {
       summary="Answer for a whole office, or a date at a time. Anything that you skip stays open."
     >
       <Questions/>
+      <CaseList/>
     </Step>
     <Step
       id="table"

@@ -2,6 +2,7 @@
 import json { Json }
 import storage
 import extra/undo
+import ./report/cases { cases }
 import ./rules/guess
 import ./rules/settings { Settings }
 import ./rules/sheet { Sheet, read }
@@ -27,6 +28,8 @@ pub live headings = List.filled_by(@table.width(), column => {
   name = if @told.has_headings { @table.cell(0, column).trim() } else { "" }
   if name.is_empty() { "Column {column + 1}" } else { "{name}" }
 })
+
+pub live open_cases = cases(@findings, @told, @headings)
 
 pub fn heading(column: Size) -> Text { @headings.get(column) else "" }
 

@@ -81,3 +81,9 @@ pub fn Settings.answer_format(edit self, office: Str, family: Family, answer: Fo
   @formats.retain(it => it.office != office or it.format.family != family)
   if answer is some(format) { @formats.push(FormatAnswer { office, format }) }
 }
+
+pub fn Settings.answer_date(edit self, place: Place, answer: Date?) {
+  if @date_for(place) == answer { return }
+  @dates.retain(it => it.place != place)
+  if answer is some(date) { @dates.push(DateAnswer { place, date }) }
+}

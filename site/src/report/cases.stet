@@ -1,0 +1,88 @@
+// The list of open cases: each date that a person should look at.
+import fields
+import time { Date }
+import ../rules/cell
+import ../rules/entry { Place }
+import ../rules/hints
+import ../rules/settings { Settings }
+import ../rules/untangle { Findings }
+import ../rules/verdict { Verdict }
+import ./wording
+
+// A date that's `odd` was converted, but goes against the years or a hint. One that's `chosen`
+// stays in the list, so that the next case doesn't slide under the pointer and take a second click.
+pub type Status = open | rejected | odd | chosen
+
+pub data Case {
+  place: Place,
+  row: Int,
+  column: Text,
+  office: Text,
+  written: Text,
+  status: Status,
+  why: Text,
+  choices: List<Date>,
+}
+
+pub Case is fields.Fields
+
+pub fn cases(findings: Findings, settings: Settings, headings: [Text]) -> List<Case> {
+  findings.verdicts.filter_map(verdict => {
+    (status, why) = try concern(verdict, findings, settings, headings)
+    entry = verdict.entry
+    Case {
+      place: entry.place,
+      row: entry.place.row + 1,
+      column: headings[entry.place.column],
+      office: wording.office(entry.office),
+      written: cell.unmarked(entry.text),
+      status,
+      why,
+      choices: if verdict.outcome.date() is some(date) {
+        with_date(verdict.choices(), date)
+      } else {
+        verdict.choices()
+      },
+    }
+  })
+}
+
+fn with_date(take dates: List<Date>, date: Date) -> List<Date> {
+  if not dates.has(date) { dates.push(date) }
+  dates
+}
+
+fn concern(
+  verdict: Verdict,
+  findings: Findings,
+  settings: Settings,
+  headings: [Text],
+) -> (Status, Text)? {
+  entry = verdict.entry
+  date = match verdict.outcome {
+    :open => return (Status.open, wording.why_open(verdict))
+    :rejected => return (Status.rejected, wording.why_rejected(entry, headings))
+    :settled(converted) | :chosen(converted) => converted
+  }
+
+  if settings.years is some(years) and not years.has(date.year) {
+    (Status.odd, "{date.year} is outside the sheet's years")
+  } else if column_overtaken(entry.place, date, findings, settings) is some(column) {
+    (Status.odd, "It's before the {headings[column]} date")
+  } else if entry.answer.date is not none {
+    (Status.chosen, "You chose this date")
+  } else {
+    none
+  }
+}
+
+// A column that should come before this place, but has a later date.
+fn column_overtaken(place: Place, date: Date, findings: Findings, settings: Settings) -> Size? {
+  for hint in hints.with_implied(settings.hints) {
+    if hint.later != place.column { continue }
+    other = findings.verdict_at(Place { row: place.row, column: hint.earlier }) else continue
+    if other.outcome.date() is some(earlier) and earlier > date { return hint.earlier }
+  }
+
+  none
+}
