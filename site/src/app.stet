@@ -6,6 +6,7 @@ import ./views/asking { Questions }
 import ./views/case_list { CaseList }
 import ./views/describe { Describe }
 import ./views/evidence { Evidence }
+import ./views/inspector { Inspector }
 import ./views/result { Result }
 import ./views/start { Start }
 import ./views/top_bar { TopBar }
@@ -70,6 +71,7 @@ view Workspace() {
     >
       <Result/>
     </Step>
+    <Inspector/>
   </main>
 }
 

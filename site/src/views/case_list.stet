@@ -4,6 +4,7 @@ import extra/data_table { column }
 import ../report/cases { Case, Status }
 import ../report/wording
 import ../work
+import ./inspector { inspect }
 
 table tone(status: Status) -> Literal {
   :open or :odd => "warning"
@@ -60,5 +61,12 @@ view Choices(case: Case) {
         {wording.date(date)}
       </button>
     }
+    <button
+      class="small ghost"
+      aria-label="Look into row {case.row}, {case.column}"
+      on.click={inspect(case.place)}
+    >
+      if case.status == :rejected { "Mend…" } else { "More…" }
+    </button>
   </div>
 }
