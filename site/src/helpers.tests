@@ -8,7 +8,7 @@ pub fn open_sample() -> BrowserTab {
 
 pub fn open_sheet(text: Str) -> BrowserTab {
   tab = open_tab("/")
-  tab.type("Paste your sheet", text)
+  tab.paste("Paste your sheet", text)
   tab.click("Untangle")
   tab
 }

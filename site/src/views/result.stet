@@ -1,9 +1,10 @@
 // The table as it will leave, with each date beside what was written.
 import fields
-import extra/data_table { DataTable }
+import extra/data_table
 import ../rules/entry { Place }
 import ../work
 import ./date_cell { DateCell }
+import ./takeaway { Takeaway }
 
 // A sheet's columns aren't known in advance, so the table searches `words`, which has all of them.
 data Line { row: Size, words: Text }
@@ -34,8 +35,15 @@ pub view Result() {
   live lines = lines_of(work.findings.rows, work.told.first_row())
   live table = data_table.table(@lines, line => "{line.row}", @columns)
 
-  <div class="panel">
-    <DataTable table={@table} label="Your table" empty="The sheet has no rows under its headings.">
+  <div class="panel stack">
+    <div class="row">
+      <Takeaway/><div class="end"><data_table.Search table={@table} label="Search the table"/></div>
+    </div>
+    <data_table.Table
+      table={@table}
+      label="Your table"
+      empty="The sheet has no rows under its headings."
+    >
       view cell(line, field) {
         if field.to_int() is some(column) {
           <DateCell place={Place { row: line.row - 1, column }}/>
@@ -43,6 +51,7 @@ pub view Result() {
           <span class="muted">"{line.row}"</span>
         }
       }
-    </DataTable>
+    </data_table.Table>
+    <data_table.Footer table={@table}/>
   </div>
 }

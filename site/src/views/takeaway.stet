@@ -1,0 +1,62 @@
+// The buttons that copy and download the table and its open cases.
+import browser
+import icons { Icon }
+import widgets/toasts
+import ../report/exports
+import ../rules/sheet { Separator }
+import ../work
+
+table Export | noun: Str        | file_name: Str {
+  rows       | "the table"      | "untangled"
+  cases      | "the open cases" | "open-cases"
+}
+
+pub view Takeaway() {
+  live open_count = exports.unresolved(work.open_cases).size
+  live row_count = work.table.rows.size - work.told.first_row()
+
+  <div class="takeaway">
+    <Offer what={:rows} size={@row_count.with_noun("row", "rows")}/>
+    if @open_count > 0 {
+      <Offer what={:cases} size={@open_count.with_noun("case", "cases")}/>
+    }
+  </div>
+}
+
+view Offer(what: Export, size: Str) {
+  <div class="row">
+    <button class.primary={what == :rows} on.click={copy_out(what)}>
+      <Icon name={icons.clipboard}/>"Copy {what.noun}"
+    </button>
+    <button aria-label="Download {what.noun}" on.click={download(what)}>
+      <Icon name={icons.download}/>"Download"
+    </button>
+    <small class="muted">{size}</small>
+  </div>
+}
+
+fn text_of(what: Export, separator: Separator) -> Text {
+  match what {
+    :rows => sheet.write(work.findings.rows, separator)
+    :cases => exports.cases_text(work.open_cases, separator)
+  }
+}
+
+// A spreadsheet splits what's pasted at tabs, whatever the sheet came with.
+action copy_out(what: Export) {
+  queue if running
+
+  if await Clipboard.write(text_of(what, :tab)) {
+    toasts.show("Copied {what.noun}, ready to paste into a spreadsheet.", kind: :success)
+  } else {
+    toasts.show("This browser wouldn't copy it. Try Download.", kind: :error)
+  }
+}
+
+// Excel needs the byte-order mark to read the file as UTF-8.
+fn download(what: Export) {
+  separator = work.table.separator
+  Files.download(
+    File(["\u{feff}{text_of(what, separator)}"], "{what.file_name}.{separator.extension}")
+  )
+}
