@@ -1,0 +1,125 @@
+#!/usr/bin/env node
+// Puts a large sheet through the built page in Chromium, answers its one question, and checks every
+// row that comes out. It also prints how long each step took.
+import assert from "node:assert/strict";
+import { spawn, spawnSync } from "node:child_process";
+import { once } from "node:events";
+import fs from "node:fs";
+import http from "node:http";
+import os from "node:os";
+import path from "node:path";
+
+const rowCount = 20_000;
+const chromium = process.env.CHROME_PATH ?? "chromium";
+
+// Returns the sheet as its offices wrote it, and as it should leave.
+function makeSheets() {
+  const pad = (n) => String(n).padStart(2, "0");
+  const offices = Object.entries({
+    London: (m, d) => `${pad(d)}/${pad(m)}/2025`,
+    Chicago: (m, d) => `${m}/${d}/25`,
+    Osaka: (m, d) => `25/${pad(m)}/${pad(d)}`,
+    Berlin: (m, d) => `${Date.UTC(2025, m - 1, d) / 86_400_000 + 25_569}`,
+    Toronto: (m, d) => `${pad(m)}/${pad(d)}/25`,
+  });
+  let written = "Office,Ordered,Shipped\n";
+  let expected = written;
+  for (let row = 0; row < rowCount; row++) {
+    const [office, write] = offices[row % offices.length];
+    const month = (row % 12) + 1;
+    // Toronto's days never pass 12, so it has to be asked about.
+    const day = (row % (office === "Toronto" ? 11 : 23)) + 1;
+    written += `${office},${write(month, day)},${write(month, day + 1)}\n`;
+    expected += `${office},2025-${pad(month)}-${pad(day)},2025-${pad(month)}-${pad(day + 1)}\n`;
+  }
+  return { written, expected };
+}
+
+// This runs in the page.
+async function untangle(sheet) {
+  const times = {};
+  const pause = () => new Promise((resume) => setTimeout(resume, 10));
+  const button = async (start) => {
+    for (;; await pause()) {
+      const found = [...document.querySelectorAll("button")].find((it) => it.textContent.startsWith(start));
+      if (found) return found;
+    }
+  };
+  const timed = async (name, step) => {
+    const start = performance.now();
+    await step();
+    await pause();
+    times[name] = Math.round(performance.now() - start);
+  };
+
+  let copied;
+  navigator.clipboard.writeText = async (text) => void (copied = text);
+  await button("Untangle");
+  await timed("Open", async () => {
+    const dataTransfer = new DataTransfer();
+    dataTransfer.items.add(new File([sheet], "large.csv"));
+    document.querySelector(".drop-zone").dispatchEvent(new DragEvent("drop", { dataTransfer, bubbles: true }));
+    await button("New sheet");
+  });
+  for (const name of ["Use 2025", "Month first", "Weekdays", "Copy the table"]) {
+    await timed(name, async () => (await button(name)).click());
+  }
+  return { copied, times };
+}
+
+async function serve(folder) {
+  const types = { ".html": "text/html", ".js": "text/javascript", ".mjs": "text/javascript" };
+  const server = http.createServer((request, response) => {
+    const file = path.join(folder, request.url === "/" ? "index.html" : request.url);
+    if (!fs.existsSync(file)) return response.writeHead(404).end();
+    response.writeHead(200, { "content-type": types[path.extname(file)] ?? "text/plain" });
+    response.end(fs.readFileSync(file));
+  });
+  await once(server.listen(0, "127.0.0.1").unref(), "listening");
+  return `http://127.0.0.1:${server.address().port}/`;
+}
+
+// Returns a function that sends one DevTools command over the browser's pipes.
+function connect(browser) {
+  const waiting = new Map();
+  let unread = "";
+  browser.stdio[4].setEncoding("utf8").on("data", (chunk) => {
+    const messages = (unread + chunk).split("\0");
+    unread = messages.pop();
+    for (const { id, result, error } of messages.map((text) => JSON.parse(text))) {
+      waiting.get(id)?.(result ?? { exceptionDetails: error });
+    }
+  });
+  return (method, params, sessionId) =>
+    new Promise((resolve) => {
+      const id = waiting.size + 1;
+      waiting.set(id, resolve);
+      browser.stdio[3].write(`${JSON.stringify({ id, method, params, sessionId })}\0`);
+    });
+}
+
+if (spawnSync(chromium, ["--version"]).error) {
+  fs.writeFileSync(process.env.SKIP_FILE, "Chromium wasn't found.");
+  process.exit(0);
+}
+
+const profile = fs.mkdtempSync(path.join(os.tmpdir(), "untangler-"));
+const flags = ["--headless", "--no-sandbox", "--remote-debugging-pipe", `--user-data-dir=${profile}`];
+const browser = spawn(chromium, flags, { stdio: ["ignore", "ignore", "ignore", "pipe", "pipe"], timeout: 180_000 });
+const send = connect(browser);
+try {
+  const { targetId } = await send("Target.createTarget", { url: "about:blank" });
+  const { sessionId } = await send("Target.attachToTarget", { targetId, flatten: true });
+  await send("Page.navigate", { url: await serve(process.env.SITE) }, sessionId);
+
+  const { written, expected } = makeSheets();
+  const expression = `(${untangle})(${JSON.stringify(written)})`;
+  const reply = await send("Runtime.evaluate", { expression, awaitPromise: true, returnByValue: true }, sessionId);
+  assert.equal(reply.exceptionDetails, undefined);
+  assert.equal(reply.result.value.copied, expected.replaceAll(",", "\t"));
+  console.log(`${rowCount} rows came out right. Times in ms:`, reply.result.value.times);
+} finally {
+  send("Browser.close");
+  await once(browser, "exit");
+  fs.rmSync(profile, { recursive: true, force: true, maxRetries: 10 });
+}
