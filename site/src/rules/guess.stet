@@ -42,12 +42,7 @@ fn holds_dates(rows: [List<Text>], column: Size, heading: Str) -> Bool {
     and (mentions(heading, date_words) or not dates.all(text => is_bare_number(text)))
 }
 
-// A small number could be a day count, but it would be one from before 1928.
-fn looks_like_date(text: Str) -> Bool {
-  if cell.is_finished(text) { return true }
-  written = cell.parse(text) else return false
-  not (written.shape is :day_count(days) and days < 10_000)
-}
+fn looks_like_date(text: Str) -> Bool { cell.is_finished(text) or cell.parse(text) is not none }
 
 fn is_bare_number(text: Str) -> Bool { text.trim().replace(",", ".").to_float() is not none }
 

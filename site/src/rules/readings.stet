@@ -2,7 +2,7 @@
 // thirteenth month.
 import time { Date }
 import ./formats { Format }
-import ./written { DayCount, Number, Shape }
+import ./written { Number, Shape }
 
 // `format` is none if the text means this whatever its office's format is.
 pub data Reading { format: Format?, year: Int, month: Int, day: Int }
@@ -38,7 +38,10 @@ pub fn readings_of(shape: Shape) -> List<Reading> {
     :around_name(first, month, last) => in_each_century(:day_then_name, last, month, first)
       + in_each_century(:year_then_name, first, month, last)
     :in_known_order(year, month, day) => in_each_century(none, year, month, day)
-    :day_count(days) => [counted_from_1900(days), counted_from_1904(days)]
+    :day_count(days) => [
+      counted(:from_1900, days - offset_from_1900),
+      counted(:from_1904, days - offset_from_1904),
+    ]
   }
 }
 
@@ -56,27 +59,13 @@ fn in_each_century(format: Format?, year: Number, month: Int, day: Number) -> Li
   }
 }
 
-// These are each system's count for 1 January 1970, where the library's day numbers start.
+// These are each system's count for 1 January 1970, where the library's day numbers start. Most
+// spreadsheets count from 1900, but a workbook that began on an older Mac counts from 1904.
 const offset_from_1900 = 25_569
 const offset_from_1904 = 24_107
 
-// Excel counts a 29 February 1900, which never was. So day 60 is an impossible date, and the days
-// before it are out by one.
-fn counted_from_1900(days: DayCount) -> Reading {
-  if days == 60 {
-    return Reading { format: :from_1900, year: 1900, month: 2, day: 29 }
-  }
-
-  correction = if days < 60 { 1 } else { 0 }
-  reading_for(:from_1900, Date.from_day_number(days + correction - offset_from_1900))
-}
-
-// Workbooks that began on an older Mac count from 1 January 1904.
-fn counted_from_1904(days: DayCount) -> Reading {
-  reading_for(:from_1904, Date.from_day_number(days - offset_from_1904))
-}
-
-fn reading_for(format: Format, date: Date) -> Reading {
+fn counted(format: Format, day_number: time.DayNumber) -> Reading {
+  date = Date.from_day_number(day_number)
   Reading { format, year: date.year, month: date.month, day: date.day }
 }
 

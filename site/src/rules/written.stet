@@ -19,7 +19,8 @@ pub fn Shape.has_full_year(self) -> Bool {
   }
 }
 
-pub type DayCount = Int where 1 <= it <= 99_999
+// A smaller number would be a day before mid-1927, and is far likelier to be a year or a quantity.
+pub type DayCount = Int where 10_000 <= it <= 99_999
 
 pub data Written { shape: Shape, weekday: Int? = none }
 
@@ -83,7 +84,7 @@ fn take_weekday(edit tokens: List<Token>) -> Int? {
 fn shape_of(tokens: [Token]) -> Shape? {
   match tokens {
     [:number(packed)] if packed.digits == 8 => unpack(packed.value)
-    [:number(count)] if count.digits <= 5 => :day_count(try DayCount.of(count.value))
+    [:number(count)] if count.digits == 5 => :day_count(try DayCount.of(count.value))
     [:number(first), :number(second), :number(third)] if second.digits <= 2 => {
       if first.digits == 4 { return :in_known_order(first, second.value, third) }
       if first.digits <= 2 { :numbers(first, second, third) } else { none }

@@ -42,6 +42,8 @@ test "other text isn't a date" {
     "1/2/3/4",
     "3 jui 2026",
     "0",
+    "2026",
+    "Mar 9",
     "-46115",
     "123456",
     "12345678",
