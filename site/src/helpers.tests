@@ -13,6 +13,12 @@ pub fn open_sheet(text: Str) -> BrowserTab {
   tab
 }
 
+pub fn open_one_office(text: Str) -> BrowserTab {
+  tab = open_sheet(text)
+  tab.type("Office column", "None: it's all one office")
+  tab
+}
+
 // The four counts in the top bar.
 pub fn tally(tab: BrowserTab) -> Text { tab.texts(css(".counts > span")).join(", ") }
 

@@ -6,7 +6,7 @@ import ./rules/settings { Settings }
 pub const text: Str = embed "sample.csv"
 
 pub const told = Settings {
-  office_column: 1,
+  offices: :named_in(1),
   date_columns: [3, 4],
   years: Years { first: 2025, last: 2026 },
   hints: [Hint { earlier: 3, later: 4 }],

@@ -58,9 +58,8 @@ fn gap(format: Format, hint: Hint, rows: [Size], findings: Findings) -> Gap? {
   Gap { hint, days: try gaps.sorted().get(gaps.size / 2) }
 }
 
-// How many open dates have a two-digit year, or are day counts.
 pub fn waiting_for_years(findings: Findings) -> Int {
-  findings.verdicts.count(it => it.outcome == :open and not it.entry.has_full_year)
+  findings.verdicts.count(it => it.outcome == :open and it.entry.awaits_years)
 }
 
 // The range of the years that are written in full, to offer as the range of the whole sheet.

@@ -16,6 +16,7 @@ pub fn Years.label(self) -> Text {
 pub fn apply(edit entry: Entry, years: Years?) {
   // A year that's written in full is believed, even if the user didn't expect it.
   limit: Years? = if entry.has_full_year { none } else { years }
+  entry.awaits_years = not entry.has_full_year and years is none
   weekday = entry.weekday
   entry.strike(reading => objection(reading, limit, weekday))
 }

@@ -45,6 +45,8 @@ pub type Entry {
   pub readonly survivors: List<Reading>,
   pub readonly struck: List<Struck> = [],
   pub answer: Answer = Answer {},
+  // Whether its year isn't written in full, and the user hasn't said which years to expect.
+  pub awaits_years: Bool = false,
   // Whether the clues from this office contradict each other.
   pub is_disputed: Bool = false,
 }

@@ -24,7 +24,7 @@ data Sale {
 }
 
 const weekday_names = ["Mon", "Tue", "Wed", "Thu", "Fri", "Sat", "Sun"]
-const bare = Settings { office_column: 0, date_columns: [1, 2] }
+const bare = Settings { offices: :named_in(0), date_columns: [1, 2] }
 
 fn told(knows_years: Bool, knows_order: Bool) -> Settings {
   var settings = bare
@@ -89,7 +89,8 @@ test "a date is converted to the truth, or left open with the truth among its ch
   for verdict in findings.verdicts {
     truth = sales[verdict.entry.place.row - 1].dates()[verdict.entry.place.column - 1]
     if verdict.outcome == :open {
-      expect verdict.choices().has(truth) and verdict.choices().size > 1
+      awaits_years = not knows_years and not verdict.entry.text.contains("{truth.year}")
+      expect verdict.choices().has(truth) and (verdict.choices().size > 1 or awaits_years)
     } else {
       expect verdict.outcome == :settled(truth)
     }

@@ -5,11 +5,8 @@ import ./cell
 import ./settings { Settings }
 import ./sheet { Sheet }
 
-const office_words = [
-  "office", "branch", "site", "location", "region", "country", "team", "source", "buro", "bureau",
-  "filiale", "oficina", "standort",
-]
-
+// A heading such as Country is left out, since it may well say where an order went.
+const office_words = ["office", "branch", "buro", "bureau", "filiale", "oficina"]
 const date_words = ["date", "datum", "fecha", "due", "ordered", "shipped", "delivered", "created"]
 const cells_sampled = 200
 
@@ -20,8 +17,8 @@ pub fn settings_for(sheet: Sheet) -> Settings {
     heading = if has_headings { text_search.fold(sheet.cell(0, column)) } else { "" }
     if holds_dates(sheet.rows[settings.first_row()..], column, heading) {
       settings.date_columns.push(column)
-    } else if settings.office_column is none and mentions(heading, office_words) {
-      settings.office_column = column
+    } else if settings.offices == :unknown and mentions(heading, office_words) {
+      settings.offices = :named_in(column)
     }
   }
 

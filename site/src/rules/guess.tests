@@ -2,7 +2,7 @@ fn guessed(text: Str) -> Settings { settings_for(sheet.read(text)) }
 
 test "the office and the dates are found, and ids and amounts are left out" {
   text = "Id,Website,Sales office,When,Total\n46001,a.example,Leeds,3/4/26,12\n46002,b.example,York,46115,45000.5"
-  expect guessed(text) == Settings { office_column: 2, date_columns: [3] }
+  expect guessed(text) == Settings { offices: :named_in(2), date_columns: [3] }
 }
 
 test "bare numbers are dates only under a heading that says so" {

@@ -7,12 +7,15 @@ import ./formats { Family, Format }
 import ./hints { Hint }
 import ./sheet { Sheet }
 
+// Until the user says who wrote what, no row is evidence for another.
+pub type Offices = unknown | just_one | named_in(column: Size)
+
 pub data FormatAnswer { office: Text, format: Format }
 pub data DateAnswer { place: Place, date: Date }
 
 pub data Settings {
   has_headings: Bool = true,
-  office_column: Size? = none,
+  offices: Offices = :unknown,
   date_columns: List<Size> = [],
   years: Years? = none,
   hints: List<Hint> = [],
@@ -26,7 +29,7 @@ pub Settings is Json
 
 pub fn Settings.fits(self, sheet: Sheet) -> Bool {
   @date_columns.all(column => column < sheet.width())
-    and not (@office_column is some(office) and office >= sheet.width())
+    and not (@offices is :named_in(office_column) and office_column >= sheet.width())
 }
 
 pub fn Settings.first_row(self) -> Size {
@@ -49,9 +52,9 @@ pub fn Settings.date_for(self, place: Place) -> Date? {
 }
 
 // What was said about the old offices doesn't carry over, even to one that has the same name.
-pub fn Settings.set_office_column(edit self, column: Size?) {
-  if column == @office_column { return }
-  (@office_column, @mixed_offices, @formats) = (column, [], [])
+pub fn Settings.set_offices(edit self, offices: Offices) {
+  if offices == @offices { return }
+  (@offices, @mixed_offices, @formats) = (offices, [], [])
 }
 
 pub fn Settings.set_date_column(edit self, column: Size, has_dates: Bool) {

@@ -6,11 +6,9 @@ import ./entry { Answer, Entry, Place }
 import ./formats { Family }
 import ./habits { Habit }
 import ./hints
-import ./settings { Settings }
+import ./settings { Offices, Settings }
 import ./sheet { Sheet }
 import ./verdict { Verdict }
-
-pub const whole_sheet = "The whole sheet"
 
 pub data Findings {
   habits: List<Habit>,
@@ -93,7 +91,7 @@ fn judged_by_row(sheet: Sheet, settings: Settings) -> List<Entry> {
   claim every entry in result { is_from(entry, sheet, settings) }
 
   all_hints = hints.with_implied(settings.hints)
-  offices = office_names(sheet, settings.office_column)
+  offices = office_names(sheet, settings.offices)
   var entries = List<Entry>()
   for row in settings.first_row()..sheet.rows.size {
     var dates = judged_by_cell(sheet, row, offices[row], settings)
@@ -136,8 +134,13 @@ fn judged_by_office(take entry: Entry, habits: Map<(Text, Family), Habit>) -> Ve
 }
 
 // Each row's office. "LEEDS " is the same office as "Leeds", and goes by the spelling seen first.
-fn office_names(sheet: Sheet, office_column: Size?) -> List<Text> {
-  column = office_column else return List.filled(sheet.rows.size, "{whole_sheet}")
+fn office_names(sheet: Sheet, offices: Offices) -> List<Text> {
+  column = match offices {
+    :unknown => return List.filled(sheet.rows.size, "")
+    :just_one => return List.filled(sheet.rows.size, "The whole sheet")
+    :named_in(named) => named
+  }
+
   var spellings = Map<Text, Text>(), names = List<Text>()
   for row in sheet.rows {
     names.push(spellings.get_or_insert(unicode.name_key(row[column]), unicode.trim(row[column])))

@@ -3,7 +3,7 @@ import ./clues { Years }
 import ./hints { Hint }
 import ./settings { DateAnswer, FormatAnswer }
 
-const plain = Settings { has_headings: false, office_column: 0, date_columns: [1, 2] }
+const plain = Settings { has_headings: false, offices: :named_in(0), date_columns: [1, 2] }
 const hinted = Settings { ..plain, hints: [Hint { earlier: 1, later: 2 }] }
 
 // Takes and returns a table whose rows are separated by " | ".
@@ -32,8 +32,10 @@ test "rows with no office are no evidence for each other" {
   expect run(",13/04/2026 | ,03/04/2026") == ",2026-04-13 | ,[open] 03/04/2026"
 }
 
-test "without an office column, the sheet is one office" {
-  expect run("A,13/04/2026 | B,03/04/2026", settings: Settings { ..plain, office_column: none })
+test "a sheet is one office only if the user says so" {
+  expect run("A,13/04/2026 | B,03/04/2026", settings: Settings { ..plain, offices: :unknown })
+    == "A,2026-04-13 | B,[open] 03/04/2026"
+  expect run("A,13/04/2026 | B,03/04/2026", settings: Settings { ..plain, offices: :just_one })
     == "A,2026-04-13 | B,2026-04-03"
 }
 
@@ -57,6 +59,13 @@ test "a clue that contradicts its office doesn't settle even its own date" {
 test "31 April is rejected in a day-first office, and isn't read as 2031" {
   wide = Settings { ..plain, years: Years { first: 2000, last: 2040 } }
   expect run("A,13/04/2026 | A,31/04/26", settings: wide) == "A,2026-04-13 | A,[rejected] 31/04/26"
+}
+
+test "without the years, a mistake can't choose a century or where days are counted from" {
+  // 13 April was a Tuesday in 1926, and 46115 is after 1 May 2026 only if it's counted from 1904.
+  expect run("A,Tue Apr 13 26") == "A,[open] Tue Apr 13 26"
+  expect run("A,May 13 26,1 May 2026", settings: hinted) == "A,[open] May 13 26,2026-05-01"
+  expect run("A,1 May 2026,46115", settings: hinted) == "A,2026-05-01,[open] 46115"
 }
 
 test "evidence that comes later doesn't overrule an answer" {

@@ -35,6 +35,9 @@ pub fn Verdict.new(take entry: Entry) -> Verdict {
 fn decide(entry: Entry) -> Outcome {
   if entry.answer.date is some(date) { return :chosen(date) }
   if entry.survivors.all(reading => reading.date() is none) { return :rejected }
+
+  // Left to choose a century, one wrong weekday or one backward row would send a date to 1926.
+  if entry.awaits_years and entry.family != :counts { return :open }
   if not needs_confirming(entry) and only_date(entry.survivors) is some(date) {
     return :settled(date)
   }
@@ -47,6 +50,7 @@ fn decide(entry: Entry) -> Outcome {
 // isn't enough to get rid of a reading that's on the calendar.
 fn needs_confirming(entry: Entry) -> Bool {
   cell.is_marked(entry.text)
+    or entry.awaits_years
     or (entry.is_disputed and entry.struck.any(it => it.reading.date() is not none))
 }
 
@@ -57,7 +61,8 @@ fn only_date(all: [Reading]) -> Date? {
 
 // Caution mustn't turn into asking about everything.
 pub proof fn a_clear_date_is_converted(entry: Entry, date: Date) {
-  require entry.answer == Answer {} and not entry.is_disputed and not cell.is_marked(entry.text)
+  require entry.answer == Answer {} and not cell.is_marked(entry.text)
+  require not entry.is_disputed and not entry.awaits_years
   require entry.survivors.size > 0 and every reading in entry.survivors { means(reading, date) }
   claim Verdict(entry).outcome == :settled(date)
 }

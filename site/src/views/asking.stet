@@ -10,16 +10,18 @@ const examples_shown = 3
 pub view Questions() {
   var shown = first_batch
   live all = questions.questions(work.findings, work.told.hints)
-  live waiting = if work.told.years is none {
-    questions.waiting_for_years(work.findings)
-  } else {
-    0
-  }
+  live waiting = questions.waiting_for_years(work.findings)
 
+  if work.told.offices == :unknown and work.findings.verdicts.any(it => it.outcome == :open) {
+    <div class="alert warning offices">
+      <span>"Each date is judged alone until you say which column names the office."</span>
+      <button on.click={Window.focus("office-column")}>"Choose the column"</button>
+    </div>
+  }
   if @waiting > 0 {
     <div class="alert warning years">
       <span>
-        "A two-digit year or a day count can't be placed until you say which years the sheet covers. That holds up {@waiting.with_noun("date", "dates")}."
+        "The evidence can't place a two-digit year or a day count until you say which years the sheet covers. That holds up {@waiting.with_noun("date", "dates")}."
       </span>
       <button on.click={Window.focus("first-year")}>"Give the years"</button>
     </div>

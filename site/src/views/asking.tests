@@ -1,5 +1,5 @@
 import test_tabs { css }
-import ../helpers { dates, open_sample, open_sheet, tally }
+import ../helpers { open_one_office, dates, open_sample, open_sheet, tally }
 
 with test_tabs
 
@@ -49,7 +49,7 @@ test "an answer doesn't follow a name into another office column" {
 }
 
 test "the page says when later evidence goes against an answer" {
-  tab = open_sheet("Ordered,Shipped\n09/02/2026,03/03/2026")
+  tab = open_one_office("Ordered,Shipped\n09/02/2026,03/03/2026")
   tab.click(choice("month_first"))
   tab.type("Add a hint", "Ordered before Shipped")
   expect tab.is_visible("Your answer goes against the evidence.")

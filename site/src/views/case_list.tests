@@ -1,5 +1,5 @@
 import test_tabs { BrowserTab, css }
-import ../helpers { dates, open_sample, open_sheet, tally }
+import ../helpers { open_one_office, dates, open_sample, open_sheet, tally }
 
 with test_tabs
 
@@ -43,7 +43,7 @@ test "a converted date that goes against a hint or the years is listed as odd" {
 }
 
 test "an office whose clues disagree says so" {
-  tab = open_sheet("Due\n13/04/2026\n04/13/2026\n03/04/2026")
+  tab = open_one_office("Due\n13/04/2026\n04/13/2026\n03/04/2026")
   expect whys(tab) == ["The office's clues disagree"]
   expect tab.is_visible("No one format fits all of its dates.")
 }

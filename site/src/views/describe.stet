@@ -4,6 +4,7 @@ import time
 import ../report/questions
 import ../rules/clues { Year, Years }
 import ../rules/hints { Hint }
+import ../rules/settings { Offices }
 import ../work
 
 pub view Describe() {
@@ -15,18 +16,31 @@ pub view Describe() {
   </div>
 }
 
+fn offices_for(option: Str) -> Offices {
+  if option.to_int() is some(column) { return :named_in(column) }
+  if option == "one" { :just_one } else { :unknown }
+}
+
 view OfficeColumn() {
+  live selected = match work.told.offices {
+    :unknown => ""
+    :just_one => "one"
+    :named_in(column) => "{column}"
+  }
+
   <div class="part">
     <h3>"Which column names the office?"</h3>
     <select
+      id="office-column"
       aria-label="Office column"
-      value={work.told.office_column}
-      on.change={work.change(it => it.set_office_column(value))}
+      value={@selected}
+      on.change={work.change(it => it.set_offices(offices_for(value)))}
     >
-      <option value="">"None: it's all one office"</option>
+      <option value="">"Choose a column…"</option>
       for column, heading in work.headings key column {
         if not work.told.date_columns.has(column) { <option value="{column}">{heading}</option> }
       }
+      <option value="one">"None: it's all one office"</option>
     </select>
     <label>
       <input
@@ -44,7 +58,7 @@ view DateColumns() {
     <h3>"Which columns hold dates?"</h3>
     <div class="chips">
       for column, heading in work.headings key column {
-        if column == work.told.office_column { continue }
+        if work.told.offices == :named_in(column) { continue }
         <label class="chip">
           <input
             type="checkbox"

@@ -5,7 +5,11 @@ with test_tabs
 
 test "the office column decides whose evidence is shared" {
   tab = open_sheet("Who,Due\nAnn,13/04/2026\nBob,03/04/2026")
+  expect dates(tab) == ["2026-04-13", "[open] 03/04/2026"]
+  tab.click("Choose the column")
+  expect tab.is_focused("Office column")
   tab.type("Office column", "Who")
+  expect not tab.is_visible("Choose the column")
   expect dates(tab) == ["2026-04-13", "[open] 03/04/2026"]
   tab.type("Office column", "None: it's all one office")
   expect dates(tab) == ["2026-04-13", "2026-04-03"]

@@ -1,5 +1,5 @@
 import test_tabs { BrowserTab, css }
-import ../helpers { open_sample, open_sheet }
+import ../helpers { open_one_office, open_sample, open_sheet }
 
 with test_tabs
 
@@ -41,7 +41,7 @@ test "each stage names the row that ruled a format out" {
 }
 
 test "a stage says when it has nothing to go on, or can't use what it has" {
-  tab = open_sheet("Due\n13/04/2026\n04/13/2026")
+  tab = open_one_office("Due\n13/04/2026\n04/13/2026")
   expect tab.texts(css(".report .badge.danger"))
     == ["Disputed, so not used", "Disputed, so not used"]
   expect reasons(tab, "Hints") == [] and tab.is_visible("You haven't given any hints.")

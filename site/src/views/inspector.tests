@@ -1,10 +1,10 @@
 import test_tabs { css }
-import ../helpers { dates, open_sheet }
+import ../helpers { open_one_office, dates, open_sheet }
 
 with test_tabs
 
 test "a date shows what became of each reading, and the user can overrule that" {
-  tab = open_sheet("Due\n13/04/2026\n03/04/2026")
+  tab = open_one_office("Due\n13/04/2026\n03/04/2026")
   tab.click("2026-04-03")
   expect tab.is_visible("Settled as Friday 3 Apr 2026.")
   expect tab.texts(css("dialog li b")) == ["3 Apr 2026", "4 Mar 2026"]

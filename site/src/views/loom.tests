@@ -1,5 +1,5 @@
 import test_tabs { BrowserTab, css }
-import ../helpers { dates, open_sample, open_sheet }
+import ../helpers { open_one_office, dates, open_sample, open_sheet }
 
 with test_tabs
 
@@ -21,13 +21,13 @@ test "each office's threads are cut at the stage that ruled them out" {
 }
 
 test "the surviving thread runs straight to the end, and a cut one stops in its stage" {
-  tab = open_sheet("Due\n13/04/2026")
+  tab = open_one_office("Due\n13/04/2026")
   expect end_of_thread(tab, "day_first") == "100.00,50.0"
   expect end_of_thread(tab, "month_first") == "20.00,17.0"
 }
 
 test "clues that disagree cut nothing" {
-  tab = open_sheet("Due\n13/04/2026\n04/13/2026")
+  tab = open_one_office("Due\n13/04/2026\n04/13/2026")
   expect tab.texts(css(".loom .outcome b")) == ["Clues disagree"] and tab.count(css(".cut")) == 0
   expect end_of_thread(tab, "month_first").starts_with("100.00,")
 }
