@@ -16,13 +16,13 @@
   --rejected: light-dark(#b42318, #ff8d80);
 }
 
-html { background: var(--paper); scroll-padding-top: 5rem }
+html { background: var(--paper); scroll-padding-top: 7rem }
 h2 { font-family: var(--font-heading) }
 
 /* Anything that shows an outcome or a format takes its color from --tone. */
 [data-outcome="settled"] { --tone: var(--settled) }
 [data-outcome="chosen"] { --tone: var(--chosen) }
-[data-outcome="open"] { --tone: var(--open) }
+[data-outcome="open"], [data-outcome="odd"] { --tone: var(--open) }
 [data-outcome="rejected"] { --tone: var(--rejected) }
 [data-format^="day"] { --tone: light-dark(#0b7f76, #4fd1c0) }
 [data-format^="month"] { --tone: light-dark(#c2366f, #f58bb0) }
@@ -36,6 +36,8 @@ h2 { font-family: var(--font-heading) }
   border-radius: 14px;
   padding: 1.25rem;
 }
+
+.panel tr:not(:hover) { --row-background: var(--panel) }
 
 .written {
   font-family: var(--font-date);

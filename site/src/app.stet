@@ -49,25 +49,29 @@ view Workspace() {
     >
       <Describe/>
     </Step>
-    <Step
-      id="evidence"
-      title="Follow the evidence"
-      summary="Each thread is a format that an office might be using. Choose a stage to see which it cut, and why."
-    >
-      <Evidence/>
-    </Step>
-    <Step
-      id="questions"
-      title="Decide what's left"
-      summary="Answer for a whole office, or a date at a time. Anything that you skip stays open."
-    >
-      <Questions/>
-      <CaseList/>
-    </Step>
+    if work.findings.verdicts.is_empty() {
+      <p class="alert warning">"No dates have been found. Tick the columns that hold them."</p>
+    } else {
+      <Step
+        id="evidence"
+        title="Follow the evidence"
+        summary="Each thread is a format that an office might be using. Choose a stage to see which it cut, and why."
+      >
+        <Evidence/>
+      </Step>
+      <Step
+        id="questions"
+        title="Decide what's left"
+        summary="Answer for a whole office, or a date at a time. Anything that you skip stays open."
+      >
+        <Questions/>
+        <CaseList/>
+      </Step>
+    }
     <Step
       id="table"
       title="Take the table"
-      summary="Dates leave as year-month-day. Any that are open or rejected keep their text behind a mark, so that no spreadsheet guesses at them."
+      summary="Dates leave as year-month-day. The rest keep their text behind a mark, so that no spreadsheet guesses at them. Choose any date to see why."
     >
       <Result/>
     </Step>

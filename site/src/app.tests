@@ -50,3 +50,24 @@ test "the page works when the sheet is too large to save" {
   tab.click("Try the sample")
   expect tab.is_visible("Walnut desk")
 }
+
+test "saved settings that don't fit their sheet are set aside" {
+  tab = open_sheet(two_offices)
+  saved = tab.stored(:tab, "work") else panic("nothing was saved")
+  tab.store(:tab, "work", saved.replace(`"date_columns":[1]`, `"date_columns":[9]`))
+  tab.reload()
+  expect dates(tab) == [] and tab.is_visible("York")
+}
+
+test "both screens fit a phone" {
+  tab = open_tab("/")
+  tab.resize(360, 740)
+  expect not tab.overflows_horizontally(css("html"))
+  tab.click("Try the sample")
+  expect not tab.overflows_horizontally(css("html"))
+}
+
+test "random use doesn't break the page" {
+  set_time_limit(120s)
+  open_sample().run_random_steps(80)
+}

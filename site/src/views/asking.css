@@ -6,9 +6,8 @@
 article { align-content: start; display: grid; gap: 1rem }
 header { align-items: start; display: flex; gap: 0.5rem; justify-content: space-between }
 header button { flex: none }
-header button:disabled { visibility: hidden }
 h3 { font-size: 1.02rem }
-h3, p { margin: 0 }
+h3, p { margin: 0; max-width: none }
 
 .choices { display: grid; gap: 0.75rem; grid-template-columns: repeat(auto-fit, minmax(13rem, 1fr)) }
 
@@ -31,7 +30,7 @@ h3, p { margin: 0 }
 .choice[aria-pressed="true"] b::after { content: " ✓" / "" }
 .choice b { color: var(--tone); font-size: 1.1rem; margin-bottom: 0.2rem }
 .choice small { color: var(--muted-foreground) }
-.choice strong { color: var(--foreground) }
+.choice strong { color: var(--foreground); white-space: nowrap }
 .total { margin-top: 0.4rem }
 
 .dispute { display: grid; font-size: 0.9rem; gap: 0.3rem }

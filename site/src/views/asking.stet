@@ -46,7 +46,7 @@ view QuestionCard(question: Question) {
   <article class="panel">
     <header>
       <hgroup>
-        <h3>"{wording.office(@habit.office)}: how should its {@habit.family.label} be read?"</h3>
+        <h3>"{wording.office(@habit.office)}: which way do these read?"</h3>
         <p>"The evidence leaves {question.date_count.with_noun("date", "dates")} to you."</p>
       </hgroup>
       <button

@@ -1,16 +1,11 @@
 // The open cases, where dates are chosen one at a time.
 import icons { Icon }
 import extra/data_table { column }
-import ../report/cases { Case, Status }
+import ../report/cases { Case }
 import ../report/wording
 import ../work
 import ./inspector { inspect }
-
-table tone(status: Status) -> Literal {
-  :open or :odd => "warning"
-  :rejected     => "danger"
-  :chosen       => "success"
-}
+import ./parts { RowNumber }
 
 pub view CaseList() {
   live columns = [
@@ -36,8 +31,9 @@ pub view CaseList() {
     <data_table.Table table={@table} label="Open cases">
       view cell(case, field) {
         match field {
+          "row" => <RowNumber number={case.row}/>
           "written" => <span class="written">{case.written}</span>
-          "status" => <span class="badge {tone(case.status)}">{case.status.name}</span>
+          "status" => <span class="badge" data-outcome={case.status}>{case.status.name}</span>
           "date" => <Choices case={case}/>
           else => "{@table.cell_text(case, field)}"
         }

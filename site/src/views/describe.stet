@@ -38,7 +38,9 @@ view OfficeColumn() {
     >
       <option value="">"Choose a column…"</option>
       for column, heading in work.headings key column {
-        if not work.told.date_columns.has(column) { <option value="{column}">{heading}</option> }
+        if not work.told.date_columns.has(Size(column)) {
+          <option value="{column}">{heading}</option>
+        }
       }
       <option value="one">"None: it's all one office"</option>
     </select>
@@ -62,7 +64,7 @@ view DateColumns() {
         <label class="chip">
           <input
             type="checkbox"
-            checked={work.told.date_columns.has(column)}
+            checked={work.told.date_columns.has(Size(column))}
             on.change={work.change(it => it.set_date_column(column, checked))}
           />
           {heading}

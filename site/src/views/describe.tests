@@ -17,7 +17,7 @@ test "the office column decides whose evidence is shared" {
 
 test "a column and a first row that were guessed wrong can be put right" {
   tab = open_sheet("soon\n46115")
-  expect dates(tab) == []
+  expect dates(tab) == [] and tab.has_text(css("main .alert"), "No dates have been found.")
   tab.click(role(:checkbox, "soon"))
   expect dates(tab) == ["[open] 46115"]
   tab.click("The first row has headings")

@@ -20,7 +20,7 @@ pub view Evidence() {
     >
       view label(item) {
         <span>{stages.title(item)}</span>
-        <small>"{stages.settled_count(work.findings, item).with_noun("date", "dates")}"</small>
+        <small>"{stages.settled_count(work.findings, item).with_commas()} settled"</small>
       }
     </tabs.Tabs>
     <Loom selected={@stage}/>

@@ -11,7 +11,7 @@ fn reasons(tab: BrowserTab, stage: Str) -> List<Text> {
 test "each stage counts the dates that it settled" {
   tab = open_sample()
   expect tab.texts(css("[role=tab] small"))
-    == ["5 dates", "8 dates", "12 dates", "9 dates", "7 dates", "0 dates"]
+    == ["5 settled", "8 settled", "12 settled", "9 settled", "7 settled", "0 settled"]
   expect tab.texts(css(".report li")) == [
     "03/02/2026 → 3 Feb 2026",
     "06/02/2026 → 6 Feb 2026",

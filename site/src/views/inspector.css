@@ -3,6 +3,7 @@
 header, .summary, li, form { display: flex; gap: 0.75rem; justify-content: space-between }
 header { align-items: start }
 form { align-items: end; flex-flow: row wrap; justify-content: start }
+form button { align-self: end }
 h2, p, ul, li { margin: 0 }
 h2 { font: 700 1.7rem / 1.4 var(--font-date); overflow-wrap: anywhere }
 

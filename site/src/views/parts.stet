@@ -16,6 +16,11 @@ pub view ShowMore(edit shown: Int, total: Int) {
   }
 }
 
+// On a phone a row becomes a card, whose title has no heading over it.
+pub view RowNumber(number: Int) {
+  <span class="narrow-only">"Row "</span>"{number}"
+}
+
 pub view Conversion(text: Str, date: Date) {
   <span class="written muted">{cell.unmarked(text)}</span>" → {wording.date(date)}"
 }

@@ -4,6 +4,7 @@ import extra/data_table
 import ../rules/entry { Place }
 import ../work
 import ./date_cell { DateCell }
+import ./parts { RowNumber }
 import ./takeaway { Takeaway }
 
 // A sheet's columns aren't known in advance, so the table searches `words`, which has all of them.
@@ -36,8 +37,8 @@ pub view Result() {
   live table = data_table.table(@lines, line => "{line.row}", @columns)
 
   <div class="panel stack">
-    <div class="row">
-      <Takeaway/><div class="end"><data_table.Search table={@table} label="Search the table"/></div>
+    <div class="toolbar">
+      <Takeaway/><data_table.Search table={@table} label="Search the table"/>
     </div>
     <data_table.Table
       table={@table}
@@ -48,7 +49,7 @@ pub view Result() {
         if field.to_int() is some(column) {
           <DateCell place={Place { row: line.row - 1, column }}/>
         } else {
-          <span class="muted">"{line.row}"</span>
+          <RowNumber number={line.row}/>
         }
       }
     </data_table.Table>

@@ -15,6 +15,10 @@ main {
 h1 { font-size: clamp(2.2rem, 5vw, 3.5rem); letter-spacing: -0.02em; line-height: 1.08 }
 h1 .written { color: var(--primary-text); font-size: 0.85em; letter-spacing: -0.06em }
 
+path { fill: none; stroke: var(--tone); stroke-linecap: round; stroke-width: 3 }
+text { fill: var(--tone, currentColor); font-size: 18px; font-weight: 600 }
+.source { font-family: var(--font-date) }
+
 form { display: grid; gap: 1rem; grid-template-columns: minmax(0, 1fr); max-width: none }
 
 textarea {

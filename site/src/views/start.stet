@@ -11,6 +11,7 @@ pub view Start() {
       <p>
         "Its neighbors often know. Paste a sheet that several offices filled in, and see each one's format worked out from impossible months, written weekdays and what has to come first."
       </p>
+      <ThreeReadings/>
     </div>
     <PasteForm/>
     <ul>
@@ -26,6 +27,28 @@ pub view Start() {
       </li>
     </ul>
   </main>
+}
+
+view ThreeReadings() {
+  <svg
+    viewBox="0 0 540 120"
+    role="img"
+    aria-label="03/04/26 could be 3 April 2026, 4 March 2026 or 26 April 2003."
+  >
+    <text class="source" x="0" y="66">"03/04/26"</text>
+    <g data-format="day_first">
+      <path d="M100 60c25 0 25-30 50-30s25 60 55 60 25-50 55-50 25 35 50 35 35-57 85-57"/>
+      <text x="406" y="24">"3 April 2026"</text>
+    </g>
+    <g data-format="month_first">
+      <path d="M100 60c25 0 25 28 48 28s25-62 55-62 30 58 58 58 22-42 50-42 34 18 84 18"/>
+      <text x="406" y="66">"4 March 2026"</text>
+    </g>
+    <g data-format="year_first">
+      <path d="M100 60c40 0 50-14 75-14s30 30 55 30 30-48 58-48 42 74 107 74"/>
+      <text x="406" y="108">"26 April 2003"</text>
+    </g>
+  </svg>
 }
 
 view PasteForm() {

@@ -16,11 +16,12 @@ header {
 .name, .tools { align-items: center; display: flex; gap: 0.25rem }
 .name { font: 700 1.15rem var(--font-heading); gap: 0.6rem }
 
-.tally { display: grid; flex: 0 1 26rem; gap: 0.3rem }
+.tally { color: inherit; text-decoration: none; display: grid; flex: 0 1 26rem; gap: 0.3rem }
 .counts { display: flex; font-size: 0.85rem; gap: 0.75rem; justify-content: space-between }
 .counts b { color: var(--tone); font-size: 1rem }
 .meter { background: var(--border); border-radius: 3px; display: flex; height: 6px; overflow: hidden }
 .meter i { background: var(--tone); transition: flex-grow 0.4s }
+.meter [data-outcome="open"] { background: #eba82a }
 
 @media (width < 60rem) {
   header { column-gap: 0.5rem }

@@ -40,7 +40,7 @@ view Tally() {
     kind => (kind, work.findings.verdicts.count(it => it.outcome.kind() == kind))
   )
 
-  <div class="tally">
+  <a class="tally" href="#questions">
     <div class="counts" role="status">
       for (kind, count) in @counts key kind {
         <span data-outcome={kind}><b>{count.with_commas()}</b>" {kind.name}"</span>
@@ -51,7 +51,7 @@ view Tally() {
         <i data-outcome={kind} style.flex-grow="{count}"></i>
       }
     </div>
-  </div>
+  </a>
 }
 
 action start_over() {
