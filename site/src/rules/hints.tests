@@ -38,3 +38,8 @@ test "hints chain across a cell that has no date" {
 
 expect not are_circular(left_to_right)
 expect are_circular(left_to_right.list() + [Hint { earlier: 2, later: 0 }])
+
+test "what one hint settles helps another" {
+  expect narrowed(["05/03/2026", "04/12/2026", "1 June 2026"], shares_format: false)
+    == ["2026-03-05", "2026-04-12", "2026-06-01"]
+}

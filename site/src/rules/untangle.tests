@@ -88,3 +88,18 @@ test "correcting a date withdraws its evidence, and confirming it doesn't" {
 test "empty cells and other columns are left alone" {
   expect run("A,n/a,,13/04/2026") == "A,n/a,,13/04/2026"
 }
+
+test "in an office that mixes formats, a hint doesn't take one row to be in one format" {
+  mixed = Settings { ..hinted, mixed_offices: ["A"] }
+  expect run("A,05/03/2026,04/06/2026", settings: mixed) == "A,[open] 05/03/2026,[open] 04/06/2026"
+}
+
+test "a date that has been corrected no longer settles its row" {
+  answer = DateAnswer {
+    place: Place { row: 0, column: 1 },
+    date: Date { year: 2026, month: 3, day: 1 },
+  }
+
+  expect run("A,1 April 2026,03/04/2026", settings: Settings { ..hinted, dates: [answer] })
+    == "A,2026-03-01,[open] 03/04/2026"
+}

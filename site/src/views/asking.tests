@@ -64,3 +64,9 @@ test "the page asks for the years, and offers those that are written in full" {
   tab.click("Use 2024–2026")
   expect dates(tab)[0] == "2026-04-13" and tab.count(css(".years")) == 0
 }
+
+test "the typical gap is the middle one" {
+  tab = open_one_office("Ordered,Shipped\n1/2/2026,1/11/2026\n1/2/2026,1/3/2026\n1/2/2026,1/5/2026")
+  tab.type("Add a hint", "Ordered before Shipped")
+  expect tab.texts(choice("month_first", inside: "strong")) == ["3 days"]
+}

@@ -66,3 +66,11 @@ test "undo doesn't reach back into another sheet" {
   tab.click("Try the sample")
   expect tab.is_disabled("Undo")
 }
+
+test "a column's answers are forgotten when it's unticked" {
+  tab = open_sheet("Due\n03/04/2026")
+  tab.click("3 Apr 2026 for row 2, Due")
+  tab.click(role(:checkbox, "Due"))
+  tab.click(role(:checkbox, "Due"))
+  expect dates(tab) == ["[open] 03/04/2026"]
+}

@@ -40,3 +40,16 @@ test "a date that's typed and abandoned is used nowhere" {
   tab.click("Close")
   expect dates(tab) == ["[rejected] 31/04/2026", "[rejected] 31/06/2026"]
 }
+
+test "a likely slip is explained, and each objection is given once" {
+  tab = open_sheet("Due\n31/04/26")
+  tab.type("First year", "2000")
+  tab.type("Last year", "2040")
+  tab.click("Set the years")
+  tab.click("[open] 31/04/26")
+  expect tab.is_visible("Open. It may be a slip, since April 2026 has only 30 days.")
+  expect tab.texts(css("dialog li small")) == [
+    "April 2026 has only 30 days", "Nothing rules this out", "1931 is outside the sheet's years",
+    "1926 is outside the sheet's years", "There is no month 31",
+  ]
+}

@@ -39,3 +39,11 @@ test "an office that mixes formats has each date judged alone" {
   tab.click("Leeds mixes formats")
   expect dates(tab) == ["2026-04-13", "2026-04-03"]
 }
+
+test "a long list of offices comes in batches" {
+  tab = open_sample()
+  tab.type("Office column", "Order")
+  expect tab.count(css(".habit")) == 8
+  tab.click(css(".loom > button"))
+  expect tab.count(css(".habit")) == 24
+}
