@@ -17,21 +17,22 @@ pub fn apply(edit entry: Entry, years: Years?) {
   // A year that's written in full is believed, even if the user didn't expect it.
   limit: Years? = if entry.has_full_year { none } else { years }
   entry.awaits_years = not entry.has_full_year and years is none
-  weekday = entry.weekday
-  entry.strike(reading => objection(reading, limit, weekday))
+  weekdays = entry.weekdays
+  entry.strike(reading => objection(reading, limit, weekdays))
 }
 
 // A reading such as 31 April is left standing, though it can never be converted. It's far likelier
 // to be a slip than a sign of another format, and striking it would turn 31/04/26 into 2031.
-fn objection(reading: Reading, years: Years?, weekday: Int?) -> Reason? {
+fn objection(reading: Reading, years: Years?, weekdays: [Int]) -> Reason? {
   // A real date is struck exactly when it goes against a clue.
   claim if reading.date() is some(date) {
     (result is none)
       == ((if years is some(span) { span.first <= date.year <= span.last })
-        and (weekday is none or weekday == date.weekday()))
+        and (weekdays.is_empty() or weekdays.has(date.weekday())))
   }
 
   if reading.month is not 1..=12 or reading.day is not 1..=31 { return :impossible_number }
   if years is some(span) and not span.has(reading.year) { return :outside_years }
-  if (try reading.date()).weekday() != (try weekday) { :wrong_weekday } else { none }
+  if weekdays.is_empty() { return none }
+  if weekdays.has((try reading.date()).weekday()) { none } else { :wrong_weekday }
 }

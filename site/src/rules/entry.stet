@@ -39,7 +39,7 @@ pub type Entry {
   pub readonly place: Place,
   pub readonly office: Text,
   pub readonly text: Text,
-  pub readonly weekday: Int?,
+  pub readonly weekdays: List<Int>,
   pub readonly family: Family?,
   pub readonly has_full_year: Bool,
   pub readonly survivors: List<Reading>,
@@ -58,7 +58,7 @@ pub fn Entry.new(text: Str, place: Place = Place { row: 0, column: 0 }, office: 
     place,
     office,
     text,
-    weekday: written?.weekday,
+    weekdays: written?.weekdays else [],
     family: all.first()?.format?.family,
     has_full_year: written?.shape.has_full_year() else false,
     survivors: all,

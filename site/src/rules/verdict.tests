@@ -48,6 +48,19 @@ test "an impossible date is rejected" {
   expect alone(text) == "rejected"
 }
 
+// 25 February 2026 is a Wednesday. "Do" is Thursday or Sunday, and "Di" is Tuesday or Sunday.
+test "a date is rejected unless it falls on a day that its weekday could name" {
+  (word, days) = each(("Do", "22 26"), ("Di", "22 24"), ("Th", "26"), ("Mi", "25"))
+  day = each(22..=28)
+  expected = if days.contains("{day}") { "2026-02-{day} by months" } else { "rejected" }
+  expect alone(each("{word} {day}.02.2026", "{day}.02.2026 {word}")) == expected
+}
+
+test "a word that could be two weekdays doesn't choose between them" {
+  expect alone("Do 05.03.2026") == "open: 2026-03-05 2026-05-03"
+  expect alone("Do 02.04.2026") == "2026-04-02 by weekdays"
+}
+
 expect alone("29/02/2000") == "2000-02-29 by months"
 expect alone("13/04/2019", years: only_2026) == "2019-04-13 by months"
 

@@ -22,7 +22,8 @@ pub fn Shape.has_full_year(self) -> Bool {
 // A smaller number would be a day before mid-1927, and is far likelier to be a year or a quantity.
 pub type DayCount = Int where 10_000 <= it <= 99_999
 
-pub data Written { shape: Shape, weekday: Int? = none }
+// `weekdays` has each day that the written weekday could name, and is empty if there's none.
+pub data Written { shape: Shape, weekdays: List<Int> = [] }
 
 type Token = number(Number) | word(Text)
 
@@ -32,9 +33,13 @@ const punctuation = ascii_set(" \t/\\-.,'()")
 
 // Reads a date that has no time of day after it. Returns none if the text isn't shaped like one.
 pub fn parse(text: Str) -> Written? {
-  var tokens = try tokenize(simplify(text))
-  weekday = take_weekday(edit tokens)
-  Written { shape: try shape_of(tokens), weekday }
+  tokens = try tokenize(simplify(text))
+  if shape_of(tokens) is some(shape) { return Written { shape } }
+
+  // A word is a weekday only if the rest is a whole date. That tells the "mar" of martes from the
+  // "mar" of March.
+  with_weekday(try tokens.first(), tokens[1..])
+    else with_weekday(try tokens.last(), tokens[..tokens.size - 1])
 }
 
 // Lowers the case, and replaces the accents, dashes and spaces that ASCII lacks.
@@ -55,7 +60,9 @@ fn tokenize(text: Str) -> List<Token>? {
       tokens.push(:number(Number { value: try text[start..at].to_int(), digits: at - start }))
     } else if letters.has(text[at]) {
       at = text.bytes.skip(at, letters)
-      if not names.is_filler(text[start..at]) { tokens.push(:word(text[start..at])) }
+      if not names.is_filler(text[start..at]) or is_thursday(text, start, at) {
+        tokens.push(:word(text[start..at]))
+      }
     } else if punctuation.has(text[at]) {
       at += 1
     } else {
@@ -66,19 +73,17 @@ fn tokenize(text: Str) -> List<Token>? {
   tokens
 }
 
-// A date has one part or three, so only a part beyond those can be a weekday. That tells the "mar"
-// of martes from the "mar" of March. A word that could be either of two weekdays is just dropped.
-fn take_weekday(edit tokens: List<Token>) -> Int? {
-  if tokens.size != 2 and tokens.size != 4 { return none }
-  for at in [0, tokens.size - 1] {
-    :word(word) = tokens[at] else continue
-    weekdays = names.weekdays_called(word)
-    if weekdays.is_empty() { continue }
-    _ = tokens.remove(at)
-    return if weekdays.size == 1 { weekdays[0] } else { none }
-  }
+// "th" usually ends a number, but it's a weekday if it stands by itself at either end of the date.
+fn is_thursday(text: [u8], start: Size, end: Size) -> Bool {
+  if text[start..end] != "th".bytes { return false }
+  text.skip(0, punctuation) == start
+    or (text.skip(end, punctuation) == text.size and not digits.has(text[start - 1]))
+}
 
-  none
+fn with_weekday(token: Token, rest: [Token]) -> Written? {
+  :word(word) = token else return none
+  weekdays = names.weekdays_called(word)
+  if weekdays.is_empty() { none } else { Written { shape: try shape_of(rest), weekdays } }
 }
 
 fn shape_of(tokens: [Token]) -> Shape? {

@@ -25,12 +25,24 @@ expect parse("03-Apr-26")?.shape == Shape.around_name(pair(3), 4, pair(26))
 expect parse("46115")?.shape == Shape.day_count(46115)
 
 test "a weekday may come first or last" {
-  text = each("Tue 03/03/26", "03/03/26 (Tuesday)", "mar. 3 mars 2026", "Tues, Mar 3 2026")
-  expect parse(text)?.weekday == 2
+  text = each(
+    "Tue 03/03/26",
+    "03/03/26 (Tuesday)",
+    "mar. 3 mars 2026",
+    "Tues, Mar 3 2026",
+    "Mar 3 2026 Tue",
+  )
+  expect parse(text)?.weekdays == [2]
 }
 
-test "a word that could be two weekdays is no evidence" {
-  expect parse("Do 05.03.26") == Written { shape: :numbers(pair(5), pair(3), pair(26)) }
+test "a word that could be two weekdays keeps both" {
+  expect parse("Do 05.03.26")
+    == Written { shape: :numbers(pair(5), pair(3), pair(26)), weekdays: [4, 7] }
+}
+
+test "th is Thursday only when it stands by itself at either end" {
+  expect parse(each("Th 05/03/26", "(Th.) 5th March 2026", "05/03/26 (Th)"))?.weekdays == [4]
+  expect parse(each("2026 March 5th", "5 th March 2026"))?.weekdays == []
 }
 
 test "other text isn't a date" {
