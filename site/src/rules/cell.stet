@@ -49,6 +49,12 @@ pub fn is_marked(text: Str) -> Bool {
 
 // Whether this is a real date, written as 2026-04-03, with or without a time.
 pub fn is_uniform(text: Str) -> Bool {
+  claim if result {
+    text.size >= 10
+      and Date.parse(text.bytes[..10]) is not none
+      and (text.size == 10 or time_of_day.is_time(text.bytes[10..]))
+  }
+
   text.size >= 10
     and Date.parse(text.bytes[..10]) is not none
     and time_of_day.is_suffix(text.bytes[10..])

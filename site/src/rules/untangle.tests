@@ -103,3 +103,20 @@ test "a date that has been corrected no longer settles its row" {
   expect run("A,1 April 2026,03/04/2026", settings: Settings { ..hinted, dates: [answer] })
     == "A,2026-03-01,[open] 03/04/2026"
 }
+
+test "a weekday after the time is checked, and is evidence" {
+  date = each("25/02/2026", "2026-02-25")
+  expect run("A,{date} 10:00 Mon") == "A,[rejected] {date} 10:00 Mon"
+  expect run("A,{date} 10:00 Wed") == "A,2026-02-25 10:00"
+  expect run("A,03/04/2026 9:00 AM Wed | A,05/06/2026") == "A,2026-03-04 9:00 AM | A,2026-05-06"
+}
+
+test "a date that's followed by anything but a time is rejected, and is no evidence" {
+  date = each("25/02/2026", "2026-02-25")
+  rest = each("10:00 - 27.02.2026", "25:99", "24:00", "10:00 or later", "10:00 March")
+  expect run("A,{date} {rest} | A,03/04/2026") == "A,[rejected] {date} {rest} | A,[open] 03/04/2026"
+}
+
+test "a number after the time doesn't complete the date" {
+  expect run("A,25/02 10:00 - 2030") == "A,[rejected] 25/02 10:00 - 2030"
+}
