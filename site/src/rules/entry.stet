@@ -30,6 +30,10 @@ pub fn Reason.stage(self) -> Stage {
 // Both count from 0, and the row of headings counts as a row.
 pub data Place { row: Size, column: Size }
 
+pub spec fn Place.is_before(self, other: Place) -> Bool {
+  @row < other.row or (@row == other.row and @column < other.column)
+}
+
 pub data Struck { reading: Reading, reason: Reason }
 
 // What the user has said: which date this very cell is, or which format its office uses.
@@ -62,6 +66,12 @@ pub fn Entry.new(text: Str, place: Place = Place { row: 0, column: 0 }, office: 
     family: all.first()?.format?.family,
     has_full_year: written?.shape.has_full_year() else false,
     survivors: all,
+  }
+}
+
+pub spec fn are_in_order(entries: [Entry]) -> Bool {
+  every later in 0..entries.size {
+    every earlier in 0..later { entries[earlier].place.is_before(entries[later].place) }
   }
 }
 

@@ -10,15 +10,37 @@ import ./settings { Offices, Settings }
 import ./sheet { Sheet }
 import ./verdict { Verdict }
 
-pub data Findings {
-  habits: List<Habit>,
-  // There's one for each date cell that isn't empty, in the sheet's order.
-  verdicts: List<Verdict>,
+pub type Findings {
+  pub readonly habits: List<Habit>,
+  pub readonly verdicts: List<Verdict>,
   // The table as it leaves.
-  rows: List<List<Text>>,
+  pub readonly rows: List<List<Text>>,
+}
+  // The verdicts are in the sheet's order, and no cell has two.
+  claim are_in_order(@verdicts)
+  claim every it in @verdicts { is_carried_out(it, @rows) }
+
+spec fn are_in_order(verdicts: [Verdict]) -> Bool {
+  every later in 0..verdicts.size {
+    every earlier in 0..later {
+      verdicts[earlier].entry.place.is_before(verdicts[later].entry.place)
+    }
+  }
+}
+
+spec fn is_carried_out(verdict: Verdict, rows: [List<Text>]) -> Bool {
+  Place { row, column } = verdict.entry.place
+  row < rows.size
+    and column < rows[row].size
+    and rows[row][column] == cell.rewrite(verdict.entry.text, verdict.outcome)
 }
 
 pub fn Findings.verdict_at(self, place: Place) -> read Verdict? {
+  claim if result is some(it) { it.entry.place == place and @verdicts.has(it) }
+  claim if result is none {
+    every it in @verdicts { it.entry.place != place }
+  }
+
   index = @verdicts.partition_point(
     it => (it.entry.place.row, it.entry.place.column) < (place.row, place.column)
   )
@@ -26,7 +48,7 @@ pub fn Findings.verdict_at(self, place: Place) -> read Verdict? {
   if found.entry.place == place { found } else { none }
 }
 
-spec fn is_date_cell(place: Place, sheet: Sheet, settings: Settings) -> Bool {
+pub spec fn is_date_cell(place: Place, sheet: Sheet, settings: Settings) -> Bool {
   settings.first_row() <= place.row < sheet.rows.size
     and place.column < sheet.rows[place.row].size
     and settings.date_columns.has(place.column)
@@ -41,9 +63,30 @@ spec fn is_from(entry: Entry, sheet: Sheet, settings: Settings) -> Bool {
     and entry.answer.format == settings.format_for(entry.office, entry.family)
 }
 
+// The table has the sheet's shape, and differs from it only in its date cells.
+spec fn keeps_other_cells(rows: [List<Text>], sheet: Sheet, settings: Settings) -> Bool {
+  rows.size == sheet.rows.size and every row in 0..rows.size {
+    rows[row].size == sheet.rows[row].size and every column in 0..rows[row].size {
+      is_date_cell(Place { row, column }, sheet, settings)
+        or rows[row][column] == sheet.rows[row][column]
+    }
+  }
+}
+
 pub fn untangle(sheet: Sheet, settings: Settings) -> Findings {
   require settings.fits(sheet)
   claim every it in result.verdicts { is_from(it.entry, sheet, settings) }
+  claim every place: Place {
+    is_date_cell(place, sheet, settings) == (any it in result.verdicts { it.entry.place == place })
+  }
+
+  claim keeps_other_cells(result.rows, sheet, settings)
+  claim every place: Place {
+    if is_date_cell(place, sheet, settings) {
+      cell.is_finished(result.rows[place.row][place.column])
+    }
+  }
+
   claim if not settings.has_answers() {
     every it in result.verdicts { it.outcome is not :chosen(_) }
   }
@@ -65,7 +108,32 @@ pub fn untangle(sheet: Sheet, settings: Settings) -> Findings {
   Findings { habits: habits.values(), verdicts, rows }
 }
 
+// The first run may have any answers, and the second any offices, years and hints.
+pub proof fn a_second_run_changes_nothing(
+  sheet: Sheet,
+  first: Settings,
+  output: Sheet,
+  second: Settings,
+) {
+  require first.fits(sheet) and second.fits(output) and not second.has_answers()
+  require second.has_headings == first.has_headings
+  require every column in second.date_columns { first.date_columns.has(column) }
+  claim if untangle(sheet, first) returns once
+      and untangle(output, second) returns twice
+      and output.rows == once.rows {
+    twice.rows == once.rows
+  }
+}
+
 fn rewritten(sheet: Sheet, verdicts: [Verdict]) -> List<List<Text>> {
+  proved require are_in_order(verdicts)
+  claim every it in verdicts {
+    Place { row, column } = it.entry.place
+    row < result.size
+      and column < result[row].size
+      and result[row][column] == cell.rewrite(sheet.rows[row][column], it.outcome)
+  }
+
   claim result.size == sheet.rows.size
 
   // No cell changes except as its own verdict says.
@@ -89,6 +157,13 @@ fn rewritten(sheet: Sheet, verdicts: [Verdict]) -> List<List<Text>> {
 
 fn judged_by_row(sheet: Sheet, settings: Settings) -> List<Entry> {
   claim every entry in result { is_from(entry, sheet, settings) }
+  claim every place: Place {
+    if is_date_cell(place, sheet, settings) {
+      any entry in result { entry.place == place }
+    }
+  }
+
+  claim entry.are_in_order(result)
 
   all_hints = hints.with_implied(settings.hints)
   offices = office_names(sheet, settings.offices)
@@ -104,10 +179,23 @@ fn judged_by_row(sheet: Sheet, settings: Settings) -> List<Entry> {
 
 fn judged_by_cell(sheet: Sheet, row: Size, office: Str, settings: Settings) -> List<Entry> {
   proved require row >= settings.first_row()
-  claim every entry in result { is_from(entry, sheet, settings) }
+  claim every entry in result { is_from(entry, sheet, settings) and entry.place.row == row }
+  claim every place: Place {
+    if place.row == row and is_date_cell(place, sheet, settings) {
+      any entry in result { entry.place == place }
+    }
+  }
+
+  claim entry.are_in_order(result)
 
   var entries = List<Entry>()
   for column, text in sheet.rows[row] {
+    invariant every done: Place {
+      if done.row == row and done.column < column and is_date_cell(done, sheet, settings) {
+        any it in entries { it.place == done }
+      }
+    }
+
     if not settings.date_columns.has(column) or cell.is_empty(text) { continue }
     place = Place { row, column }
     var entry = Entry(text, place: place, office: office)
