@@ -26,7 +26,33 @@ pub data Case {
 
 pub Case is fields.Fields
 
+// A case points to its verdict's cell, and is open or rejected exactly when that is.
+spec fn is_about(case: Case, verdict: Verdict) -> Bool {
+  case.place == verdict.entry.place
+    and case.row == case.place.row + 1
+    and (case.status == :open) == (verdict.outcome == :open)
+    and (case.status == :rejected) == (verdict.outcome == :rejected)
+}
+
 pub fn cases(findings: Findings, settings: Settings, headings: [Text]) -> List<Case> {
+  claim every it in findings.verdicts {
+    if it.outcome is :open | :rejected {
+      any case in result { is_about(case, it) }
+    }
+  }
+
+  claim every case in result {
+    any it in findings.verdicts { is_about(case, it) }
+  }
+
+  // Every date cell that leaves with a mark is listed, even if an earlier run put it there.
+  claim every it in findings.verdicts {
+    place = it.entry.place
+    if cell.is_marked(findings.rows[place.row][place.column]) {
+      any case in result { case.place == place and case.status is :open | :rejected }
+    }
+  }
+
   findings.verdicts.filter_map(verdict => {
     (status, why) = try concern(verdict, findings, settings, headings)
     entry = verdict.entry

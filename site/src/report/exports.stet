@@ -1,9 +1,27 @@
 // The list of open cases, as it leaves the page.
 import csv
-import ../rules/sheet { Separator }
-import ./cases { Case }
+import ../rules/cell
+import ../rules/entry { Place }
+import ../rules/settings { Settings }
+import ../rules/sheet { Separator, Sheet }
+import ../rules/untangle { is_date_cell, untangle }
+import ./cases { Case, cases }
 
 pub fn unresolved(cases: [Case]) -> List<Case> { cases.filter(it => it.status != :chosen) }
+
+pub proof fn every_marked_date_is_listed(
+  sheet: Sheet,
+  settings: Settings,
+  headings: [Text],
+  place: Place,
+) {
+  require settings.fits(sheet) and is_date_cell(place, sheet, settings)
+  claim if untangle(sheet, settings) returns findings
+      and cases(findings, settings, headings) returns listed
+      and cell.is_marked(findings.rows[place.row][place.column]) {
+    any it in unresolved(listed) { it.place == place }
+  }
+}
 
 // What was written goes in quote marks, or a spreadsheet would take its own guess at it.
 pub fn cases_text(cases: [Case], separator: Separator) -> Text {

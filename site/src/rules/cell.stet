@@ -34,6 +34,11 @@ pub fn Outcome.date(self) -> Date? {
 
 // Whether the cell says that it has no date. Such a cell is left alone.
 pub fn is_empty(text: Str) -> Bool {
+  // Nothing with a number in it is passed over.
+  claim if result {
+    every byte in unicode.trim(text).bytes { not byte.is_digit() }
+  }
+
   unicode.trim(text).lower_ascii() is "" | "-" | "–" | "—" | "n/a" | "na" | "none" | "null" | "tbd"
 }
 
@@ -67,6 +72,10 @@ pub fn rewrite(text: Str, outcome: Outcome) -> Text {
   claim if is_finished(text) and outcome is not :chosen(_) { result == text }
   claim if outcome is :open { result == text or result == "[open] {text}" }
   claim if outcome is :rejected { result == text or result == "[rejected] {text}" }
+  claim if is_marked(result) {
+    outcome is :open | :rejected or (outcome is :settled(_) and is_marked(text))
+  }
+
   claim if outcome is :chosen(date) { Date.parse(result.bytes[..10]) == date }
   claim if outcome is :settled(date) and not is_finished(text) {
     Date.parse(result.bytes[..10]) == date

@@ -17,3 +17,8 @@ test "a marked cell is still read, so that it can be answered later" {
 }
 
 expect is_empty(" N/A ") and is_empty("\u{a0}") and not is_empty("soon")
+
+test "only a cell that says it has no date is passed over" {
+  expect is_empty(each("", "-", "–", "—", "n/a", "NA", "None", "NULL", "tbd"))
+  expect not is_empty(each("?", "May", "tbd, May", "[open] ", "[rejected] n/a"))
+}

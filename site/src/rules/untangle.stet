@@ -190,6 +190,7 @@ fn judged_by_cell(sheet: Sheet, row: Size, office: Str, settings: Settings) -> L
 
   var entries = List<Entry>()
   for column, text in sheet.rows[row] {
+    invariant entry.are_in_order(entries) and every it in entries { it.place.column < column }
     invariant every done: Place {
       if done.row == row and done.column < column and is_date_cell(done, sheet, settings) {
         any it in entries { it.place == done }

@@ -13,6 +13,12 @@ pub type Verdict { pub readonly entry: Entry, pub readonly outcome: Outcome }
   claim if @outcome is :settled(date) {
     @entry.survivors.size > 0 and every reading in @entry.survivors { means(reading, date) }
   }
+  // It never converts one that's marked, or that's waiting for the sheet's years.
+  claim if @outcome is :settled(_) { not cell.is_marked(@entry.text) and not @entry.awaits_years }
+  // Where the clues disagree, it converts only a date that has one meaning on the calendar.
+  claim if @outcome is :settled(_) and @entry.is_disputed {
+    every it in @entry.struck { it.reading.date() is none }
+  }
   // Otherwise the user picked the date, or a format in which it's the only one left.
   claim if @outcome is :chosen(date) and @entry.answer.date != date {
     @entry.answer.format is not none
