@@ -1,12 +1,12 @@
 // Runs every stage over a sheet.
-import unicode
 import ./cell
 import ./clues
 import ./entry { Answer, Entry, Place }
 import ./formats { Family }
 import ./habits { Habit }
 import ./hints
-import ./settings { Offices, Settings }
+import ./offices { is_office_of, office_names }
+import ./settings { Settings }
 import ./sheet { Sheet }
 import ./verdict { Verdict }
 
@@ -55,10 +55,12 @@ pub spec fn is_date_cell(place: Place, sheet: Sheet, settings: Settings) -> Bool
     and not cell.is_empty(sheet.rows[place.row][place.column])
 }
 
-// An entry holds its own cell's text, and no answer but those that the user gave.
+// An entry holds its own cell's text and its own row's office, and no answer but those that the
+// user gave.
 spec fn is_from(entry: Entry, sheet: Sheet, settings: Settings) -> Bool {
   is_date_cell(entry.place, sheet, settings)
     and entry.text == sheet.rows[entry.place.row][entry.place.column]
+    and is_office_of(entry.office, sheet.rows[entry.place.row], settings.offices)
     and entry.answer.date == settings.date_for(entry.place)
     and entry.answer.format == settings.format_for(entry.office, entry.family)
 }
@@ -166,11 +168,11 @@ fn judged_by_row(sheet: Sheet, settings: Settings) -> List<Entry> {
   claim entry.are_in_order(result)
 
   all_hints = hints.with_implied(settings.hints)
-  offices = office_names(sheet, settings.offices)
+  names = office_names(sheet, settings.offices)
   var entries = List<Entry>()
   for row in settings.first_row()..sheet.rows.size {
-    var dates = judged_by_cell(sheet, row, offices[row], settings)
-    hints.apply(edit dates, all_hints, settings.shares_format(offices[row]))
+    var dates = judged_by_cell(sheet, row, names[row], settings)
+    hints.apply(edit dates, all_hints, settings.shares_format(names[row]))
     entries.append(dates)
   }
 
@@ -178,7 +180,8 @@ fn judged_by_row(sheet: Sheet, settings: Settings) -> List<Entry> {
 }
 
 fn judged_by_cell(sheet: Sheet, row: Size, office: Str, settings: Settings) -> List<Entry> {
-  proved require row >= settings.first_row()
+  proved require settings.first_row() <= row < sheet.rows.size
+  proved require is_office_of(office, sheet.rows[row], settings.offices)
   claim every entry in result { is_from(entry, sheet, settings) and entry.place.row == row }
   claim every place: Place {
     if place.row == row and is_date_cell(place, sheet, settings) {
@@ -190,7 +193,8 @@ fn judged_by_cell(sheet: Sheet, row: Size, office: Str, settings: Settings) -> L
 
   var entries = List<Entry>()
   for column, text in sheet.rows[row] {
-    invariant entry.are_in_order(entries) and every it in entries { it.place.column < column }
+    invariant every it in entries { it.place.row == row and it.place.column < column }
+    invariant entry.are_in_order(entries)
     invariant every done: Place {
       if done.row == row and done.column < column and is_date_cell(done, sheet, settings) {
         any it in entries { it.place == done }
@@ -220,22 +224,6 @@ fn judged_by_office(take entry: Entry, habits: Map<(Text, Family), Habit>) -> Ve
   }
 
   Verdict(entry)
-}
-
-// Each row's office. "LEEDS " is the same office as "Leeds", and goes by the spelling seen first.
-fn office_names(sheet: Sheet, offices: Offices) -> List<Text> {
-  column = match offices {
-    :unknown => return List.filled(sheet.rows.size, "")
-    :just_one => return List.filled(sheet.rows.size, "The whole sheet")
-    :named_in(named) => named
-  }
-
-  var spellings = Map<Text, Text>(), names = List<Text>()
-  for row in sheet.rows {
-    names.push(spellings.get_or_insert(unicode.name_key(row[column]), unicode.trim(row[column])))
-  }
-
-  names
 }
 
 fn habits_of(entries: [Entry], settings: Settings) -> Map<(Text, Family), Habit> {

@@ -32,6 +32,12 @@ test "rows with no office are no evidence for each other" {
   expect run(",13/04/2026 | ,03/04/2026") == ",2026-04-13 | ,[open] 03/04/2026"
 }
 
+test "a placeholder names no office, but NA does" {
+  nobody = each(" ", "-", "N/A", "none", "tbd")
+  expect run("{nobody},13/04/2026 | {nobody},03/04/2026").ends_with(",[open] 03/04/2026")
+  expect run("NA,13/04/2026 | NA,03/04/2026") == "NA,2026-04-13 | NA,2026-04-03"
+}
+
 test "a sheet is one office only if the user says so" {
   expect run("A,13/04/2026 | B,03/04/2026", settings: Settings { ..plain, offices: :unknown })
     == "A,2026-04-13 | B,[open] 03/04/2026"

@@ -1,0 +1,50 @@
+// Which office wrote each row.
+import unicode
+import ./cell
+import ./settings { Offices }
+import ./sheet { Sheet }
+
+// A row that names no office gets the empty name. Two other rows can get the same name only if their
+// cells differ in no more than case, outer spaces, or how an accent was typed.
+pub spec fn is_office_of(name: Str, row: [Text], offices: Offices) -> Bool {
+  opaque
+
+  match offices {
+    :unknown => name == ""
+    :just_one => name != ""
+    :named_in(column) => column < row.size and if names_no_office(row[column]) { name == "" } else {
+      unicode.name_key(name) == unicode.name_key(unicode.trim(row[column]))
+    }
+  }
+}
+
+// Each row's office. "LEEDS " is the same office as "Leeds", and goes by the spelling seen first.
+pub fn office_names(sheet: Sheet, offices: Offices) -> List<Text> {
+  claim result.size == sheet.rows.size
+  claim every row in 0..result.size { is_office_of(result[row], sheet.rows[row], offices) }
+
+  column = match offices {
+    :unknown => return List.filled(sheet.rows.size, "")
+    :just_one => return List.filled(sheet.rows.size, "The whole sheet")
+    :named_in(named) => named
+  }
+
+  var spellings = Map<Text, Text>(), names = List<Text>()
+  for row in sheet.rows {
+    invariant every key, spelling in spellings { unicode.name_key(spelling) == key }
+
+    if names_no_office(row[column]) {
+      names.push("")
+    } else {
+      name = unicode.trim(row[column])
+      names.push(spellings.get_or_insert(unicode.name_key(name), name))
+    }
+  }
+
+  names
+}
+
+// "NA" may well be North America.
+fn names_no_office(text: Str) -> Bool {
+  cell.is_empty(text) and unicode.trim(text).lower_ascii() != "na"
+}
