@@ -1,5 +1,6 @@
 // The evidence that a date carries in its own cell.
 import ./entry { Entry, Reason }
+import ./grounds { has_grounds_in_cell }
 import ./readings { Reading }
 
 pub type Year = Int where 1900 <= it <= 2099, "Give a year from 1900 to 2099."
@@ -14,6 +15,11 @@ pub fn Years.label(self) -> Text {
 }
 
 pub fn apply(edit entry: Entry, years: Years?) {
+  claim entry.is_same_cell(old entry)
+  claim every it in entry.struck {
+    (old entry.struck).has(it) or has_grounds_in_cell(it, entry, years)
+  }
+
   // A year that's written in full is believed, even if the user didn't expect it.
   limit: Years? = if entry.has_full_year { none } else { years }
   entry.awaits_years = not entry.has_full_year and years is none

@@ -54,6 +54,32 @@ pub type Entry {
   // Whether the clues from this office contradict each other.
   pub is_disputed: Bool = false,
 }
+  // Each reading of the text survives or has been struck, and there are no others.
+  claim every reading in readings_in(@text) {
+    @survivors.has(reading) or any it in @struck { it.reading == reading }
+  }
+  claim every reading in @survivors { readings_in(@text).has(reading) }
+  claim @weekdays == weekdays_in(@text) and @has_full_year == has_full_year_in(@text)
+  claim every reading in readings_in(@text) { reading.format?.family == @family }
+
+pub spec fn readings_in(text: Str) -> [Reading] {
+  opaque
+
+  written = cell.parse(text) else return []
+  readings.readings_of(written.shape)
+}
+
+spec fn weekdays_in(text: Str) -> [Int] {
+  opaque
+
+  cell.parse(text)?.weekdays else []
+}
+
+spec fn has_full_year_in(text: Str) -> Bool {
+  opaque
+
+  cell.parse(text)?.shape.has_full_year() else false
+}
 
 pub fn Entry.new(text: Str, place: Place = Place { row: 0, column: 0 }, office: Str = "") -> Entry {
   written = cell.parse(text)
@@ -89,6 +115,7 @@ pub spec fn Entry.is_same_cell(self, other: Entry) -> Bool {
 pub fn Entry.strike(edit self, objection: pure fn(Reading) -> Reason?) {
   claim @survivors == (old @survivors).filter(reading => objection(reading) is none)
   claim @survivors.size + @struck.size == old @survivors.size + old @struck.size
+  claim every it in @struck { (old @struck).has(it) or objection(it.reading) == it.reason }
 
   var kept = List<Reading>()
   for reading in @survivors {

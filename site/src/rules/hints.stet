@@ -4,9 +4,34 @@ import ./readings { Reading }
 
 pub data Hint { earlier: Size, later: Size }
 
+// Any dates that keep the user's hints keep this one too. `days` gives each column a day.
+pub spec fn follows_from(hint: Hint, told: [Hint]) -> Bool {
+  opaque
+
+  every days: Map<Size, Int> {
+    if (every it in told { it.is_kept_by(days) }) { hint.is_kept_by(days) }
+  }
+}
+
+spec fn Hint.is_kept_by(self, days: Map<Size, Int>) -> Bool {
+  (days.get(@earlier) else 0) <= (days.get(@later) else 0)
+}
+
+// Each reading was struck before, or else by one of these hints.
+spec fn is_struck_only_by(entry: Entry, before: Entry, hints: [Hint]) -> Bool {
+  every it in entry.struck {
+    before.struck.has(it) or any hint in hints {
+      (it.reason == :later_than(hint.later) and entry.place.column == hint.earlier)
+        or (it.reason == :earlier_than(hint.earlier) and entry.place.column == hint.later)
+    }
+  }
+}
+
 // Adds what follows from the hints. If Ordered comes before Shipped, and that before Paid, then
 // Ordered comes before Paid, even in a row where Shipped is empty.
 pub fn with_implied(hints: [Hint]) -> List<Hint> {
+  claim every hint in result { follows_from(hint, hints) }
+
   var all = hints.list(), at = 0
   while at < all.size {
     for next in hints {
@@ -27,6 +52,7 @@ pub fn are_circular(hints: [Hint]) -> Bool {
 // `shares_format` says that the row's dates can be taken to be written in the same way.
 pub fn apply(edit row: List<Entry>, hints: [Hint], shares_format: Bool) {
   claim row.size == old row.size and every i in 0..row.size { row[i].is_same_cell(old row[i]) }
+  claim every i in 0..row.size { is_struck_only_by(row[i], old row[i], hints) }
 
   // What one hint strikes out may let another go further.
   loop {
@@ -38,6 +64,7 @@ pub fn apply(edit row: List<Entry>, hints: [Hint], shares_format: Bool) {
 
 fn apply_one(edit row: List<Entry>, hint: Hint, shares_format: Bool) {
   claim row.size == old row.size and every i in 0..row.size { row[i].is_same_cell(old row[i]) }
+  claim every i in 0..row.size { is_struck_only_by(row[i], old row[i], [hint]) }
 
   first = row.find_where(entry => entry.place.column == hint.earlier) else return
   second = row.find_where(entry => entry.place.column == hint.later) else return

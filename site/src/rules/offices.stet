@@ -4,17 +4,20 @@ import ./cell
 import ./settings { Offices }
 import ./sheet { Sheet }
 
-// A row that names no office gets the empty name. Two other rows can get the same name only if their
-// cells differ in no more than case, outer spaces, or how an accent was typed.
+// A row that names no office gets the empty name. Two other rows can get the same name only if
+// their cells differ in no more than case, outer spaces, or how an accent was typed.
 pub spec fn is_office_of(name: Str, row: [Text], offices: Offices) -> Bool {
   opaque
 
   match offices {
     :unknown => name == ""
     :just_one => name != ""
-    :named_in(column) => column < row.size and if names_no_office(row[column]) { name == "" } else {
-      unicode.name_key(name) == unicode.name_key(unicode.trim(row[column]))
-    }
+    :named_in(column) => column < row.size
+      and if names_no_office(row[column]) {
+        name == ""
+      } else {
+        unicode.name_key(name) == unicode.name_key(unicode.trim(row[column]))
+      }
   }
 }
 

@@ -3,6 +3,7 @@ import ./cell
 import ./clues
 import ./entry { Answer, Entry, Place }
 import ./formats { Family }
+import ./grounds { is_judged_by_row }
 import ./habits { Habit }
 import ./hints
 import ./offices { is_office_of, office_names }
@@ -166,6 +167,7 @@ fn judged_by_row(sheet: Sheet, settings: Settings) -> List<Entry> {
   }
 
   claim entry.are_in_order(result)
+  claim every entry in result { is_judged_by_row(entry, settings.years, settings.hints) }
 
   all_hints = hints.with_implied(settings.hints)
   names = office_names(sheet, settings.offices)
@@ -190,6 +192,7 @@ fn judged_by_cell(sheet: Sheet, row: Size, office: Str, settings: Settings) -> L
   }
 
   claim entry.are_in_order(result)
+  claim every entry in result { is_judged_by_row(entry, settings.years, settings.hints) }
 
   var entries = List<Entry>()
   for column, text in sheet.rows[row] {
