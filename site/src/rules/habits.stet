@@ -1,24 +1,61 @@
 // The evidence in neighboring rows: a format that can't be right for one of an office's dates is
 // ruled out for all of them.
-import ./entry { Entry, Stage, latest }
+import ./entry { Entry, Stage, Struck, latest }
 import ./formats { Family, Format }
 
 // `witness` is the first date that ruled the format out, and `row_count` is how many rows do.
 pub data Exclusion { format: Format, stage: Stage, witness: Entry, row_count: Int }
 
 // What is known of how one office writes one family of dates.
-pub data Habit {
-  office: Text,
-  family: Family,
+pub type Habit {
+  pub readonly office: Text,
+  pub readonly family: Family,
   // False if its dates aren't taken to share a format, so that each one is judged alone.
-  is_shared: Bool,
-  answer: Format?,
-  exclusions: List<Exclusion>,
+  pub readonly is_shared: Bool,
+  pub readonly answer: Format?,
+  pub readonly exclusions: List<Exclusion>,
+}
+  claim @is_shared or @exclusions.is_empty()
+  // A format is ruled out only by a date of the same office and family, which can't be in it.
+  claim every it in @exclusions {
+    it.format.family == @family
+      and it.witness.office == @office
+      and it.witness.family == @family
+      and speaks_against(it.witness, it.format)
+  }
+
+// The date has no reading left in this format, but has a real one that the user hasn't corrected.
+pub spec fn speaks_against(entry: Entry, format: Format) -> Bool {
+  (every reading in entry.survivors { reading.format != format })
+    and any reading in entry.survivors {
+      reading.date() is not none
+        and (entry.answer.date is none or entry.answer.date == reading.date())
+    }
+}
+
+pub spec fn Habit.excludes(self, format: Format?) -> Bool {
+  any it in @exclusions { it.format == format }
 }
 
 // `entries` are all of an office's dates in this family.
 pub fn Habit.new(family: Family, entries: [Entry], is_shared: Bool) -> Habit {
   require entries.size > 0
+  proved require every it in entries { it.office == entries[0].office and it.family == family }
+  claim result.office == entries[0].office
+    and result.family == family
+    and result.is_shared == is_shared
+  claim every it in result.exclusions {
+    any entry in entries { identical(entry, it.witness) }
+  }
+
+  // No date is overlooked, or it could be outvoted.
+  claim every format: Format {
+    if is_shared
+        and format.family == family
+        and (any entry in entries { speaks_against(entry, format) }) {
+      result.excludes(format)
+    }
+  }
 
   exclusions = if is_shared {
     family.formats().filter_map(format => exclusion(format, entries))
@@ -36,6 +73,16 @@ pub fn Habit.new(family: Family, entries: [Entry], is_shared: Bool) -> Habit {
 }
 
 fn exclusion(format: Format, entries: [Entry]) -> Exclusion? {
+  claim if result is none {
+    every entry in entries { not speaks_against(entry, format) }
+  }
+
+  claim if result is some(it) {
+    it.format == format
+      and speaks_against(it.witness, format)
+      and any entry in entries { identical(entry, it.witness) }
+  }
+
   var earliest: (Stage, Size)? = none, rows = Set<Size>()
   for index, entry in entries {
     stage = stage_against(format, entry) else continue
@@ -66,6 +113,11 @@ pub fn Habit.standing(self, after: Stage = :answers) -> List<Format> {
 
 // Whether the clues leave no format at all, or go against the user's answer.
 pub fn Habit.is_disputed(self) -> Bool {
+  claim if (every format: Format { format.family != @family or @excludes(format) })
+      or @excludes(@answer) {
+    result
+  }
+
   @standing().is_empty() or (@answer is some(format) and not @standing().has(format))
 }
 
@@ -76,9 +128,15 @@ pub fn Habit.conclusion(self) -> Format? {
   format
 }
 
+pub spec fn Habit.rules_out(self, struck: Struck) -> Bool {
+  struck.reason is :format_ruled_out(_) and @excludes(struck.reading.format) and not @is_disputed()
+}
+
 pub fn Habit.apply(self, edit entry: Entry) {
   // Clues that contradict each other decide nothing, however many are on one side.
   claim if @is_disputed() { entry.survivors == old entry.survivors and entry.is_disputed }
+  claim entry.is_same_cell(old entry)
+  claim every it in entry.struck { (old entry.struck).has(it) or @rules_out(it) }
 
   entry.is_disputed = @is_disputed()
 

@@ -3,7 +3,7 @@ import ./cell
 import ./clues
 import ./entry { Answer, Entry, Place }
 import ./formats { Family }
-import ./grounds { is_judged_by_row }
+import ./grounds { has_grounds_in_row, is_judged_by_row }
 import ./habits { Habit }
 import ./hints
 import ./offices { is_office_of, office_names }
@@ -76,6 +76,27 @@ spec fn keeps_other_cells(rows: [List<Text>], sheet: Sheet, settings: Settings) 
   }
 }
 
+// A habit rests on this sheet's own dates, each judged by its row alone, so no conclusion can be
+// its own evidence. It rules nothing out for an office that mixes formats, or for rows that name
+// none.
+spec fn is_founded(habit: Habit, sheet: Sheet, settings: Settings) -> Bool {
+  every it in habit.exclusions {
+    habit.office != ""
+      and not settings.mixed_offices.has(habit.office)
+      and is_from(it.witness, sheet, settings)
+      and is_judged_by_row(it.witness, settings.years, settings.hints)
+  }
+}
+
+// Each reading that was struck goes against its own row, or the habit of its own office and family.
+spec fn is_judged_fairly(entry: Entry, habits: [Habit], settings: Settings) -> Bool {
+  every it in entry.struck {
+    has_grounds_in_row(it, entry, settings.years, settings.hints) or any habit in habits {
+      habit.office == entry.office and habit.family == entry.family and habit.rules_out(it)
+    }
+  }
+}
+
 pub fn untangle(sheet: Sheet, settings: Settings) -> Findings {
   require settings.fits(sheet)
   claim every it in result.verdicts { is_from(it.entry, sheet, settings) }
@@ -83,6 +104,8 @@ pub fn untangle(sheet: Sheet, settings: Settings) -> Findings {
     is_date_cell(place, sheet, settings) == (any it in result.verdicts { it.entry.place == place })
   }
 
+  claim every habit in result.habits { is_founded(habit, sheet, settings) }
+  claim every it in result.verdicts { is_judged_fairly(it.entry, result.habits, settings) }
   claim keeps_other_cells(result.rows, sheet, settings)
   claim every place: Place {
     if is_date_cell(place, sheet, settings) {
@@ -221,6 +244,12 @@ fn judged_by_cell(sheet: Sheet, row: Size, office: Str, settings: Settings) -> L
 
 fn judged_by_office(take entry: Entry, habits: Map<(Text, Family), Habit>) -> Verdict {
   claim result.entry.is_same_cell(old entry)
+  claim every it in result.entry.struck {
+    (old entry.struck).has(it)
+      or (result.entry.family is some(family)
+        and habits.get((result.entry.office, family)) is some(habit)
+        and habit.rules_out(it))
+  }
 
   if entry.family is some(family) and habits.get((entry.office, family)) is some(habit) {
     habit.apply(edit entry)
@@ -230,6 +259,16 @@ fn judged_by_office(take entry: Entry, habits: Map<(Text, Family), Habit>) -> Ve
 }
 
 fn habits_of(entries: [Entry], settings: Settings) -> Map<(Text, Family), Habit> {
+  claim every key, habit in result {
+    key == (habit.office, habit.family) and habit.is_shared == settings.shares_format(habit.office)
+  }
+
+  claim every _, habit in result {
+    every it in habit.exclusions {
+      any entry in entries { identical(entry, it.witness) }
+    }
+  }
+
   var habits = Map<(Text, Family), Habit>()
   for office, dates in entries.group_by(entry => entry.office) {
     for family in Family.all {
