@@ -106,7 +106,9 @@ pub spec fn Entry.is_same_cell(self, other: Entry) -> Bool {
   @place == other.place
     and @office == other.office
     and @text == other.text
+    and @weekdays == other.weekdays
     and @family == other.family
+    and @has_full_year == other.has_full_year
     and @answer == other.answer
 }
 

@@ -8,7 +8,7 @@ pub data Hint { earlier: Size, later: Size }
 pub spec fn follows_from(hint: Hint, told: [Hint]) -> Bool {
   opaque
 
-  every days: Map<Size, Int> {
+  told.size > 0 and every days: Map<Size, Int> {
     if (every it in told { it.is_kept_by(days) }) { hint.is_kept_by(days) }
   }
 }
@@ -25,6 +25,42 @@ spec fn is_struck_only_by(entry: Entry, before: Entry, hints: [Hint]) -> Bool {
         or (it.reason == :earlier_than(hint.earlier) and entry.place.column == hint.later)
     }
   }
+}
+
+// `picks` has a surviving reading of each date that has any, and those keep every hint.
+spec fn is_way_to_read(
+  picks: [Reading?],
+  row: [Entry],
+  hints: [Hint],
+  shares_format: Bool,
+) -> Bool {
+  picks.size == row.size
+    and (every i in 0..row.size {
+      if picks[i] is some(pick) { row[i].survivors.has(pick) } else { row[i].survivors.is_empty() }
+    })
+    and every i in 0..row.size {
+      every j in 0..row.size {
+        is_hinted = hints.has(Hint { earlier: row[i].place.column, later: row[j].place.column })
+        if is_hinted and picks[i] is some(start) and picks[j] is some(end) {
+          go_together(start, end, row[i].survivors, row[j].survivors, shares_format)
+        }
+      }
+    }
+}
+
+// Two readings aren't backward. If their dates share a format, they're in the same one, unless
+// neither date can be read in the other's.
+spec fn go_together(
+  start: Reading,
+  end: Reading,
+  starts: [Reading],
+  ends: [Reading],
+  shares_format: Bool,
+) -> Bool {
+  could_match =
+    (any it in starts { it.format == end.format }) or (any it in ends { it.format == start.format })
+  (if start.date() is some(a) and end.date() is some(b) { a <= b })
+    and (if shares_format and could_match { start.format == end.format })
 }
 
 // Adds what follows from the hints. If Ordered comes before Shipped, and that before Paid, then
@@ -54,6 +90,13 @@ pub fn apply(edit row: List<Entry>, hints: [Hint], shares_format: Bool) {
   claim row.size == old row.size and every i in 0..row.size { row[i].is_same_cell(old row[i]) }
   claim every i in 0..row.size { is_struck_only_by(row[i], old row[i], hints) }
 
+  // If a row was written in good order, its true readings survive.
+  claim every picks: List<Reading?> {
+    if is_way_to_read(picks, old row, hints, shares_format) {
+      is_way_to_read(picks, row, hints, shares_format)
+    }
+  }
+
   // What one hint strikes out may let another go further.
   loop {
     before = row.sum(entry => entry.survivors.size)
@@ -65,12 +108,33 @@ pub fn apply(edit row: List<Entry>, hints: [Hint], shares_format: Bool) {
 fn apply_one(edit row: List<Entry>, hint: Hint, shares_format: Bool) {
   claim row.size == old row.size and every i in 0..row.size { row[i].is_same_cell(old row[i]) }
   claim every i in 0..row.size { is_struck_only_by(row[i], old row[i], [hint]) }
+  claim every i in 0..row.size {
+    every it in row[i].survivors { (old row[i].survivors).has(it) }
+  }
+
+  claim every picks: List<Reading?> {
+    if is_way_to_read(picks, old row, [hint], shares_format) {
+      every i in 0..row.size {
+        if picks[i] is some(pick) { row[i].survivors.has(pick) }
+      }
+    }
+  }
 
   first = row.find_where(entry => entry.place.column == hint.earlier) else return
   second = row.find_where(entry => entry.place.column == hint.later) else return
   if not row[first].is_evidence() or not row[second].is_evidence() { return }
 
   (too_late, too_early) = misfits(row[first].survivors, row[second].survivors, shares_format)
+  prove every picks: List<Reading?> {
+    if is_way_to_read(picks, row, [hint], shares_format) {
+      picks[first] is some(start)
+        and picks[second] is some(end)
+        and go_together(start, end, row[first].survivors, row[second].survivors, shares_format)
+        and not too_late.has(start)
+        and not too_early.has(end)
+    }
+  }
+
   row[first].strike(reading => if too_late.has(reading) { :later_than(hint.later) } else { none })
   row[second].strike(reading => if too_early.has(reading) {
     :earlier_than(hint.earlier)
@@ -85,13 +149,9 @@ fn misfits(
   ends: [Reading],
   shares_format: Bool,
 ) -> (List<Reading>, List<Reading>) {
-  // Two dates that are in order, and in one format, both survive.
   claim every start in starts {
     every end in ends {
-      if start.format == end.format
-          and start.date() is some(a)
-          and end.date() is some(b)
-          and a <= b {
+      if go_together(start, end, starts, ends, shares_format) {
         not result.0.has(start) and not result.1.has(end)
       }
     }
@@ -108,6 +168,13 @@ fn misfits(
 }
 
 fn partners(reading: Reading, others: [Reading], shares_format: Bool) -> List<Reading> {
+  claim every other in others {
+    if other.format == reading.format
+        or not (shares_format and others.any(it => it.format == reading.format)) {
+      result.has(other)
+    }
+  }
+
   alike = others.filter(other => other.format == reading.format)
   if shares_format and not alike.is_empty() { alike } else { others.list() }
 }

@@ -77,3 +77,31 @@ pub proof fn both_orders_are_read(first: Number, second: Number, year: Number) {
     Reading { format: :month_first, year: year.value, month: first.value, day: second.value },
   ]
 }
+
+// A date such as 03/04/05 is put forward in all three orders, and in both centuries.
+pub proof fn every_order_and_century_is_read(a: Number, b: Number, c: Number, century: Int) {
+  require every it in [a, b, c] { it.digits == 2 and 0 <= it.value <= 99 }
+  require century is 1900 | 2000
+
+  spec all = readings_of(:numbers(a, b, c))
+  claim all.has(Reading {
+    format: :day_first,
+    year: century + c.value,
+    month: b.value,
+    day: a.value,
+  })
+
+  claim all.has(Reading {
+    format: :month_first,
+    year: century + c.value,
+    month: a.value,
+    day: b.value,
+  })
+
+  claim all.has(Reading {
+    format: :year_first,
+    year: century + a.value,
+    month: b.value,
+    day: c.value,
+  })
+}

@@ -1,7 +1,7 @@
 // Runs every stage over a sheet.
 import ./cell
 import ./clues
-import ./entry { Answer, Entry, Place }
+import ./entry { Answer, Entry, Place, Struck, readings_in }
 import ./formats { Family }
 import ./grounds { has_grounds_in_row, is_judged_by_row }
 import ./habits { Habit }
@@ -34,6 +34,7 @@ spec fn is_carried_out(verdict: Verdict, rows: [List<Text>]) -> Bool {
   row < rows.size
     and column < rows[row].size
     and rows[row][column] == cell.rewrite(verdict.entry.text, verdict.outcome)
+    and cell.is_finished(rows[row][column])
 }
 
 pub fn Findings.verdict_at(self, place: Place) -> read Verdict? {
@@ -91,9 +92,16 @@ spec fn is_founded(habit: Habit, sheet: Sheet, settings: Settings) -> Bool {
 // Each reading that was struck goes against its own row, or the habit of its own office and family.
 spec fn is_judged_fairly(entry: Entry, habits: [Habit], settings: Settings) -> Bool {
   every it in entry.struck {
-    has_grounds_in_row(it, entry, settings.years, settings.hints) or any habit in habits {
-      habit.office == entry.office and habit.family == entry.family and habit.rules_out(it)
-    }
+    has_grounds_in_row(it, entry, settings.years, settings.hints)
+      or goes_against_habit(it, entry.office, entry.family, habits)
+  }
+}
+
+spec fn goes_against_habit(struck: Struck, office: Str, family: Family?, habits: [Habit]) -> Bool {
+  opaque
+
+  any habit in habits {
+    habit.office == office and habit.family == family and habit.rules_out(struck)
   }
 }
 
@@ -106,6 +114,12 @@ pub fn untangle(sheet: Sheet, settings: Settings) -> Findings {
 
   claim every habit in result.habits { is_founded(habit, sheet, settings) }
   claim every it in result.verdicts { is_judged_fairly(it.entry, result.habits, settings) }
+  claim if settings.years is none {
+    every it in result.verdicts {
+      if it.outcome is :settled(_) { it.entry.has_full_year }
+    }
+  }
+
   claim keeps_other_cells(result.rows, sheet, settings)
   claim every place: Place {
     if is_date_cell(place, sheet, settings) {
@@ -130,6 +144,14 @@ pub fn untangle(sheet: Sheet, settings: Settings) -> Findings {
   entries = judged_by_row(sheet, settings)
   habits = habits_of(entries, settings)
   verdicts = entries.map(entry => judged_by_office(entry, habits))
+  prove every i in 0..verdicts.size {
+    every it in verdicts[i].entry.struck {
+      if entries[i].struck.has(it) {
+        has_grounds_in_row(it, verdicts[i].entry, settings.years, settings.hints)
+      }
+    }
+  }
+
   rows = rewritten(sheet, verdicts)
   Findings { habits: habits.values(), verdicts, rows }
 }
@@ -151,6 +173,27 @@ pub proof fn a_second_run_changes_nothing(
   }
 }
 
+// What untangle's claims come to for a date such as 03/04/2026. With no weekday, hint or office to
+// go on, it isn't settled, whatever else is in the sheet.
+pub proof fn a_lone_date_is_never_guessed(
+  verdict: Verdict,
+  habits: [Habit],
+  sheet: Sheet,
+  settings: Settings,
+) {
+  require every habit in habits { is_founded(habit, sheet, settings) }
+  require is_judged_fairly(verdict.entry, habits, settings) and settings.hints.is_empty()
+  require verdict.entry.office == "" or settings.mixed_offices.has(verdict.entry.office)
+  require verdict.entry.has_full_year and verdict.entry.weekdays.is_empty()
+  claim if verdict.outcome is :settled(date) {
+    every reading in readings_in(verdict.entry.text) {
+      reading.date() is none or reading.date() == date
+    }
+  }
+
+  prove every it in verdict.entry.struck { it.reading.date() is none }
+}
+
 fn rewritten(sheet: Sheet, verdicts: [Verdict]) -> List<List<Text>> {
   proved require are_in_order(verdicts)
   claim every it in verdicts {
@@ -158,6 +201,7 @@ fn rewritten(sheet: Sheet, verdicts: [Verdict]) -> List<List<Text>> {
     row < result.size
       and column < result[row].size
       and result[row][column] == cell.rewrite(sheet.rows[row][column], it.outcome)
+      and cell.is_finished(result[row][column])
   }
 
   claim result.size == sheet.rows.size
@@ -243,12 +287,11 @@ fn judged_by_cell(sheet: Sheet, row: Size, office: Str, settings: Settings) -> L
 }
 
 fn judged_by_office(take entry: Entry, habits: Map<(Text, Family), Habit>) -> Verdict {
-  claim result.entry.is_same_cell(old entry)
+  proved require every key, habit in habits { key == (habit.office, habit.family) }
+  claim result.entry.is_same_cell(old entry) and result.entry.awaits_years == old entry.awaits_years
   claim every it in result.entry.struck {
     (old entry.struck).has(it)
-      or (result.entry.family is some(family)
-        and habits.get((result.entry.office, family)) is some(habit)
-        and habit.rules_out(it))
+      or goes_against_habit(it, result.entry.office, result.entry.family, habits.values())
   }
 
   if entry.family is some(family) and habits.get((entry.office, family)) is some(habit) {
