@@ -113,3 +113,68 @@ test "the text that leaves is the same after a second run, whatever that run is 
   again = untangle(second, told(knows.2, knows.3)).rows
   expect sheet.write(again, second.separator) == output
 }
+
+test "where each cell may be in its own format, the truth still survives" (
+  sales: List<(Sale, Office, Office)>,
+  knows: (Bool, Bool),
+) {
+  rows: List<List<Text>> = sales.map(((sale, left, right)) => {
+    row: List<Text> = [
+      if sale.is_north { "North" } else { "" },
+      sale.row(left)[1],
+      sale.row(right)[2],
+    ]
+    row
+  })
+
+  mixed = Settings { ..told(knows.0, knows.1), mixed_offices: ["North"] }
+  for verdict in untangle(sheet_of(rows), mixed).verdicts {
+    truth = sales[verdict.entry.place.row - 1].0.dates()[verdict.entry.place.column - 1]
+    expect verdict.outcome == :settled(truth)
+      or (verdict.outcome == :open and verdict.choices().has(truth))
+  }
+}
+
+test "an office's dates don't depend on other offices, the order of its rows, or their number" (
+  sales: List<(Sale, Office)>,
+  knows: (Bool, Bool),
+) {
+  settings = told(knows.0, knows.1)
+  rows = sales.map(((sale, writer)) => sale.row(writer))
+  together = untangle(sheet_of(rows), settings).rows.filter(row => row[0] == "North")
+
+  north = rows.filter(row => row[0] == "North").reversed()
+  alone = untangle(sheet_of(north + north[..north.size / 2]), settings).rows
+  expect alone[1..1 + north.size].reversed() == together
+}
+
+test "a time changes no verdict, and leaves as it came" (
+  sale: Sale,
+  writer: Office,
+  clock: u16,
+  is_weekday_last: Bool,
+  knows: (Bool, Bool),
+) {
+  suffix = " {clock / 60 % 24}:{(clock % 60).zero_pad(2)}"
+  row = sale.row(writer)
+  timed = match row[1].cut_text(", ") {
+    (weekday, some(date)) if is_weekday_last => "{date}{suffix} {weekday}"
+    else => "{row[1]}{suffix}"
+  }
+
+  settings = told(knows.0, knows.1)
+  without = untangle(sheet_of([row]), settings).rows[1][1]
+  expected = if without.starts_with("[open]") { "[open] {timed}" } else { "{without}{suffix}" }
+  expect untangle(sheet_of([[row[0], timed, row[2]]]), settings).rows[1][1] == expected
+}
+
+test "a uniform date is settled as itself, whatever is around it" (
+  date: Date,
+  sale: Sale,
+  writer: Office,
+  knows: (Bool, Bool),
+) {
+  row = sale.row(writer)
+  findings = untangle(sheet_of([[row[0], "{date}", row[2]], row]), told(knows.0, knows.1))
+  expect findings.verdicts[0].outcome == if date.year < 1000 { :rejected } else { :settled(date) }
+}

@@ -44,10 +44,18 @@ pub fn Settings.shares_format(self, office: Str) -> Bool {
 }
 
 pub fn Settings.format_for(self, office: Str, family: Family?) -> Format? {
+  claim if result is some(format) {
+    format.family == family and any it in @formats { it.office == office and it.format == format }
+  } else {
+    every it in @formats { it.office != office or it.format.family != family }
+  }
+
   @formats.first_where(it => it.office == office and it.format.family == family)?.format
 }
 
 pub fn Settings.date_for(self, place: Place) -> Date? {
+  claim if result is some(date) { @dates.has(DateAnswer { place, date }) } else { every it in @dates { it.place != place } }
+
   @dates.first_where(it => it.place == place)?.date
 }
 
@@ -80,12 +88,21 @@ pub fn Settings.set_mixed(edit self, office: Str, is_mixed: Bool) {
 
 // An answer of none takes the last one back.
 pub fn Settings.answer_format(edit self, office: Str, family: Family, answer: Format?) {
+  // An answer is about one office's dates in one family, and no others.
+  claim every it: FormatAnswer {
+    if it.office != office or (it.format.family != family and it.format != answer) { @formats.has(it) == (old @formats).has(it) }
+  }
+  claim if answer is none or answer?.family == family { @format_for(office, family) == answer }
+
   if @format_for(office, family) == answer { return }
   @formats.retain(it => it.office != office or it.format.family != family)
   if answer is some(format) { @formats.push(FormatAnswer { office, format }) }
 }
 
 pub fn Settings.answer_date(edit self, place: Place, answer: Date?) {
+  claim @date_for(place) == answer
+  claim every it: DateAnswer { if it.place != place { @dates.has(it) == (old @dates).has(it) } }
+
   if @date_for(place) == answer { return }
   @dates.retain(it => it.place != place)
   if answer is some(date) { @dates.push(DateAnswer { place, date }) }
