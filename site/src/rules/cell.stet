@@ -42,7 +42,12 @@ pub fn is_empty(text: Str) -> Bool {
   unicode.trim(text).lower_ascii() is "" | "-" | "–" | "—" | "n/a" | "na" | "none" | "null" | "tbd"
 }
 
-pub fn parse(text: Str) -> Written? { written.parse(time_of_day.split(unmarked(text)).0) }
+pub fn parse(text: Str) -> Written? {
+  claim never panics
+  claim terminates
+
+  written.parse(time_of_day.split(unmarked(text)).0)
+}
 
 pub fn unmarked(text: Str) -> Str {
   unicode.trim(text.strip_prefix(open_mark) else text.trim_prefix(rejected_mark))

@@ -132,6 +132,7 @@ pub fn Entry.strike(edit self, objection: pure fn(Reading) -> Reason?) {
 
 // Strikes out a format's readings. One that's struck already keeps the earlier of its two reasons.
 pub fn Entry.rule_out(edit self, format: Format, stage: Stage) {
+  claim every it in @survivors { it.format != format }
   claim every it in @struck {
     (old @struck).has(it) or (it.reading.format == format and it.reason == :format_ruled_out(stage))
   }

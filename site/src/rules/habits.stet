@@ -113,10 +113,10 @@ pub fn Habit.standing(self, after: Stage = :answers) -> List<Format> {
 
 // Whether the clues leave no format at all, or go against the user's answer.
 pub fn Habit.is_disputed(self) -> Bool {
-  claim if (every format: Format { format.family != @family or @excludes(format) })
-      or @excludes(@answer) {
-    result
-  }
+  spec leaves_none = every format: Format { format.family != @family or @excludes(format) }
+  claim result
+    == (leaves_none
+      or (@answer is some(format) and (format.family != @family or @excludes(format))))
 
   @standing().is_empty() or (@answer is some(format) and not @standing().has(format))
 }

@@ -67,6 +67,7 @@ spec fn go_together(
 // Ordered comes before Paid, even in a row where Shipped is empty.
 pub fn with_implied(hints: [Hint]) -> List<Hint> {
   claim every hint in result { follows_from(hint, hints) }
+  claim every hint in hints { result.has(hint) }
 
   var all = hints.list(), at = 0
   while at < all.size {

@@ -54,7 +54,11 @@ pub fn Settings.format_for(self, office: Str, family: Family?) -> Format? {
 }
 
 pub fn Settings.date_for(self, place: Place) -> Date? {
-  claim if result is some(date) { @dates.has(DateAnswer { place, date }) } else { every it in @dates { it.place != place } }
+  claim if result is some(date) {
+    @dates.has(DateAnswer { place, date })
+  } else {
+    every it in @dates { it.place != place }
+  }
 
   @dates.first_where(it => it.place == place)?.date
 }
@@ -90,8 +94,11 @@ pub fn Settings.set_mixed(edit self, office: Str, is_mixed: Bool) {
 pub fn Settings.answer_format(edit self, office: Str, family: Family, answer: Format?) {
   // An answer is about one office's dates in one family, and no others.
   claim every it: FormatAnswer {
-    if it.office != office or (it.format.family != family and it.format != answer) { @formats.has(it) == (old @formats).has(it) }
+    if it.office != office or (it.format.family != family and it.format != answer) {
+      @formats.has(it) == (old @formats).has(it)
+    }
   }
+
   claim if answer is none or answer?.family == family { @format_for(office, family) == answer }
 
   if @format_for(office, family) == answer { return }
@@ -101,7 +108,9 @@ pub fn Settings.answer_format(edit self, office: Str, family: Family, answer: Fo
 
 pub fn Settings.answer_date(edit self, place: Place, answer: Date?) {
   claim @date_for(place) == answer
-  claim every it: DateAnswer { if it.place != place { @dates.has(it) == (old @dates).has(it) } }
+  claim every it: DateAnswer {
+    if it.place != place { @dates.has(it) == (old @dates).has(it) }
+  }
 
   if @date_for(place) == answer { return }
   @dates.retain(it => it.place != place)
