@@ -68,3 +68,11 @@ test "a year before 1000 is listed, even where it looks uniform and so gets no m
   expect untangle(table, one_office).rows[1] == ["0026-02-25", "[rejected] 25/02/0026"]
   expect exported(table, one_office) == ["2 Ordered", "2 Shipped"]
 }
+
+test "a date that's out of order across an empty cell is exported as odd" {
+  table = sheet.read("Ordered,Shipped,Paid\n2 May 2026,,1 May 2026")
+  chain = [Hint { earlier: 0, later: 1 }, Hint { earlier: 1, later: 2 }]
+  settings = Settings { date_columns: [0, 1, 2], hints: chain }
+  expect cases_text(cases(untangle(table, settings), settings, table.rows[0]), :comma).lines()[1..]
+    == ["2,Paid,No office,“1 May 2026”,odd,It's before the Ordered date,2026-05-01"]
+}

@@ -3,6 +3,7 @@ import ./names
 expect split("3/4/26 2:30 PM") == ("3/4/26", " 2:30 PM")
 expect split("2026-04-03T14:30:00+02:00") == ("2026-04-03", "T14:30:00+02:00")
 expect split("46115.75") == ("46115", " 18:00:00")
+expect split("46115.0000116") == ("46115", " 00:00:01")
 expect split("46115,00") == ("46115", "")
 expect split("46115.9999999") == ("46115", " 23:59:59")
 expect split("03.04.2026") == ("03.04.2026", "")

@@ -126,3 +126,17 @@ test "a date that's followed by anything but a time is rejected, and is no evide
 test "a number after the time doesn't complete the date" {
   expect run("A,25/02 10:00 - 2030") == "A,[rejected] 25/02 10:00 - 2030"
 }
+
+test "hints reach across an empty cell" {
+  chain = [Hint { earlier: 1, later: 2 }, Hint { earlier: 2, later: 3 }]
+  expect run("A,1 April 2026,,03/04/2026", settings: Settings {
+    ..plain,
+    date_columns: [1, 2, 3],
+    hints: chain,
+  }) == "A,2026-04-01,,2026-04-03"
+}
+
+test "a marked date still contradicts its office" {
+  expect run("A,13/04/2026 | A,[open] 04/13/2026 | A,03/04/2026")
+    == "A,2026-04-13 | A,[open] 04/13/2026 | A,[open] 03/04/2026"
+}

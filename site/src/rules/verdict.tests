@@ -25,6 +25,18 @@ test "each clue can settle a date" {
   expect alone("Wed 03/04/2026") == "2026-03-04 by weekdays"
 }
 
+test "a two-digit year waits for the sheet's years, and is settled by them" {
+  text = each("13/04/26", "13-Apr-26", "Apr 13, 26", "Mon 13 Apr 26")
+  expect alone(text).starts_with("open")
+  expect alone(text, years: only_2026) == "2026-04-13 by years"
+}
+
+test "eight digits are read in either century" {
+  year = each(1999, 2026)
+  expect alone("1304{year}") == "{year}-04-13 by months"
+  expect alone("{year}0413") == "{year}-04-13 by as_written"
+}
+
 test "two readings stay open" {
   expect alone("12/04/2026") == "open: 2026-04-12 2026-12-04"
   expect alone("Apr 3, 26") == "open: 1926-04-03 2026-04-03"
