@@ -27,32 +27,58 @@ Run `stet run`, and open the address that it prints. Paste some cells, drop a CS
 | `25/02/2026 2:30 PM` | `2026-02-25 2:30 PM` |
 | `03/04/2026`, if nothing settles it | `[open] 03/04/2026` |
 | `31/04/2026`, or text that isn't a date | `[rejected] 31/04/2026` |
+| `25/02/2026 25:99`, or a date with a wrong weekday or other text after it | `[rejected] 25/02/2026 25:99` |
 | Nothing, `-`, `n/a`, `tbd` | The same |
 
 ## Its rules
 
-The proofs are about the functions in site/src/rules/, for calls that return.
+The proofs are about site/src/rules/ and the list of cases in site/src/report/, for calls that
+return. They start from the sheet's cells and the readings found in each, and stop at the cells and
+cases that leave. Only tested: finding those readings and weekdays in a cell's text, reading and
+writing the table's text, and all that the page shows and does with your clicks.
 
 **A date with two surviving readings is never converted without your choice.**
 - Proved: the evidence converts a date only if every surviving reading is that date. Any other
-  conversion is a date that you picked, or the only one left in the format that you picked.
-- Only tested: that the right readings are found, and survive. Generated sheets with known dates
-  check that each is converted to the truth, or left open with the truth among its choices.
+  conversion is a date that you picked, or the only one left in the format that you picked. Until
+  you give the years, the evidence converts only dates whose year was read as written in full.
+- Proved: every reading survives, unless it has an impossible month or day, has a short year or a
+  day count outside your years, goes against its weekday, or is struck by a hint or by its office.
+- Proved: an office's format is ruled out only by a date of the same office and kind (numbers, month
+  names or day counts), whose own row leaves it no reading in that format and a real one in another.
+  None is ruled out for an office that mixes formats, a row that names none, or an office whose
+  clues were found to disagree.
+- Proved: each hint that's used follows from yours. If there's a way to read a whole row that keeps
+  those hints, in one format where its dates share one, the hints strike none of it. Telling the
+  hints whether a row shares a format is only tested.
+- Only tested: that the evidence settles as much as it should, and that all of an office's dates are
+  consulted. Generated sheets with known dates check that each is converted to the truth, or left
+  open with the truth among its choices, and that other offices and the order of rows don't matter.
 
 **An impossible date is rejected, and doesn't roll into the next month.**
 - Proved: a reading becomes a date only if it's on the calendar, and then keeps its own year, month
   and day. A date is rejected exactly when no surviving reading is on the calendar, and you haven't
   given it another.
-- Only tested: getting those numbers from the text, and turning a day count into them.
+- Only tested: turning a day count into those numbers, and that a wrong weekday leads to rejection.
 
-**Running the output through again changes nothing,** given the same date columns. Only your choice
-can take a mark off a cell, so take it off yourself if you mend a date in your spreadsheet.
-- Proved: a cell that's rewritten ends up uniform or marked. A sheet whose dates are all like that
-  comes back the same until you answer something, whatever its offices, years and hints.
-- Only tested: that no date cell is missed, and that the table's text reads back as it was written.
+**The table leaves with uniform dates, and a list of open cases.**
+- Proved: each cell of a date column has exactly one verdict, unless it's a heading or says that it
+  has no date. A cell that's already uniform or marked stays as it is until you choose. Any other
+  leaves as its verdict's date, or with its verdict's mark. Cells with no verdict don't change.
+- Proved: a uniform cell is a real date followed by nothing, or by a time on the clock. That the
+  time split from a cell is such a time is checked on every call, and the cell is rejected if not.
+- Proved: every date with a verdict that leaves marked is among the open cases to export. Nothing
+  with a digit in it counts as saying that it has no date.
+- Only tested: which words say that there's no date or no office, that a time leaves as it came,
+  that a uniform date's verdict is that date, which cases are odd, and the exported list's text.
 
-All that the page shows is only tested: its counts, reasons, threads and exports. A script puts
-20,000 rows through the built page, where a change took about half a second.
+**Running the output through again changes nothing,** given the same date columns and row of
+headings. Only your choice can take a mark off a cell, so take it off yourself if you mend a date in
+your spreadsheet.
+- Proved: the table from any first run, whatever you answered, comes back the same from a second run
+  until you answer something there, whatever its offices, years and hints.
+- Only tested: that the table's text reads back as it was written.
+
+A script puts 20,000 rows through the built page, where a change took about half a second.
 
 ## What it takes for granted
 
@@ -61,7 +87,8 @@ The brief leaves these open, so they're this page's own decisions.
 - **An office keeps to one format** for its numbers, one for its month names and one for its day
   counts. So one mistyped row can mislead, if no other contradicts it. The page points out a
   conclusion that rests on one row, and **Mixes formats** has an office's dates judged alone. So are
-  rows that name no office.
+  rows that name no office, or have only a placeholder such as `-` or `n/a`. `NA` is an office, since
+  it may be North America.
 - **A majority doesn't win.** If an office's clues contradict each other or your answer, the evidence
   converts only those of its dates that have one meaning on the calendar.
 - **No century is assumed.** A two-digit year is 19xx or 20xx, and like a day count it isn't settled
@@ -69,8 +96,15 @@ The brief leaves these open, so they're this page's own decisions.
   them.
 - **31 April is a slip, and not evidence.** So 31/04/26 isn't read as 26 April 2031, unless the other
   evidence rules out day first.
-- **A date whose weekday fits no reading is rejected.** A row that breaks a hint however it's read
-  is no evidence, and is listed as odd once it's converted.
+- **A date whose weekday fits no reading is rejected,** even if the weekday follows a time. A word
+  that could be two weekdays, as `Do` is Thursday or Sunday, has to fit one of them.
+- **A row that breaks a hint however it's read** is no evidence, and is listed as odd once it's
+  converted.
+- **A time runs from 0:00 to 23:59,** and may have seconds, AM or PM, `h`, `hrs` or `Uhr`, one of the
+  zones in time_of_day.stet, and an offset. So `10:00-11:00` passes, as an offset. A range of dates,
+  a note or `24:00` gets the cell rejected, and if you then give it a date, that replaces all but a
+  time that could be read.
+- **A year before 1000 is rejected.** `0026-02-25` is listed, but gets no mark, since it's uniform.
 - **Picking one date says nothing about its neighbors,** but correcting one withdraws its evidence.
 - **Other cells leave as they came,** formulas included.
 
@@ -79,8 +113,9 @@ The brief leaves these open, so they're this page's own decisions.
     stet prove --thorough
     stet test --thorough --scripts    # needs Node 22.15 or later, and Chromium
 
-In site/src/, rules/ has the reasoning, and untangle.stet there is the place to start. report/ turns
-its findings into words, questions and threads, work.stet holds the state, and views/ draws it.
+In site/src/, rules/ has the reasoning, and untangle.stet there is the place to start. grounds.stet
+says when a row may strike a reading. report/ turns the findings into words, questions and threads,
+work.stet holds the state, and views/ draws it.
 
 The page uses Stet's look, data_table, uploads, icons, undo, tabs, dialog, toasts, tooltips and
 shortcuts. It leaves out these parts, which might have fitted:

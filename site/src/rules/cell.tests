@@ -11,6 +11,11 @@ test "only a choice takes a mark off" {
   expect rewrite("[open] 3/4/26 14:30", :chosen(april_3)) == "2026-04-03 14:30"
 }
 
+test "a choice keeps a time, and nothing else" {
+  expect rewrite("3/4/26 10:00 Mon", :chosen(april_3)) == "2026-04-03 10:00"
+  expect rewrite(each("3/4/26 25:99", "3/4/26 10:00 - 5/4/26"), :chosen(april_3)) == "2026-04-03"
+}
+
 test "a marked cell is still read, so that it can be answered later" {
   expect parse("3/4/26") is not none
   expect parse(each("[open] 3/4/26", "[rejected] 3/4/26 9:00")) == parse("3/4/26")
