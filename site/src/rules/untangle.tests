@@ -140,3 +140,12 @@ test "a marked date still contradicts its office" {
   expect run("A,13/04/2026 | A,[open] 04/13/2026 | A,03/04/2026")
     == "A,2026-04-13 | A,[open] 04/13/2026 | A,[open] 03/04/2026"
 }
+
+// The first hint holds only if the row is day first, and the second only if it's month first.
+test "a row whose hints can't both be kept is no evidence, whichever was given first" {
+  var chain: List<Hint> = [Hint { earlier: 1, later: 2 }, Hint { earlier: 2, later: 3 }]
+  if each(false, true) { chain.reverse() }
+  settings = Settings { ..plain, date_columns: [1, 2, 3], hints: chain }
+  expect run("A,05/03/2026,04/06/2026,09/05/2026 | A,01/02/2026,,", settings: settings)
+    == "A,[open] 05/03/2026,[open] 04/06/2026,[open] 09/05/2026 | A,[open] 01/02/2026,,"
+}
