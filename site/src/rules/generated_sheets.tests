@@ -178,3 +178,46 @@ test "a uniform date is settled as itself, whatever is around it" (
   findings = untangle(sheet_of([[row[0], "{date}", row[2]], row]), told(knows.0, knows.1))
   expect findings.verdicts[0].outcome == if date.year < 1000 { :rejected } else { :settled(date) }
 }
+
+type DateColumn = Int where 1 <= it <= 4
+
+// A date in 2026 that's real both ways round, unless its month is named.
+data Reversible { first: time.Month, second: time.Month, is_named: Bool }
+
+fn Reversible.text(self) -> Text {
+  if @is_named {
+    "{@first} {time.month_names[@second - 1]} 2026"
+  } else {
+    "{@first}/{@second}/2026"
+  }
+}
+
+fn Reversible.month_and_day(self, order: Order) -> (Int, Int) {
+  if @is_named or order == :dmy { (@second, @first) } else { (@first, @second) }
+}
+
+test "a row settles its office exactly when it keeps all of its hints in just one format" (
+  drawn: (Reversible, Reversible, Reversible, Reversible),
+  pairs: List<(DateColumn, DateColumn)>,
+) {
+  var settings = Settings { ..bare, has_headings: false, date_columns: [1, 2, 3, 4] }
+  for (earlier, later) in pairs.first_items(8) {
+    if settings.can_add(Hint { earlier, later }) { settings.hints.push(Hint { earlier, later }) }
+  }
+
+  dates = [drawn.0, drawn.1, drawn.2, drawn.3]
+  fitting = [Order.dmy, Order.mdy].filter(
+    order => settings.hints.all(
+      it => dates[it.earlier - 1].month_and_day(order) <= dates[it.later - 1].month_and_day(order)
+    )
+  )
+
+  var row = dates.map(it => it.text())
+  row.insert(0, "North")
+  table = Sheet { rows: [row, ["North", "1/2/2026", "", "", ""]], separator: :tab }
+  expect untangle(table, settings).rows[1][1] == match fitting {
+    [:dmy] => "2026-02-01"
+    [:mdy] => "2026-01-02"
+    else => "[open] 1/2/2026"
+  }
+}
