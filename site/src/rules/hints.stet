@@ -79,7 +79,8 @@ pub fn with_implied(hints: [Hint]) -> List<Hint> {
     at += 1
   }
 
-  all
+  // Nothing should depend on which hint the user gave first.
+  all.sorted_by(hint => (hint.earlier, hint.later))
 }
 
 pub fn are_circular(hints: [Hint]) -> Bool {
@@ -89,6 +90,7 @@ pub fn are_circular(hints: [Hint]) -> Bool {
 // `shares_format` says that the row's dates can be taken to be written in the same way.
 pub fn apply(edit row: List<Entry>, hints: [Hint], shares_format: Bool) {
   claim row.size == old row.size and every i in 0..row.size { row[i].is_same_cell(old row[i]) }
+  claim every i in 0..row.size { row[i].awaits_years == old row[i].awaits_years }
   claim every i in 0..row.size { is_struck_only_by(row[i], old row[i], hints) }
 
   // If a row was written in good order, its true readings survive.
@@ -99,11 +101,19 @@ pub fn apply(edit row: List<Entry>, hints: [Hint], shares_format: Bool) {
   }
 
   // What one hint strikes out may let another go further.
+  var trial = row
   loop {
-    before = row.sum(entry => entry.survivors.size)
-    for hint in hints { apply_one(edit row, hint, shares_format) }
-    if row.sum(entry => entry.survivors.size) == before { return }
+    before = trial.sum(entry => entry.survivors.size)
+    for hint in hints { apply_one(edit trial, hint, shares_format) }
+    if trial.sum(entry => entry.survivors.size) == before { break }
   }
+
+  // A row that breaks a hint however it's read is a mistake, and not evidence.
+  for i, entry in trial {
+    if entry.survivors.is_empty() and not row[i].survivors.is_empty() { return }
+  }
+
+  row = trial
 }
 
 fn apply_one(edit row: List<Entry>, hint: Hint, shares_format: Bool) {
@@ -162,9 +172,6 @@ fn misfits(
     starts.filter(start => partners(start, ends, shares_format).all(end => is_backward(start, end)))
   too_early =
     ends.filter(end => partners(end, starts, shares_format).all(start => is_backward(start, end)))
-
-  // A row that breaks the hint however it's read is a mistake, and not evidence.
-  if too_late.size == starts.size or too_early.size == ends.size { return ([], []) }
   (too_late, too_early)
 }
 

@@ -242,6 +242,7 @@ fn judged_by_row(sheet: Sheet, settings: Settings) -> List<Entry> {
   for row in settings.first_row()..sheet.rows.size {
     var dates = judged_by_cell(sheet, row, names[row], settings)
     hints.apply(edit dates, all_hints, settings.shares_format(names[row]))
+    prove every it in dates { is_judged_by_row(it, settings.years, settings.hints) }
     entries.append(dates)
   }
 

@@ -149,3 +149,11 @@ test "a row whose hints can't both be kept is no evidence, whichever was given f
   expect run("A,05/03/2026,04/06/2026,09/05/2026 | A,01/02/2026,,", settings: settings)
     == "A,[open] 05/03/2026,[open] 04/06/2026,[open] 09/05/2026 | A,[open] 01/02/2026,,"
 }
+
+test "the order of the hints doesn't matter to a row that keeps them only in mixed formats" {
+  text = "A,1 April 2026,03/05/2026,1 May 2026,06/04/2026 | A,13/04/2026,,01/02/2026,"
+  given = [(1, 2), (3, 4), (2, 4)].map(((earlier, later)) => Hint { earlier, later })
+  settings = Settings { ..plain, date_columns: [1, 2, 3, 4], hints: given }
+  expect run(text, settings: settings)
+    == run(text, settings: Settings { ..settings, hints: given.reversed() })
+}
