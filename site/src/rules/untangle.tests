@@ -157,3 +157,15 @@ test "the order of the hints doesn't matter to a row that keeps them only in mix
   expect run(text, settings: settings)
     == run(text, settings: Settings { ..settings, hints: given.reversed() })
 }
+
+test "choosing a reading that a hint struck withdraws what the hint said of its row" {
+  answer = DateAnswer {
+    place: Place { row: 0, column: 1 },
+    date: Date { year: 2026, month: 5, day: 3 },
+  }
+
+  expect run("A,05/03/2026,04/06/2026 | A,01/02/2026,", settings: Settings {
+    ..hinted,
+    dates: [answer],
+  }) == "A,2026-05-03,[open] 04/06/2026 | A,[open] 01/02/2026,"
+}
