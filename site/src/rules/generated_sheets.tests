@@ -221,3 +221,26 @@ test "a row settles its office exactly when it keeps all of its hints in just on
     else => "[open] 1/2/2026"
   }
 }
+
+test "once a settled date is overruled, the other dates come out as if its cell were empty" (
+  drawn: (Reversible, Reversible, Reversible),
+  is_first: Bool,
+) {
+  (column, other) = if is_first { (1, 2) } else { (2, 1) }
+  var rows: List<List<Text>> = [
+    ["North", drawn.0.text(), drawn.1.text()],
+    ["North", drawn.2.text(), ""],
+  ]
+  table = sheet_of(rows)
+  rows[0][column] = ""
+
+  var settings = told(false, true)
+  without = untangle(sheet_of(rows), settings).rows
+  entry = untangle(table, settings).verdicts[column - 1].entry
+  for struck in entry.struck {
+    if entry.survivors.any(it => it.date() == struck.reading.date()) { continue }
+    settings.answer_date(entry.place, struck.reading.date())
+    overruled = untangle(table, settings).rows
+    expect (overruled[1][other], overruled[2]) == (without[1][other], without[2])
+  }
+}

@@ -93,6 +93,17 @@ pub fn apply(edit row: List<Entry>, hints: [Hint], shares_format: Bool) {
   claim every i in 0..row.size { row[i].awaits_years == old row[i].awaits_years }
   claim every i in 0..row.size { is_struck_only_by(row[i], old row[i], hints) }
 
+  // No date loses its last reading, or the one that the user picked.
+  claim every i in 0..row.size {
+    if row[i].survivors.is_empty() { (old row[i].survivors).is_empty() }
+  }
+
+  claim every i in 0..row.size {
+    if row[i].answer.date is some(date) and (any it in old row[i].survivors { it.date() == date }) {
+      any it in row[i].survivors { it.date() == date }
+    }
+  }
+
   // If a row was written in good order, its true readings survive.
   claim every picks: List<Reading?> {
     if is_way_to_read(picks, old row, hints, shares_format) {
