@@ -93,9 +93,11 @@ pub fn apply(edit row: List<Entry>, hints: [Hint], shares_format: Bool) {
   claim every i in 0..row.size { row[i].awaits_years == old row[i].awaits_years }
   claim every i in 0..row.size { is_struck_only_by(row[i], old row[i], hints) }
 
-  // No date loses its last reading, or the one that the user picked.
+  // A date keeps the reading that the user picked. If they picked none, it keeps at least one.
   claim every i in 0..row.size {
-    if row[i].survivors.is_empty() { (old row[i].survivors).is_empty() }
+    if row[i].answer.date is none and row[i].survivors.is_empty() {
+      (old row[i].survivors).is_empty()
+    }
   }
 
   claim every i in 0..row.size {
@@ -119,12 +121,17 @@ pub fn apply(edit row: List<Entry>, hints: [Hint], shares_format: Bool) {
     if trial.sum(entry => entry.survivors.size) == before { break }
   }
 
-  // A row that breaks a hint however it's read is a mistake, and not evidence.
+  // A row that breaks a hint however it's read, or as the user reads it, is no evidence.
   for i, entry in trial {
-    if entry.survivors.is_empty() and not row[i].survivors.is_empty() { return }
+    if can_be_read(row[i]) and not can_be_read(entry) { return }
   }
 
   row = trial
+}
+
+// Whether a date has a reading left, which has to be the user's if they picked one.
+fn can_be_read(entry: Entry) -> Bool {
+  entry.survivors.any(it => entry.answer.date is none or entry.answer.date == it.date())
 }
 
 fn apply_one(edit row: List<Entry>, hint: Hint, shares_format: Bool) {
