@@ -27,3 +27,12 @@ test "only a cell that says it has no date is passed over" {
   expect is_empty(each("", "-", "–", "—", "n/a", "NA", "None", "NULL", "tbd"))
   expect not is_empty(each("?", "May", "tbd, May", "[open] ", "[rejected] n/a"))
 }
+
+test "a choice doesn't move an afternoon to the morning, or a time out of its zone" {
+  expect rewrite("3/4/26 2:30\u{202f}PM", :chosen(april_3)) == "2026-04-03 2:30 PM"
+  expect rewrite("3/4/26 {each("2:30 p. m.", "2:30p", "14:30 NPT")}", :chosen(april_3))
+    == "2026-04-03"
+}
+
+expect parse("25/02/2026 10:00 ST") is none
+expect parse("25/02/2026 10:00Th")?.weekdays == [4]
