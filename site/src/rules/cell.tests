@@ -36,3 +36,34 @@ test "a choice doesn't move an afternoon to the morning, or a time out of its zo
 
 expect parse("25/02/2026 10:00 ST") is none
 expect parse("25/02/2026 10:00Th")?.weekdays == [4]
+
+table Gap      | text: Str {
+  nothing      | ""
+  space        | " "
+  two_spaces   | "  "
+  hard_space   | "\u{a0}"
+  narrow_space | "\u{202f}"
+  comma        | ", "
+}
+
+table Ending   | text: Str {
+  afternoon    | "PM"
+  spanish      | "p. m."
+  one_letter   | "p"
+  german       | "Uhr"
+  zone         | "CET"
+  unknown_zone | "NPT"
+  filler       | "ST"
+  offset       | "+01:00"
+  note         | "or later"
+}
+
+test "a time leaves whole, or else its cell isn't read and a choice replaces all of it" (
+  endings: List<(Gap, Ending)>,
+) {
+  clock = " 2:30{endings.first_items(3).map(((gap, ending)) => "{gap.text}{ending.text}").join("")}"
+  text = "3/4/26{clock}"
+  whole = clock.replace("\u{a0}", " ").replace("\u{202f}", " ")
+  expect rewrite(text, :chosen(april_3))
+    == "2026-04-03{if parse(text) is none { "" } else { whole }}"
+}
