@@ -102,8 +102,8 @@ The brief leaves these open, so they're this page's own decisions.
   converted.
 - **A time runs from 0:00 to 23:59,** and may have seconds, AM or PM, `h`, `hrs` or `Uhr`, one of the
   zones in time_of_day.stet, and an offset. So `10:00-11:00` passes, as an offset. A range of dates,
-  a note or `24:00` gets the cell rejected, and if you then give it a date, that replaces all but a
-  time that could be read.
+  a note or `24:00` gets the cell rejected, and if you then give it a date, that replaces all of
+  it. A time is kept only if nothing but a weekday follows it.
 - **A year before 1000 is rejected.** `0026-02-25` is listed, but gets no mark, since it's uniform.
 - **Picking one date says nothing about its neighbors,** but correcting one withdraws its evidence.
 - **Other cells leave as they came,** formulas included.

@@ -1,4 +1,5 @@
 // A time after a date is carried along with it. It's never evidence, and never moves the date.
+import ./written
 
 const digits = ascii_set("0123456789")
 const word_characters = ascii_set_where(c => c is 'a'..='z' | 'A'..='Z' | '.')
@@ -94,7 +95,8 @@ pub fn is_suffix(text: [u8]) -> Bool {
 pub fn split(text: Str) -> (Text, Text) {
   claim is_suffix(result.1)
 
-  found = split_clock_time(text) else split_fraction(text) else (text, "")
+  spaced = text.replace("\u{a0}", " ").replace("\u{202f}", " ")
+  found = split_clock_time(spaced) else split_fraction(text) else (text, "")
   if is_suffix(found.1) { found } else { (text, "") }
 }
 
@@ -103,10 +105,10 @@ fn split_clock_time(text: Str) -> (Text, Text)? {
   start = try Size.of(before_colon.trim_end_chars(digits).size - 1)
   end = start + try time_size(text.bytes[start..])
 
-  // A weekday after the time goes with the date. A number there mustn't pass for part of the date.
-  after = try text.slice(end, text.size)
-  if after.bytes.any(byte => byte.is_digit()) { return none }
-  ("{try text.slice(0, start)}{after}", try text.slice(start, end))
+  // A weekday after the time goes with the date. Anything else may change what the time means.
+  after = (try text.slice(end, text.size)).trim()
+  if not written.is_weekday_or_nothing(after) { return none }
+  ("{try text.slice(0, start)} {after}".trim(), try text.slice(start, end))
 }
 
 // The size of the time that the text starts with.

@@ -42,6 +42,13 @@ pub fn parse(text: Str) -> Written? {
     else with_weekday(try tokens.last(), tokens[..tokens.size - 1])
 }
 
+// Punctuation counts as nothing.
+pub fn is_weekday_or_nothing(text: Str) -> Bool {
+  simple = simplify(text).replace("feira", "")
+  word = simple.trim_chars(punctuation)
+  word.is_empty() or not names.weekdays_called(word).is_empty()
+}
+
 // Lowers the case, and replaces the accents, dashes and spaces that ASCII lacks.
 fn simplify(text: Str) -> Text {
   if text.bytes.all(byte => byte < 128) { return text.lower_ascii() }
