@@ -169,3 +169,8 @@ test "choosing a reading that a hint struck withdraws what the hint said of its 
     dates: [answer],
   }) == "A,2026-05-03,[open] 04/06/2026 | A,[open] 01/02/2026,"
 }
+
+test "rows whose office wasn't found or isn't known are no evidence for each other" {
+  nobody = each("#N/A", "?", "unknown")
+  expect run("{nobody},13/04/2026 | {nobody},03/04/2026").ends_with(",[open] 03/04/2026")
+}
