@@ -87,8 +87,8 @@ The brief leaves these open, so they're this page's own decisions.
 - **An office keeps to one format** for its numbers, one for its month names and one for its day
   counts. So one mistyped row can mislead, if no other contradicts it. The page points out a
   conclusion that rests on one row, and **Mixes formats** has an office's dates judged alone. So are
-  rows that name no office, or have only a placeholder such as `-` or `n/a`. `NA` is an office, since
-  it may be North America.
+  rows that name no office, or have only a placeholder such as `-`, `?`, `unknown` or `#N/A`. `NA`
+  is an office, since it may be North America.
 - **A majority doesn't win.** If an office's clues contradict each other or your answer, the evidence
   converts only those of its dates that have one meaning on the calendar.
 - **No century is assumed.** A two-digit year is 19xx or 20xx, and like a day count it isn't settled

@@ -1,8 +1,15 @@
 // Which office wrote each row.
 import unicode
-import ./cell
 import ./settings { Offices }
 import ./sheet { Sheet }
+
+const punctuation = ascii_set_where(c => c is not 'a'..='z' | 'A'..='Z' | '0'..='9')
+
+// "NA" is left out, since it may well be North America.
+const placeholders = ["n/a", "none", "null", "tbd", "tbc", "tba", "unknown", "blank"]
+
+// A formula that fails leaves one of these after a #. "nv" and "n/d" are "n/a" in other languages.
+const errors = ["ref", "value", "name", "div/0", "num", "error", "nv", "n/d"]
 
 // A row that names no office gets the empty name. Two other rows can get the same name only if
 // their cells differ in no more than case, outer spaces, or how an accent was typed.
@@ -47,7 +54,10 @@ pub fn office_names(sheet: Sheet, offices: Offices) -> List<Text> {
   names
 }
 
-// "NA" may well be North America.
 fn names_no_office(text: Str) -> Bool {
-  cell.is_empty(text) and unicode.trim(text).lower_ascii() != "na"
+  name = unicode.trim(text).lower_ascii()
+  word = name.trim_chars(punctuation)
+  word.chars.all(c => c is '–' | '—' | '…')
+    or placeholders.has(word)
+    or (name.starts_with("#") and errors.has(word))
 }
