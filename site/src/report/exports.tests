@@ -63,9 +63,9 @@ test "the exported list names each marked cell of the exported table, once and i
   expect exported(table, settings) == marked
 }
 
-test "a year before 1000 is listed, even where it looks uniform and so gets no mark" {
+test "a year before 1000 is marked and listed, even where it looks uniform" {
   table = sheet.read("Ordered,Shipped\n0026-02-25,25/02/0026")
-  expect untangle(table, one_office).rows[1] == ["0026-02-25", "[rejected] 25/02/0026"]
+  expect untangle(table, one_office).rows[1] == ["[rejected] 0026-02-25", "[rejected] 25/02/0026"]
   expect exported(table, one_office) == ["2 Ordered", "2 Shipped"]
 }
 
