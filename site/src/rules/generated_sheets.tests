@@ -244,3 +244,22 @@ test "once a settled date is overruled, the other dates come out as if its cell 
     expect (overruled[1][other], overruled[2]) == (without[1][other], without[2])
   }
 }
+
+test "a cell leaves marked exactly when its date wasn't converted" (
+  year: u16,
+  month: u8,
+  day: u8,
+  knows_years: Bool,
+) {
+  (y, m, d) = ((year % 10_000).zero_pad(4), (month % 14).zero_pad(2), (day % 33).zero_pad(2))
+  rows: List<List<Text>> = [
+    ["North", "{y}-{m}-{d}", "{y}-{m}-{d}T00:00:00Z"],
+    ["South", "{d}/{m}/{y}", "{y}{m}{d}"],
+  ]
+
+  findings = untangle(sheet_of(rows), told(knows_years, false))
+  for it in findings.verdicts {
+    text = findings.rows[it.entry.place.row][it.entry.place.column]
+    expect text.starts_with("[") == (it.outcome.date() is none)
+  }
+}
