@@ -104,7 +104,7 @@ The brief leaves these open, so they're this page's own decisions.
   zones in time_of_day.stet, and an offset. So `10:00-11:00` passes, as an offset. A range of dates,
   a note or `24:00` gets the cell rejected, and if you then give it a date, that replaces all of
   it. A time is kept only if nothing but a weekday follows it.
-- **A year before 1000 is rejected.** `0026-02-25` is listed, but gets no mark, since it's uniform.
+- **A year before 1000 is rejected,** even in a date that looks uniform, such as `0001-01-01`.
 - **Picking one date says nothing about its neighbors,** but correcting one withdraws its evidence.
 - **Other cells leave as they came,** formulas included.
 

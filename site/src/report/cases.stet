@@ -1,9 +1,9 @@
 // The list of open cases: each date that a person should look at.
 import fields
-import time { Date }
 import ../rules/cell
 import ../rules/entry { Place }
 import ../rules/hints
+import ../rules/readings { SheetDate }
 import ../rules/settings { Settings }
 import ../rules/untangle { Findings }
 import ../rules/verdict { Verdict }
@@ -21,7 +21,7 @@ pub data Case {
   written: Text,
   status: Status,
   why: Text,
-  choices: List<Date>,
+  choices: List<SheetDate>,
 }
 
 pub Case is fields.Fields
@@ -73,7 +73,7 @@ pub fn cases(findings: Findings, settings: Settings, headings: [Text]) -> List<C
   })
 }
 
-fn with_date(take dates: List<Date>, date: Date) -> List<Date> {
+fn with_date(take dates: List<SheetDate>, date: SheetDate) -> List<SheetDate> {
   if not dates.has(date) { dates.push(date) }
   dates
 }
@@ -103,7 +103,12 @@ fn concern(
 }
 
 // A column that should come before this place, but has a later date.
-fn column_overtaken(place: Place, date: Date, findings: Findings, settings: Settings) -> Size? {
+fn column_overtaken(
+  place: Place,
+  date: SheetDate,
+  findings: Findings,
+  settings: Settings,
+) -> Size? {
   for hint in hints.with_implied(settings.hints) {
     if hint.later != place.column { continue }
     other = findings.verdict_at(Place { row: place.row, column: hint.earlier }) else continue

@@ -1,11 +1,11 @@
 // What became of each reading of one date.
-import time { Date }
 import ../rules/entry { Entry }
 import ../rules/formats { Format }
+import ../rules/readings { SheetDate }
 import ./wording
 
 // A reading that has no objection is still possible.
-pub data Fate { format: Format?, date: Date?, objection: Text? }
+pub data Fate { format: Format?, date: SheetDate?, objection: Text? }
 
 // The readings that lasted longest come first.
 pub fn fates(entry: Entry, headings: [Text]) -> List<Fate> {

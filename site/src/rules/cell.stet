@@ -5,6 +5,7 @@
 // since the neighbors have been converted, but only the user's choice can change a marked cell.
 import time { Date }
 import unicode
+import ./readings { SheetDate }
 import ./time_of_day
 import ./written { Written }
 
@@ -12,7 +13,7 @@ const open_mark = "[open] "
 const rejected_mark = "[rejected] "
 
 // The evidence settles a date, and the user chooses one.
-pub type Outcome = settled(date: Date) | chosen(date: Date) | open | rejected
+pub type Outcome = settled(date: SheetDate) | chosen(date: SheetDate) | open | rejected
 
 pub type OutcomeKind = settled | chosen | open | rejected
 
@@ -66,7 +67,8 @@ pub fn is_uniform(text: Str) -> Bool {
   }
 
   text.size >= 10
-    and Date.parse(text.bytes[..10]) is not none
+    and Date.parse(text.bytes[..10]) is some(date)
+    and SheetDate.of(date) is not none
     and time_of_day.is_suffix(text.bytes[10..])
 }
 

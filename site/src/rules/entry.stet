@@ -1,8 +1,7 @@
 // One date in the sheet, with each of its readings and whatever has been held against them.
-import time { Date }
 import ./cell
 import ./formats { Family, Format }
-import ./readings { Reading }
+import ./readings { Reading, SheetDate }
 
 // The kinds of evidence, in the order in which they're told.
 pub type Stage = as_written | months | years | weekdays | hints | answers
@@ -37,7 +36,7 @@ pub spec fn Place.is_before(self, other: Place) -> Bool {
 pub data Struck { reading: Reading, reason: Reason }
 
 // What the user has said: which date this very cell is, or which format its office uses.
-pub data Answer { date: Date? = none, format: Format? = none }
+pub data Answer { date: SheetDate? = none, format: Format? = none }
 
 pub type Entry {
   pub readonly place: Place,

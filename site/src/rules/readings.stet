@@ -7,6 +7,9 @@ import ./written { Number, Shape }
 // `format` is none if the text means this whatever its office's format is.
 pub data Reading { format: Format?, year: Int, month: Int, day: Int }
 
+// An earlier year is a slip, as in 0026, or stands for no date, as in 0001-01-01.
+pub type SheetDate = Date where it.year >= 1000, "Give a year from 1000 on."
+
 // The calendar's rule, stated apart from the library that the code uses.
 pub spec fn is_on_calendar(year: Int, month: Int, day: Int) -> Bool {
   is_leap = year % 4 == 0 and (year % 100 != 0 or year % 400 == 0)
@@ -16,16 +19,16 @@ pub spec fn is_on_calendar(year: Int, month: Int, day: Int) -> Bool {
     else => 31
   }
 
-  0 <= year <= 9999 and 1 <= month <= 12 and 1 <= day <= length
+  1000 <= year <= 9999 and 1 <= month <= 12 and 1 <= day <= length
 }
 
-pub fn Reading.date(self) -> Date? {
+pub fn Reading.date(self) -> SheetDate? {
   claim (result is not none) == is_on_calendar(@year, @month, @day)
 
   // Nothing rolls into the next month.
   claim if result is some(date) { (date.year, date.month, date.day) == (@year, @month, @day) }
 
-  Date.of(@year, @month, @day)
+  SheetDate.of(try Date.of(@year, @month, @day))
 }
 
 pub fn readings_of(shape: Shape) -> List<Reading> {

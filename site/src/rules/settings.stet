@@ -5,6 +5,7 @@ import ./clues { Years }
 import ./entry { Place }
 import ./formats { Family, Format }
 import ./hints { Hint }
+import ./readings { SheetDate }
 import ./sheet { Sheet }
 
 // Until the user says who wrote what, no row is evidence for another.
@@ -30,6 +31,7 @@ pub Settings is Json
 pub fn Settings.fits(self, sheet: Sheet) -> Bool {
   @date_columns.all(column => column < sheet.width())
     and not (@offices is :named_in(office_column) and office_column >= sheet.width())
+    and @dates.all(answer => SheetDate.of(answer.date) is not none)
 }
 
 pub fn Settings.first_row(self) -> Size {
@@ -106,7 +108,7 @@ pub fn Settings.answer_format(edit self, office: Str, family: Family, answer: Fo
   if answer is some(format) { @formats.push(FormatAnswer { office, format }) }
 }
 
-pub fn Settings.answer_date(edit self, place: Place, answer: Date?) {
+pub fn Settings.answer_date(edit self, place: Place, answer: SheetDate?) {
   claim @date_for(place) == answer
   claim every it: DateAnswer {
     if it.place != place { @dates.has(it) == (old @dates).has(it) }

@@ -2,7 +2,7 @@
 import time { Date }
 import ./cell { Outcome }
 import ./entry { Answer, Entry, Stage, latest }
-import ./readings { Reading, is_on_calendar }
+import ./readings { Reading, SheetDate, is_on_calendar }
 
 spec fn means(reading: Reading, date: Date) -> Bool {
   (reading.year, reading.month, reading.day) == (date.year, date.month, date.day)
@@ -60,13 +60,13 @@ fn needs_confirming(entry: Entry) -> Bool {
     or (entry.is_disputed and entry.struck.any(it => it.reading.date() is not none))
 }
 
-fn only_date(all: [Reading]) -> Date? {
+fn only_date(all: [Reading]) -> SheetDate? {
   date = try (try all.first()).date()
   if all.all(reading => reading.date() == date) { date } else { none }
 }
 
 // Caution mustn't turn into asking about everything.
-pub proof fn a_clear_date_is_converted(entry: Entry, date: Date) {
+pub proof fn a_clear_date_is_converted(entry: Entry, date: SheetDate) {
   require entry.answer == Answer {} and not cell.is_marked(entry.text)
   require not entry.is_disputed and not entry.awaits_years
   require entry.survivors.size > 0 and every reading in entry.survivors { means(reading, date) }
@@ -86,8 +86,8 @@ pub fn Verdict.settled_at(self) -> Stage? {
 }
 
 // The different dates that the user can choose among, in the order of their formats.
-pub fn Verdict.choices(self) -> List<Date> {
-  var dates = List<Date>()
+pub fn Verdict.choices(self) -> List<SheetDate> {
+  var dates = List<SheetDate>()
   for reading in @entry.remaining() {
     if reading.date() is some(date) and not dates.has(date) { dates.push(date) }
   }

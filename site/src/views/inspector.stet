@@ -1,11 +1,11 @@
 // A dialog about one date, in which the user can overrule the evidence or mend a mistake.
 import icons { Icon }
-import time { Date }
 import widgets/dialog
 import ../report/story { Fate, fates }
 import ../report/wording
 import ../rules/cell
 import ../rules/entry { Place }
+import ../rules/readings { SheetDate }
 import ../rules/verdict { Verdict }
 import ../work
 
@@ -13,7 +13,7 @@ var inspected: Place? = none
 
 pub fn inspect(place: Place) { @inspected = place }
 
-fn answer(date: Date?) {
+fn answer(date: SheetDate?) {
   place = @inspected else return
   work.change(it => it.answer_date(place, date))
 }
@@ -61,7 +61,7 @@ fn summary(verdict: Verdict) -> Text {
   }
 }
 
-view Reading(fate: Fate, chosen: Date?) {
+view Reading(fate: Fate, chosen: SheetDate?) {
   <li class.struck={fate.objection is not none}>
     <div>
       <b>{fate.date.map(date => wording.date(date)) else "No such date"}</b>
@@ -83,7 +83,7 @@ view Reading(fate: Fate, chosen: Date?) {
 
 // The browser's date field has an order of its own, so the button spells out what was typed.
 view OtherDate() {
-  var typed: Date? = none
+  var typed: SheetDate? = none
 
   <form on.submit={if @typed is some(date) { answer(date) }}>
     <label>
