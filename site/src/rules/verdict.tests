@@ -89,3 +89,12 @@ test "an answer settles only what it decides" {
   expect alone("31/04/2026", answer: Answer { date: Date.of(2026, 4, 30) })
     == "2026-04-30 by answers"
 }
+
+test "a range of days isn't converted" {
+  expect alone(each("March 24-26", "10.–12.03."), years: Years { first: 2000, last: 2026 })
+    == "rejected"
+}
+
+test "an amount isn't converted" {
+  expect alone(each("(46115)", ".46115"), years: only_2026) == "rejected"
+}
