@@ -1,3 +1,5 @@
+import time
+
 fn full(value: Int) -> Number { Number { value, digits: 4 } }
 
 test "three numbers are kept in the order they were written" {
@@ -66,4 +68,40 @@ test "other text isn't a date" {
     "三月",
   )
   expect parse(text) is none
+}
+
+type EarlyDay = Int where 1 <= it <= 16
+type Length = Int where 1 <= it <= 15
+
+test "a range of days has no reading, though its numbers do when they're written as a date" (
+  start: EarlyDay,
+  length: Length,
+  month: time.Month,
+) {
+  (from, to) = (start.zero_pad(2), (start + length).zero_pad(2))
+  (number, name) = (month.zero_pad(2), time.month_names[month - 1][..3])
+  for dash in ["-", "–", " - ", ".-"] {
+    days = "{from}{dash}{to}"
+    for text in [
+      "{name} {days}",
+      "Mon {name} {days}",
+      "{days} {name}",
+      "{days}/{number}",
+      "{days}.{number}.",
+    ] {
+      expect parse(text) is none and parse("{text} 2026") is none
+    }
+
+    expect parse("{days}{dash}{number}") is not none and parse("{name}{dash}{days}") is not none
+  }
+}
+
+test "a number with a sign, a point or brackets isn't a day count" (days: DayCount) {
+  for text in ["{days}", "'{days}", "{days} (Wed)"] {
+    expect parse(text)?.shape == Shape.day_count(days)
+  }
+
+  for text in ["-{days}", "{days}-", "({days})", "(-{days})", ".{days}", ",{days}", "{days},-"] {
+    expect parse(text) is none
+  }
 }
