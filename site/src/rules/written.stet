@@ -33,7 +33,31 @@ const punctuation = ascii_set(" \t/\\-.,'()")
 
 // Reads a date that has no time of day after it. Returns none if the text isn't shaped like one.
 pub fn parse(text: Str) -> Written? {
-  tokens = try tokenize(simplify(text))
+  simple = simplify(text)
+  found = try from_tokens(try tokenize(simple))
+  if is_range(simple, found.shape) or is_amount(simple, found) { none } else { found }
+}
+
+// Whether the only dash comes between two days in rising order, as in "March 24-26" or "10-12/03".
+fn is_range(text: Str, shape: Shape) -> Bool {
+  is_rising = match shape {
+    :numbers(from, to, _) => from.value < to.value
+    :in_known_order(to, _, from) => to.digits == 2 and from.value < to.value
+    :around_name(_, _, _) | :day_count(_) => false
+  }
+
+  (before, some(after)) = text.cut('-') else return false
+  is_rising and not after.has('-') and tokenize(before)?.count(it => it is :number(_)) == 1
+}
+
+// Whether a lone number has punctuation, as in "(46115)". A spreadsheet's ' only marks it as text.
+fn is_amount(text: Str, found: Written) -> Bool {
+  found.shape is :day_count(_)
+    and found.weekdays.is_empty()
+    and text.trim().trim_prefix("'").parse_digits(10) is none
+}
+
+fn from_tokens(tokens: [Token]) -> Written? {
   if shape_of(tokens) is some(shape) { return Written { shape } }
 
   // A word is a weekday only if the rest is a whole date. That tells the "mar" of martes from the
@@ -56,7 +80,7 @@ fn simplify(text: Str) -> Text {
 }
 
 fn tokenize(text: Str) -> List<Token>? {
-  // Without this, a negative number would be read as a day count.
+  // Without this, a negative number would be read as a date.
   if text.trim().starts_with("-") { return none }
 
   var tokens = List<Token>(), at = 0

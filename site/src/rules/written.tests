@@ -105,3 +105,6 @@ test "a number with a sign, a point or brackets isn't a day count" (days: DayCou
     expect parse(text) is none
   }
 }
+
+// "Mar" is also a Tuesday in three languages, and so is 3-10 2026 if it's read month first.
+expect parse("Mar 3-10, 2026") is none
