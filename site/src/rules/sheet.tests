@@ -35,3 +35,8 @@ test "what is written reads back the same" (
   rows.push(["last", "row"])
   expect read(write(rows, separator)) == Sheet { rows, separator }
 }
+
+expect read("\n13/04/2026\n14/04/2026").rows == [[""], ["13/04/2026"], ["14/04/2026"]]
+
+expect read("Office\tDue\nLeeds\t1/4/2026\n\"\t13/4/2026\n\"\t14/4/2026").rows[2..]
+  == [["\"", "13/4/2026"], ["\"", "14/4/2026"]]
