@@ -40,3 +40,21 @@ expect read("\n13/04/2026\n14/04/2026").rows == [[""], ["13/04/2026"], ["14/04/2
 
 expect read("Office\tDue\nLeeds\t1/4/2026\n\"\t13/4/2026\n\"\t14/4/2026").rows[2..]
   == [["\"", "13/4/2026"], ["\"", "14/4/2026"]]
+
+table Copied | text: Str {
+  empty      | ""
+  date       | "13/04/2026"
+  ditto      | "\""
+  inches     | "12\""
+  nickname   | "\"Big\" desk"
+}
+
+// These are copied as they are, with no quotes around them.
+test "each pasted cell keeps its row and its column" (cells: List<(Copied, Copied, Copied)>) {
+  width = each(1, 2, 3)
+  var rows = cells.map(((a, b, c)) => [a, b, c][..width].map(it => "{it.text}"))
+  rows.insert(0, List.filled(width, "{each("first", "")}"))
+  rows.push(List.filled(width, "last"))
+  line_end = each("\n", "\r\n")
+  expect read(rows.map(row => "{row.join("\t")}{line_end}").join("")).rows == rows
+}
