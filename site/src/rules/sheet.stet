@@ -1,6 +1,8 @@
 // A table as it's pasted from a spreadsheet, or read from a CSV file.
 import csv
 
+const line_breaks = ascii_set("\r\n")
+
 pub table Separator | byte: csv.Separator | extension: Str {
   tab               | '\t'                | "tsv"
   semicolon         | ';'                 | "csv"
@@ -45,15 +47,19 @@ pub fn read(pasted: Str) -> Sheet fails Problem {
 }
 
 pub fn write(rows: [List<Text>], separator: Separator) -> Text {
-  var text = ""
-  for index, row in rows {
-    csv.add_exact_row(edit text, row, separator.byte, line_ending: :lf)
+  text = plainly_written(rows, separator)
+  first = rows.first() else return text
+  if separator_of(text) == separator and not has_ditto_marks(text, separator) { return text }
 
-    // The first row decides the separator, so its cells are quoted if they'd suggest another.
-    if index == 0 and separator_of(text) != separator {
-      quoted = row.map(cell => "\"{cell.replace(`"`, `""`)}\"")
-      text = quoted.join("{Char(separator.byte)}") + "\n"
-    }
+  // A first row that's all in quotes leaves no doubt about the separator or the other quotes.
+  quoted = first.map(cell => "\"{cell.replace(`"`, `""`)}\"")
+  "{quoted.join("{Char(separator.byte)}")}\n{plainly_written(rows[1..], separator)}"
+}
+
+fn plainly_written(rows: [List<Text>], separator: Separator) -> Text {
+  var text = ""
+  for row in rows {
+    csv.add_exact_row(edit text, row, separator.byte, line_ending: :lf)
   }
 
   text
@@ -63,8 +69,26 @@ pub fn Sheet.width(self) -> Size { @rows.first()?.size else 0 }
 
 pub fn Sheet.cell(self, row: Size, column: Size) -> Str { @rows[row][column] }
 
-fn without_blank_start(text: Str) -> Str {
-  text.trim_prefix("\u{feff}").trim_start_chars(ascii_set("\r\n"))
+// In a table of one column, a blank line is an empty cell, and stays.
+fn without_blank_start(pasted: Str) -> Str {
+  text = pasted.trim_prefix("\u{feff}")
+  rest = text.trim_start_chars(line_breaks)
+  if first_row_separators(rest).is_empty() { text } else { rest }
+}
+
+// A ditto mark would open a quoted cell, which would swallow the rows after it. A cell that really
+// has a tab or a line break in it leaves uneven lines, or a quote that's open before some text.
+fn has_ditto_marks(text: Str, separator: Separator) -> Bool {
+  if separator != :tab or not text.has('"') or text.starts_with(`"`) { return false }
+  lines = text.trim_end_chars(line_breaks).lines().map(line => line.split('\t').list())
+  lines.any(cells => cells.has(`"`))
+    and lines.all(
+      cells => cells.size == lines[0].size and not cells.any(cell => leaves_quote_open(cell))
+    )
+}
+
+fn leaves_quote_open(cell: Str) -> Bool {
+  cell.size > 1 and cell.starts_with(`"`) and cell.bytes.count(byte => byte == '"') % 2 == 1
 }
 
 fn is_blank(row: [Text]) -> Bool { row.all(cell => cell.is_blank()) }
@@ -94,7 +118,8 @@ fn first_row_separators(text: Str) -> List<Separator> {
 }
 
 fn split(text: Str, separator: Separator) -> List<List<Text>> {
-  strict = csv.repair(text, separator.byte, csv.Leniency { quotes: :allow_stray })
+  quotes: csv.QuoteMode = if has_ditto_marks(text, separator) { :off } else { :allow_stray }
+  strict = csv.repair(text, separator.byte, csv.Leniency { quotes })
   var reader = csv.reader_with_blank_lines(strict, separator.byte), rows = List<List<Text>>()
   while reader.next() { rows.push(reader.row) }
   rows

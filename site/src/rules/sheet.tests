@@ -58,3 +58,11 @@ test "each pasted cell keeps its row and its column" (cells: List<(Copied, Copie
   line_end = each("\n", "\r\n")
   expect read(rows.map(row => "{row.join("\t")}{line_end}").join("")).rows == rows
 }
+
+expect read("Due\n\"1/4/2026\n\"\n2/4/2026").rows[1..] == [["1/4/2026\n"], ["2/4/2026"]]
+expect read("Note\tDue\n\"\nlate\n\"\t1/4/2026").rows[1..] == [["\nlate\n", "1/4/2026"]]
+
+test "a cell whose quotes could pass for ditto marks reads back the same" {
+  rows: List<List<Text>> = [["a", "b"], ["\t1\n", "2"]]
+  expect read(write(rows, :tab)).rows == rows
+}
