@@ -47,3 +47,11 @@ test "a long list of offices comes in batches" {
   tab.click(css(".loom > button"))
   expect tab.count(css(".habit")) == 24
 }
+
+test "the keyboard can find out what mixing formats means" {
+  tab = open_sample()
+  tab.focus("London mixes formats")
+  tab.press("tab")
+  test_tabs.wait(1s)
+  expect tab.is_visible("Its people don't all write dates alike, so judge each date alone.")
+}
