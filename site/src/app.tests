@@ -71,3 +71,9 @@ test "random use doesn't break the page" {
   set_time_limit(120s)
   open_sample().run_random_steps(80)
 }
+
+test "every tooltip is on a control, where the keyboard can reach it" {
+  tab = open_sheet(two_offices)
+  expect tab.count(css("[data-tip]")) > 0
+  expect tab.count(css("[data-tip]:not(button, input, label:has(input[data-tip]))")) == 0
+}
