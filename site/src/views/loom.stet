@@ -72,10 +72,14 @@ view Conclusion(habit: Habit) {
   }
 }
 
+const mixed_tip = "Its people don't all write dates alike, so judge each date alone."
+
 view MixedSwitch(habit: Habit) {
-  <label data-tip="Its people don't all write dates alike, so judge each date alone.">
+  // The label has the tip for the pointer, and the box has it for the keyboard.
+  <label data-tip={mixed_tip}>
     <input
       type="checkbox"
+      data-tip={mixed_tip}
       aria-label="{habit.office} mixes formats"
       checked={not habit.is_shared}
       on.change={work.change(it => it.set_mixed(habit.office, checked))}
