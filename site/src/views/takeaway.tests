@@ -1,4 +1,4 @@
-import test_tabs { css }
+import test_tabs { BrowserTab, css }
 import ../helpers { dates, open_sample, open_sheet }
 
 with test_tabs
@@ -46,4 +46,16 @@ test "the sample's output goes through the page again unchanged" {
   second.click("Copy the open cases")
   second.click("Copy the table")
   expect second.copied() == output
+}
+
+// A page can't tell a reload from a close, and a test can still look at it after a reload.
+fn asks_before_closing(tab: BrowserTab) -> Bool {
+  tab.reload()
+  tab.browser_messages() == ["Leave site?"]
+}
+
+test "the browser asks before it closes a tab that has answers" {
+  tab = open_sheet(orders)
+  tab.click("3 Apr 2026 for row 3, Due")
+  expect asks_before_closing(tab)
 }
