@@ -59,3 +59,19 @@ test "the browser asks before it closes a tab that has answers" {
   tab.click("3 Apr 2026 for row 3, Due")
   expect asks_before_closing(tab)
 }
+
+test "it asks exactly when an answer isn't in a table that was taken" {
+  tab = open_sheet("{orders}\nYork;;05/06/2026")
+  var is_at_risk = false
+  for step in [
+    each("3 Apr 2026 for row 3, Due", css(".tally")),
+    each("Copy the table", "Download the table", "Copy the open cases"),
+    each(css(".choice[data-format=day_first]"), css(".tally")),
+  ] {
+    before = dates(tab)
+    tab.click(step)
+    is_at_risk = dates(tab) != before or (is_at_risk and not step.ends_with("the table"))
+  }
+
+  expect asks_before_closing(tab) == is_at_risk
+}
