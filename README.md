@@ -2,7 +2,8 @@
 
 Is 03/04/26 in March or April? This page takes a spreadsheet that several offices filled in, works
 out each office's format from the rest of its rows, and asks about the dates that could still go
-either way. It has no server. The sheet stays in your tab, where it outlasts a reload.
+either way. It has no server. The sheet stays in your tab, where it outlasts a reload. If you've
+given answers and haven't taken the table since, the browser asks before it closes or reloads.
 
 It's written in Stet, whose pages are experimental. It has been tried only in Chromium.
 

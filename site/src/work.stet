@@ -1,5 +1,6 @@
 // The sheet that's open, and what the user has said about it. Everything else follows from those.
 import json { Json }
+import router
 import storage
 import extra/undo
 import ./report/cases { cases }
@@ -37,6 +38,17 @@ var history = undo.History<Settings>.new()
 pub live can_undo = @history.can_undo()
 pub live can_redo = @history.can_redo()
 
+// What the user had said when they last took the table.
+var taken = Settings {}
+
+pub fn mark_taken(settings: Settings) { @taken = settings }
+
+task guard_answers {
+  run while @told.has_answers() and @told != @taken
+
+  await router.ask_before_leaving("Leave without taking the table?")
+}
+
 pub fn open(pasted: Str) {
   begin(Saved { text: pasted, settings: guess.settings_for(read(pasted)) })
 }
@@ -64,6 +76,7 @@ pub fn go_forward() {
 
 fn begin(fresh: Saved) {
   @history.clear()
+  @taken = Settings {}
   @saved.set(fresh)
 }
 

@@ -46,7 +46,9 @@ fn text_of(what: Export, separator: Separator) -> Text {
 action copy_out(what: Export) {
   queue if running
 
+  told = work.told
   if await Clipboard.write(text_of(what, :tab)) {
+    if what == :rows { work.mark_taken(told) }
     toasts.show("Copied {what.noun}, ready to paste into a spreadsheet.", kind: :success)
   } else {
     toasts.show("This browser wouldn't copy it. Try Download.", kind: :error)
@@ -59,4 +61,6 @@ fn download(what: Export) {
   Files.download(
     File(["\u{feff}{text_of(what, separator)}"], "{what.file_name}.{separator.extension}")
   )
+
+  if what == :rows { work.mark_taken(work.told) }
 }

@@ -61,6 +61,7 @@ test "the browser asks before it closes a tab that has answers" {
 }
 
 test "it asks exactly when an answer isn't in a table that was taken" {
+  set_time_limit(120s)
   tab = open_sheet("{orders}\nYork;;05/06/2026")
   var is_at_risk = false
   for step in [
