@@ -1,8 +1,9 @@
 // The list of open cases: each date that a person should look at.
 import fields
 import ../rules/cell
+import ../rules/clues { Years }
 import ../rules/entry { Place }
-import ../rules/hints
+import ../rules/hints { Hint }
 import ../rules/readings { SheetDate }
 import ../rules/settings { Settings }
 import ../rules/untangle { Findings }
@@ -53,8 +54,9 @@ pub fn cases(findings: Findings, settings: Settings, headings: [Text]) -> List<C
     }
   }
 
+  all_hints = hints.with_implied(settings.hints)
   findings.verdicts.filter_map(verdict => {
-    (status, why) = try concern(verdict, findings, settings, headings)
+    (status, why) = try concern(verdict, findings, settings.years, all_hints, headings)
     entry = verdict.entry
     Case {
       place: entry.place,
@@ -81,7 +83,8 @@ fn with_date(take dates: List<SheetDate>, date: SheetDate) -> List<SheetDate> {
 fn concern(
   verdict: Verdict,
   findings: Findings,
-  settings: Settings,
+  years: Years?,
+  all_hints: [Hint],
   headings: [Text],
 ) -> (Status, Text)? {
   entry = verdict.entry
@@ -91,9 +94,9 @@ fn concern(
     :settled(converted) | :chosen(converted) => converted
   }
 
-  if settings.years is some(years) and not years.has(date.year) {
+  if years is some(span) and not span.has(date.year) {
     (Status.odd, "{date.year} is outside the sheet's years")
-  } else if column_overtaken(entry.place, date, findings, settings) is some(column) {
+  } else if column_overtaken(entry.place, date, findings, all_hints) is some(column) {
     (Status.odd, "It's before the {headings[column]} date")
   } else if entry.answer.date is not none {
     (Status.chosen, "You chose this date")
@@ -103,13 +106,8 @@ fn concern(
 }
 
 // A column that should come before this place, but has a later date.
-fn column_overtaken(
-  place: Place,
-  date: SheetDate,
-  findings: Findings,
-  settings: Settings,
-) -> Size? {
-  for hint in hints.with_implied(settings.hints) {
+fn column_overtaken(place: Place, date: SheetDate, findings: Findings, all_hints: [Hint]) -> Size? {
+  for hint in all_hints {
     if hint.later != place.column { continue }
     other = findings.verdict_at(Place { row: place.row, column: hint.earlier }) else continue
     if other.outcome.date() is some(earlier) and earlier > date { return hint.earlier }
