@@ -67,3 +67,7 @@ test "a time leaves whole, or else its cell isn't read and a choice replaces all
   expect rewrite(text, :chosen(april_3))
     == "2026-04-03{if parse(text) is none { "" } else { whole }}"
 }
+
+test "punctuation around a time doesn't make a day count an amount" {
+  expect parse(each("46078, 10:00", "46078 - 10:00", "46078 10:00."))?.shape is :day_count(46078)
+}

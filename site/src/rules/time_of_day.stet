@@ -4,6 +4,7 @@ import ./written
 const digits = ascii_set("0123456789")
 const word_characters = ascii_set_where(c => c is 'a'..='z' | 'A'..='Z' | '.')
 const decimal_marks = ascii_set(".,")
+const joiners = ascii_set(" ,-.")
 const seconds_a_day = 86_400
 
 // Only these words are part of a time. Any other might be a weekday, or a note about the date.
@@ -108,7 +109,7 @@ fn split_clock_time(text: Str) -> (Text, Text)? {
   // A weekday after the time goes with the date. Anything else may change what the time means.
   after = (try text.slice(end, text.size)).trim()
   if not written.is_weekday_or_nothing(after) { return none }
-  ("{try text.slice(0, start)} {after}".trim(), try text.slice(start, end))
+  ("{try text.slice(0, start)} {after}".trim_end_chars(joiners), try text.slice(start, end))
 }
 
 // The size of the time that the text starts with.
