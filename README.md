@@ -7,6 +7,26 @@ given answers and haven't taken the table since, the browser asks before it clos
 
 It's written in Stet, whose pages are experimental. It has been tried only in Chromium.
 
+## Questions for the owner
+
+The brief doesn't settle these. Each of the first five can leave a wrong date with no mark.
+
+1. **Should one row be enough to settle an office?** It is, so one mistyped row can swap the day and
+   month of all the rest, if none contradicts it. The stage says "Only this row says so". The page
+   could ask you to confirm instead.
+2. **Should the page offer the years that the sheet writes in full?** If you accept "Use 2026" for a
+   sheet that starts in 2025, `26/12/25` can leave as 25 December 2026. You could have to type them.
+3. **Should a hint overrule your answer for rows that are judged alone?** If you answer month first
+   for rows with no office, and then add a hint that makes one of them day first, it changes without
+   a word. It could be reopened instead, as it is in an office that keeps to one format.
+4. **Should two letters count as a weekday?** They do, for German's sake. So `03/04/2026 (FR)` is
+   taken for a Friday, and settles its office, even if it meant France.
+5. **Is `3/24-26` a date or a range?** It's read as a date, since Nordic offices write `24/3-26`.
+6. **Is `10:00-11:00` a time?** It leaves as it came, where a program would read it as an offset.
+   `24:00`, `2:30 p. m.` and an unlisted zone get their cells rejected, and could be accepted.
+7. **Does a single column with no heading matter?** If it starts with `March 3, 2026`, it's split at
+   the comma, as a CSV file would be. The page could let you choose the separator.
+
 ## Using it
 
 Run `stet run`, and open the address that it prints. Paste some cells, drop a CSV file, or press
@@ -51,14 +71,16 @@ writing the table's text, and all that the page shows and does with your clicks.
 - Proved: each hint that's used follows from yours. If there's a way to read a whole row that keeps
   those hints, in one format where its dates share one, the hints strike none of it. Telling the
   hints whether a row shares a format is only tested.
+- Proved: the hints never strike a reading that you picked, or a date's last one if you picked none.
+  That a row which can't keep its hints gets nothing from them is only tested.
 - Only tested: that the evidence settles as much as it should, and that all of an office's dates are
   consulted. Generated sheets with known dates check that each is converted to the truth, or left
   open with the truth among its choices, and that other offices and the order of rows don't matter.
 
 **An impossible date is rejected, and doesn't roll into the next month.**
-- Proved: a reading becomes a date only if it's on the calendar, and then keeps its own year, month
-  and day. A date is rejected exactly when no surviving reading is on the calendar, and you haven't
-  given it another.
+- Proved: a reading becomes a date only if it's on the calendar, from the year 1000 on, and then
+  keeps its own year, month and day. A date is rejected exactly when it has no such reading left, and
+  you haven't given it another.
 - Only tested: turning a day count into those numbers, and that a wrong weekday leads to rejection.
 
 **The table leaves with uniform dates, and a list of open cases.**
@@ -70,7 +92,8 @@ writing the table's text, and all that the page shows and does with your clicks.
 - Proved: every date with a verdict that leaves marked is among the open cases to export. Nothing
   with a digit in it counts as saying that it has no date.
 - Only tested: which words say that there's no date or no office, that a time leaves as it came,
-  that a uniform date's verdict is that date, which cases are odd, and the exported list's text.
+  that a uniform date's verdict is that date, so that no rejected one goes unmarked, which cases are
+  odd, and the exported list's text.
 
 **Running the output through again changes nothing,** given the same date columns and row of
 headings. Only your choice can take a mark off a cell, so take it off yourself if you mend a date in
@@ -99,15 +122,17 @@ The brief leaves these open, so they're this page's own decisions.
   evidence rules out day first.
 - **A date whose weekday fits no reading is rejected,** even if the weekday follows a time. A word
   that could be two weekdays, as `Do` is Thursday or Sunday, has to fit one of them.
-- **A row that breaks a hint however it's read** is no evidence, and is listed as odd once it's
-  converted.
+- **A row that breaks a hint however it's read** gets no evidence from any of its hints, and is
+  listed as odd once it's converted. Nor does one where you pick a reading that a hint would strike.
 - **A time runs from 0:00 to 23:59,** and may have seconds, AM or PM, `h`, `hrs` or `Uhr`, one of the
-  zones in time_of_day.stet, and an offset. So `10:00-11:00` passes, as an offset. A range of dates,
-  a note or `24:00` gets the cell rejected, and if you then give it a date, that replaces all of
-  it. A time is kept only if nothing but a weekday follows it.
+  zones in time_of_day.stet, and an offset. Only a weekday may follow it. Anything else gets the
+  cell rejected, and if you then give it a date, that replaces all of it, time included.
+- **What could be a range or an amount is rejected,** as `March 24-26`, `10-12/03` and `(46115)` are.
 - **A year before 1000 is rejected,** even in a date that looks uniform, such as `0001-01-01`.
 - **Picking one date says nothing about its neighbors,** but correcting one withdraws its evidence.
-- **Other cells leave as they came,** formulas included.
+- **Other cells leave as they came,** formulas included. Quotes around a whole cell are taken off, as
+  in CSV. A pasted ditto mark (`"`) is text, and names no office, provided that every line has as many
+  cells as the first and the paste doesn't start with a quote. Otherwise it opens a quoted cell.
 
 ## The code
 
