@@ -7,26 +7,6 @@ given answers and haven't taken the table since, the browser asks before it clos
 
 It's written in Stet, whose pages are experimental. It has been tried only in Chromium.
 
-## Questions for the owner
-
-The brief doesn't settle these. Each of the first five can leave a wrong date with no mark.
-
-1. **Should one row be enough to settle an office?** It is, so one mistyped row can swap the day and
-   month of all the rest, if none contradicts it. The stage says "Only this row says so". The page
-   could ask you to confirm instead.
-2. **Should the page offer the years that the sheet writes in full?** If you accept "Use 2026" for a
-   sheet that starts in 2025, `26/12/25` can leave as 25 December 2026. You could have to type them.
-3. **Should a hint overrule your answer for rows that are judged alone?** If you answer month first
-   for rows with no office, and then add a hint that makes one of them day first, it changes without
-   a word. It could be reopened instead, as it is in an office that keeps to one format.
-4. **Should two letters count as a weekday?** They do, for German's sake. So `03/04/2026 (FR)` is
-   taken for a Friday, and settles its office, even if it meant France.
-5. **Is `3/24-26` a date or a range?** It's read as a date, since Nordic offices write `24/3-26`.
-6. **Is `10:00-11:00` a time?** It leaves as it came, where a program would read it as an offset.
-   `24:00`, `2:30 p. m.` and an unlisted zone get their cells rejected, and could be accepted.
-7. **Does a single column with no heading matter?** If it starts with `March 3, 2026`, it's split at
-   the comma, as a CSV file would be. The page could let you choose the separator.
-
 ## Using it
 
 Run `stet run`, and open the address that it prints. Paste some cells, drop a CSV file, or press
@@ -102,17 +82,32 @@ your spreadsheet.
   until you answer something there, whatever its offices, years and hints.
 - Only tested: that the table's text reads back as it was written.
 
+**The owner has settled what counts as evidence, and as a date.** These are only tested.
+- One row is enough to settle an office, and the stage then says "Only this row says so".
+- In rows that are judged alone, a row's own evidence comes before your format answer. If a hint or a
+  weekday struck the real date that your answer would give, and the cell is converted to another,
+  it's listed as odd, with the reason and that date. It doesn't matter whether the answer or the hint
+  came first. A date that you picked isn't listed for this.
+- Two capital letters, as in `FR` or `SA`, aren't a weekday, before or after the date. They're other
+  text, so the cell is rejected. `Fr`, `fr`, `FRI`, `25TH`, `3 DE MAYO` and the zones are all read.
+- Three numbers with a slash, then a dash, then two digits are a date only if they make a real one
+  day first, as `24/3-26` and `3/4-26` do. `3/24-26` may be a range, so it's rejected, and is no
+  evidence. `3/24-2026` is a date.
+- `a. m.` and `p. m.` are accepted wherever AM and PM are, and leave as they came. So does
+  `10:00-11:00`. `24:00` and unlisted zones are rejected.
+- `NA` is an office, since it may be North America.
+- A second run guesses its date columns afresh.
+
 A script puts 20,000 rows through the built page, where a change took about half a second.
 
 ## What it takes for granted
 
-The brief leaves these open, so they're this page's own decisions.
+The brief leaves these open, so they're this page's own decisions, which the owner has accepted.
 
 - **An office keeps to one format** for its numbers, one for its month names and one for its day
-  counts. So one mistyped row can mislead, if no other contradicts it. The page points out a
-  conclusion that rests on one row, and **Mixes formats** has an office's dates judged alone. So are
-  rows that name no office, or have only a placeholder such as `-`, `?`, `unknown` or `#N/A`. `NA`
-  is an office, since it may be North America.
+  counts. So one mistyped row can mislead, if no other contradicts it. **Mixes formats** has an
+  office's dates judged alone. So are rows that name no office, or have only a placeholder such as
+  `-`, `?`, `unknown` or `#N/A`.
 - **A majority doesn't win.** If an office's clues contradict each other or your answer, the evidence
   converts only those of its dates that have one meaning on the calendar.
 - **No century is assumed.** A two-digit year is 19xx or 20xx, and like a day count it isn't settled
