@@ -77,3 +77,19 @@ test "every tooltip is on a control, where the keyboard can reach it" {
   expect tab.count(css("[data-tip]")) > 0
   expect tab.count(css("[data-tip]:not(button, input, label:has(input[data-tip]))")) == 0
 }
+
+test "ditto marks keep their rows beside a note of two lines, or a short line" {
+  (note, leaves_as) = each(("\t\"two\nlines\"", "\t\"two\nlines\""), ("", "\t"))
+  start = "Office\tDate\tNote\nLeeds\t"
+  first =
+    open_sheet("{start}25/02/2026{note}\n\"\t26/02/2026\tx\n\"\t27/02/2026\ty\nReno\t02/28/2026\tz")
+  expect dates(first) == ["2026-02-25", "2026-02-26", "2026-02-27", "2026-02-28"]
+
+  ditto = `""""`
+  output = "{start}2026-02-25{leaves_as}\n{ditto}\t2026-02-26\tx\n{ditto}\t2026-02-27\ty\nReno\t2026-02-28\tz\n"
+  first.click("Copy the table")
+  expect first.copied() == output
+  second = open_sheet(output)
+  second.click("Copy the table")
+  expect second.copied() == output
+}
