@@ -66,3 +66,81 @@ test "a cell whose quotes could pass for ditto marks reads back the same" {
   rows: List<List<Text>> = [["a", "b"], ["\t1\n", "2"]]
   expect read(write(rows, :tab)).rows == rows
 }
+
+table Pasted | text: Str          | cell: Str {
+  empty      | ""                 | ""
+  date       | "13/04/2026"       | "13/04/2026"
+  ditto      | "\""               | "\""
+  padded     | "\" "              | "\" "
+  nickname   | "\"Big\" desk"     | "\"Big\" desk"
+  two_lines  | "\"two\nlines\""   | "two\nlines"
+  quoting    | "\"a\t\"\"\nb 2\"" | "a\t\"\nb 2"
+  inches     | "12\""             | "12\""
+  late_start | "\"\nlate\""       | "\nlate"
+  early_end  | "\"early\n\""      | "early\n"
+}
+
+type Length = Int where 1 <= it <= 3
+data Line { cells: (Pasted, Pasted, Pasted), length: Length }
+
+fn Line.pasted(self) -> List<Pasted> { [@cells.0, @cells.1, @cells.2][..@length].list() }
+
+// Returns a paste of three columns, and the rows that it stands for.
+fn paste_of(heading: Pasted, lines: [List<Pasted>], line_end: Str) -> (Text, List<List<Text>>) {
+  var text = "{heading.text}\tb\tc{line_end}"
+  var rows: List<List<Text>> = [[heading.cell, "b", "c"]]
+  for line in lines {
+    text.add("{line.map(it => "{it.text}").join("\t")}{line_end}")
+    rows.push(List.filled_by(3, column => "{line.get(column)?.cell else ""}"))
+  }
+
+  rows.push(["last", "", ""])
+  ("{text}last", rows)
+}
+
+test "a paste keeps every row, or is refused at a line where a quote stands alone" (
+  lines: List<Line>,
+) {
+  heading = each(Pasted.date, Pasted.two_lines)
+  (text, rows) = paste_of(heading, lines.map(it => it.pasted()), each("\n", "\r\n"))
+  sheet = read(text) catch problem {
+    line = problem.message().words().list()[1].to_int() else panic("no line is named")
+    expect text.lines()[line - 1].split('\t').list().any(cell => cell.trim() == `"`)
+    return
+  }
+
+  expect sheet.rows == rows
+}
+
+test "ditto marks down a column are read beside short lines and cells of two lines" {
+  others = Pasted.all.filter(it => it is not :ditto | :padded | :inches | :late_start)
+  for column in 0..3 {
+    for other in others {
+      for length in 1..=3 {
+        var marked = List.filled(max(length, max(column + 1, 2)), other)
+        marked[column] = :ditto
+        plain = List.filled(length, other)
+        (text, rows) = paste_of(:two_lines, [plain, marked, marked, plain, marked], "\n")
+        expect read(text).rows == rows
+      }
+    }
+  }
+}
+
+// Every text of up to three pieces.
+fn short_texts() -> List<Text> {
+  pieces = Piece.all.map(it => "{it.text}") + [""]
+  pieces.flat_map(a => pieces.flat_map(b => pieces.map(c => "{a}{b}{c}")))
+}
+
+test "what is written is never refused or misread, wherever its quotes fall" {
+  set_time_limit(120s)
+  (separator, width) =
+    each((Separator.tab, 1), (Separator.tab, 2), (Separator.comma, 2), (Separator.semicolon, 2))
+  (row, column) = (each(0, 1), each(0..width))
+  for text in short_texts() {
+    var rows: List<List<Text>> = List.filled(3, List.filled(width, "12"))
+    rows[row][column] = text
+    expect read(write(rows, separator)) == Sheet { rows, separator }
+  }
+}
