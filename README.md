@@ -82,6 +82,23 @@ your spreadsheet.
   until you answer something there, whatever its offices, years and hints.
 - Only tested: that the table's text reads back as it was written.
 
+**Every row of a paste that the page accepts leaves as a row of its own,** within the limit below.
+This is only tested.
+- Between tabs, a ditto mark (`"`) is text, and names no office. Where the page can't tell one from a
+  quote, it refuses the paste and names the line. That includes a cell that starts and ends with a
+  line break, and bare ditto marks down a column of a CSV file.
+- The table that leaves is never refused. If its quotes could be misread, every cell is put in quotes.
+- **The limit:** quotes are still taken to enclose one cell, and so join the lines between them, in
+  these cases.
+  - The first quote has text after it, as in `"urgent`. Between tabs that's refused if the second
+    stands alone on a later line, and the cell would hold a tab or make its row wider than the first.
+  - The first stands alone, and there are line breaks but no separator before the second. Between
+    tabs the second must also follow text other than a digit, as in `late"`.
+  - The whole paste can be read as having every cell in quotes.
+- In a single column, a quote alone on its line is a ditto mark unless it closes a cell. So a cell
+  there that starts with a line break becomes several rows.
+- Blank rows are dropped below the table, and empty lines above one that has several columns.
+
 **The owner has settled what counts as evidence, and as a date.** These are only tested.
 - One row is enough to settle an office, and the stage then says "Only this row says so".
 - In rows that are judged alone, a row's own evidence comes before your format answer. If a hint or a
@@ -126,8 +143,8 @@ The brief leaves these open, so they're this page's own decisions, which the own
 - **A year before 1000 is rejected,** even in a date that looks uniform, such as `0001-01-01`.
 - **Picking one date says nothing about its neighbors,** but correcting one withdraws its evidence.
 - **Other cells leave as they came,** formulas included. Quotes around a whole cell are taken off, as
-  in CSV. A pasted ditto mark (`"`) is text, and names no office, provided that every line has as many
-  cells as the first and the paste doesn't start with a quote. Otherwise it opens a quoted cell.
+  in CSV. They stay in a paste that has a ditto mark, if every line has as many cells as the first and
+  it doesn't start with a quote.
 
 ## The code
 

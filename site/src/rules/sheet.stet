@@ -1,5 +1,6 @@
 // A table as it's pasted from a spreadsheet, or read from a CSV file.
 import csv
+import ./dittos
 
 const line_breaks = ascii_set("\r\n")
 
@@ -12,7 +13,11 @@ pub table Separator | byte: csv.Separator | extension: Str {
 pub data Sheet { rows: List<List<Text>>, separator: Separator }
   where every row in rows { row.size == rows[0].size }
 
-pub type Problem = empty | bad_quotes(line: Int) | too_many_cells(row: Int)
+pub type Problem =
+  | empty
+  | bad_quotes(line: Int)
+  | unclear_quote(line: Int)
+  | too_many_cells(row: Int)
 
 pub fn Problem.message(self) -> Text {
   match self {
@@ -20,6 +25,7 @@ pub fn Problem.message(self) -> Text {
       "There's nothing to read yet. Copy some cells from your spreadsheet, and paste them here."
     :bad_quotes(line) =>
       "Line {line} has a quote mark or a line break that can't be read as part of a table."
+    :unclear_quote(line) => "Line {line} starts what could be a cell in quotes, or cells with a ditto mark (\"). Write out what the mark stands for, or take any tab or line break off the ends of that cell."
     :too_many_cells(row) => "Row {row} has more cells than the first row. A date with a comma in it needs quotes around it."
   }
 }
@@ -28,7 +34,14 @@ pub fn Problem.message(self) -> Text {
 pub fn read(pasted: Str) -> Sheet fails Problem {
   text = without_blank_start(pasted)
   separator = separator_of(text)
-  var rows = split(text, separator) catch error { fail Problem.bad_quotes(error.line) }
+  skipped = pasted.size - text.size
+  var rows = split(text, separator) catch error {
+    match error {
+      csv.ParseError(it) => fail Problem.bad_quotes(line_at(pasted, skipped) + it.line - 1)
+      dittos.Unclear(it) => fail Problem.unclear_quote(line_at(pasted, skipped + it.at))
+    }
+  }
+
   while rows.last() is some(last) and is_blank(last) { _ = rows.pop() }
   if rows.is_empty() { fail Problem.empty }
 
@@ -49,11 +62,20 @@ pub fn read(pasted: Str) -> Sheet fails Problem {
 pub fn write(rows: [List<Text>], separator: Separator) -> Text {
   text = plainly_written(rows, separator)
   first = rows.first() else return text
-  if separator_of(text) == separator and not has_ditto_marks(text, separator) { return text }
 
-  // A first row that's all in quotes leaves no doubt about the separator or the other quotes.
-  quoted = first.map(cell => "\"{cell.replace(`"`, `""`)}\"")
-  "{quoted.join("{Char(separator.byte)}")}\n{plainly_written(rows[1..], separator)}"
+  // A table that's all in quotes has no ditto marks.
+  reads_plainly = (dittos.escape(text, separator.byte) == text) catch _ { false }
+  if not reads_plainly or has_only_plain_quotes(text, separator) {
+    return rows.map(row => in_quotes(row, separator)).join("")
+  }
+
+  // A first row that's all in quotes leaves no doubt about the separator.
+  if separator_of(text) == separator { return text }
+  "{in_quotes(first, separator)}{plainly_written(rows[1..], separator)}"
+}
+
+fn in_quotes(row: [Text], separator: Separator) -> Text {
+  "{row.map(cell => dittos.quoted(cell)).join("{Char(separator.byte)}")}\n"
 }
 
 fn plainly_written(rows: [List<Text>], separator: Separator) -> Text {
@@ -76,11 +98,14 @@ fn without_blank_start(pasted: Str) -> Str {
   if first_row_separators(rest).is_empty() { text } else { rest }
 }
 
-// A ditto mark would open a quoted cell, which would swallow the rows after it. A cell that really
-// has a tab or a line break in it leaves uneven lines, or a quote that's open before some text.
-fn has_ditto_marks(text: Str, separator: Separator) -> Bool {
+fn line_at(text: Str, at: Size) -> Int { dittos.lines(text[..at]).size }
+
+// Whether a paste has a bare ditto mark and no cell that needs quotes, so that all its quotes are
+// text. A cell with a tab or a line break leaves uneven lines, or a quote open before some text.
+fn has_only_plain_quotes(text: Str, separator: Separator) -> Bool {
   if separator != :tab or not text.has('"') or text.starts_with(`"`) { return false }
-  lines = text.trim_end_chars(line_breaks).lines().map(line => line.split('\t').list())
+  whole_lines = dittos.lines(text.trim_end_chars(line_breaks))
+  lines = whole_lines.map(line => line.split('\t').list())
   lines.any(cells => cells.has(`"`))
     and lines.all(
       cells => cells.size == lines[0].size and not cells.any(cell => leaves_quote_open(cell))
@@ -118,8 +143,13 @@ fn first_row_separators(text: Str) -> List<Separator> {
 }
 
 fn split(text: Str, separator: Separator) -> List<List<Text>> {
-  quotes: csv.QuoteMode = if has_ditto_marks(text, separator) { :off } else { :allow_stray }
-  strict = csv.repair(text, separator.byte, csv.Leniency { quotes })
+  strict = if has_only_plain_quotes(text, separator) {
+    csv.repair(text, separator.byte, csv.Leniency { quotes: :off })
+  } else {
+    escaped = dittos.escape(text, separator.byte)
+    csv.repair(escaped, separator.byte, csv.Leniency { quotes: :allow_stray })
+  }
+
   var reader = csv.reader_with_blank_lines(strict, separator.byte), rows = List<List<Text>>()
   while reader.next() { rows.push(reader.row) }
   rows

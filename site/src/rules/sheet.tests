@@ -60,7 +60,51 @@ test "each pasted cell keeps its row and its column" (cells: List<(Copied, Copie
 }
 
 expect read("Due\n\"1/4/2026\n\"\n2/4/2026").rows[1..] == [["1/4/2026\n"], ["2/4/2026"]]
-expect read("Note\tDue\n\"\nlate\n\"\t1/4/2026").rows[1..] == [["\nlate\n", "1/4/2026"]]
+expect read("Note,Due\n\"\nlate\n\",1/4/2026").rows[1..] == [["\nlate\n", "1/4/2026"]]
+
+// In these tests ' stands for a quote, | for a tab and / for a line break.
+fn drawn(picture: Str) -> Text {
+  picture.replace("'", `"`).replace("|", "\t").replace("/", "\n")
+}
+
+fn problem_with(text: Str) -> Problem? {
+  _ = read(text) catch problem { return problem }
+  none
+}
+
+test "a quote that could be a ditto mark or the end of a cell is refused, by its line" {
+  (picture, line) = each(
+    ("a|b/'/late/'|1", 2),
+    ("//a|b/'x/y'|1/'/late/'|1", 6),
+    ("a|b/'Leeds|1/'|2", 2),
+    ("a|b/1|'urgent/'|2", 2),
+    ("a|b/'|1/short/12'|2", 2),
+    ("a|b/'|'|wide", 2),
+    ("a,b/x,1/',2/',3", 3),
+    ("a;b/1;'/2;'", 2),
+  )
+  text = drawn(picture).replace("\n", each("\n", "\r\n", "\r"))
+  expect problem_with(text) == :unclear_quote(line)
+}
+
+expect read("\n\na,b\n1,\"2") fails :bad_quotes(4)
+
+test "a quote that stands alone is told by the cells around it" {
+  (picture, cells) = each(
+    ("'|1/'|2", "'+1 '+2"),
+    ("'a'|'b'/'|1/'|2", "a+b '+1 '+2"),
+    ("'a/b'/1/'/2/'", "a/b 1 ' 2 '"),
+    ("a|b|c/x/'|'|1/'|'", "a+b+c x++ '+'+1 '+'+"),
+    ("a|b|c/x|1|'/'|2", "a+b+c x+1+' '+2+"),
+    ("title/a|b/'|1/'|2", "title+ a+b '+1 '+2"),
+    ("a|b/x/'|1/12'|2", "a+b x+ '+1 12'+2"),
+    ("a|b/'|'Big'", "a+b '+'Big'"),
+    ("a|b/'/late'|'early/'", "a+b /late+early/"),
+    ("a|b/'|007'|1", "a+b |007+1"),
+    ("a,b/',',', and/so on'", "a+b ,+, and/so on"),
+  )
+  expect read(drawn(picture)).rows.map(row => row.join("+")).join(" ") == drawn(cells)
+}
 
 test "a cell whose quotes could pass for ditto marks reads back the same" {
   rows: List<List<Text>> = [["a", "b"], ["\t1\n", "2"]]

@@ -1,0 +1,180 @@
+// Tells a ditto mark from the quote that opens a cell. Taken for a quote, it would swallow the rows
+// down to the next one.
+
+const line_breaks = ascii_set("\r\n")
+const spaces = ascii_set(" ")
+
+// A quote that could be either. `at` is its position in the text.
+pub data Unclear { at: Size }
+
+type Meaning = ditto | quote | unclear
+
+// What comes next to a quote on its inner side, apart from spaces.
+type Edge = separator | line_break | digit | text
+
+// How a number of cells compares with the first row's.
+type Fit = short | full | long
+
+// Two quotes that could be the ends of one cell.
+data Pair {
+  first: Edge,
+  last: Edge,
+  has_separator: Bool,
+  has_line_break: Bool,
+  // How their lines fit if they're text, and how their row fits if they enclose a cell.
+  as_text: Fit,
+  as_cell: Fit,
+}
+
+// Returns the text with each ditto mark written as CSV writes a quote.
+pub fn escape(text: Str, separator: u8) -> Text fails Unclear {
+  if not text.has('"') or is_all_quoted(text, separator) { return text }
+
+  var escaped = "", start: Size = 0, column = 0, width: Int? = none
+  while start < text.size {
+    meaning = meaning_at(text, start, separator, column, width)
+    if meaning == :unclear { fail Unclear { at: start } }
+    last_quote = if meaning == :quote { closing_quote(text, start) else start } else { start }
+    end = cell_end(text, last_quote, separator)
+    escaped.add(if meaning == :ditto { quoted(text[start..end]) } else { text[start..end] })
+    if end == text.size { break }
+
+    escaped.add(text[end..end + 1])
+    (start, column) = (end + 1, column + 1)
+    if text[end] != separator { (width, column) = (width else column, 0) }
+  }
+
+  escaped
+}
+
+pub fn quoted(cell: Str) -> Text { "\"{cell.replace(`"`, `""`)}\"" }
+
+// A line may end in CR, LF or both.
+pub fn lines(text: Str) -> List<Text> {
+  text.replace("\r\n", "\n").split_in(line_breaks).map(line => "{line}")
+}
+
+// What the quote that starts this cell means, if one does. `width` is none in the first row.
+fn meaning_at(text: Str, start: Size, separator: u8, column: Int, width: Int?) -> Meaning? {
+  if text[start] != '"' { return none }
+  if enclosing_quote(text, start, separator) is some(close) {
+    pair = Pair(text[start + 1..close], text[close + 1..], separator, column, width)
+    return if separator == '\t' { pair.meaning_between_tabs() } else { pair.meaning_in_csv() }
+  }
+
+  if separator == '\t' and stands_alone(text, start, separator) { :ditto } else { :quote }
+}
+
+fn Pair.new(inside: Str, after: Str, separator: u8, column: Int, width: Int?) -> Pair {
+  // These count the cells on each line, from the first quote's to the second's.
+  var counts = lines(inside).map(line => line.bytes.count(byte => byte == separator) + 1)
+  cells_after = cells_left_in_row(after, separator)
+  counts[0] += column
+  counts[counts.size - 1] += cells_after
+
+  trimmed = inside.trim_chars(spaces).bytes
+  Pair {
+    first: edge(trimmed.first(), separator),
+    last: edge(trimmed.last(), separator),
+    has_separator: inside.has(separator),
+    has_line_break: counts.size > 1,
+    as_text: fit(counts, width),
+    as_cell: fit([column + 1 + cells_after], width),
+  }
+}
+
+// A spreadsheet may copy a ditto mark bare, and puts quotes around a cell with a tab or a line break.
+fn Pair.meaning_between_tabs(self) -> Meaning {
+  if not @first.leaves_quote_alone() {
+    runs_on = @could_hide_rows() or (@has_line_break and @as_cell == :long)
+    return if runs_on and @last.leaves_quote_alone() { :unclear } else { :quote }
+  }
+
+  if @as_text == :full { return :ditto }
+  match (@first, @last) {
+    (_, :text) if not @could_hide_rows() => :quote
+    (_, last) if not @has_line_break and @as_text == :long =>
+      if last == :digit { :quote } else { :unclear }
+    // A real cell may well start and end with a line break, but hardly with a tab.
+    (:separator, :line_break) | (_, :separator) => :ditto
+    else => if @as_cell == :long { :ditto } else { :unclear }
+  }
+}
+
+// CSV has no bare ditto marks, but a file that was typed by hand mustn't lose its rows to them.
+fn Pair.meaning_in_csv(self) -> Meaning {
+  could_be_text = @first.leaves_quote_alone() and (@last != :text or @as_text == :full)
+  if could_be_text and @could_hide_rows() { :unclear } else { :quote }
+}
+
+fn Pair.could_hide_rows(self) -> Bool { @has_separator and @has_line_break }
+
+fn Edge.leaves_quote_alone(self) -> Bool { self is :separator | :line_break }
+
+fn edge(next: u8?, separator: u8) -> Edge {
+  byte = next else return :text
+  if byte == separator { return :separator }
+  match byte {
+    '\r' | '\n' => :line_break
+    '0'..='9' => :digit
+    else => :text
+  }
+}
+
+fn fit(counts: [Int], width: Int?) -> Fit {
+  full = width else return :short
+  if counts.any(count => count > full) { return :long }
+  if counts.all(count => count == full) { :full } else { :short }
+}
+
+// `rest` begins at the end of a cell. A quote that stands alone in it is counted as a ditto mark.
+fn cells_left_in_row(rest: Str, separator: u8) -> Int {
+  var count = 0, at: Size = 0
+  while rest.get(at) == separator {
+    at += 1
+    if rest.get(at) == '"' and not stands_alone(rest, at, separator) {
+      at = closing_quote(rest, at) else at
+    }
+
+    at = cell_end(rest, at, separator)
+    count += 1
+  }
+
+  count
+}
+
+fn stands_alone(text: Str, quote: Size, separator: u8) -> Bool {
+  text[quote + 1..cell_end(text, quote, separator)].is_blank()
+}
+
+fn is_all_quoted(text: Str, separator: u8) -> Bool {
+  var at: Size = 0
+  while at < text.size {
+    if text[at] != '"' { return false }
+    end = (enclosing_quote(text, at, separator) else return false) + 1
+    at = if text.get(end) == separator { end + 1 } else { text.bytes.skip(end, line_breaks) }
+  }
+
+  true
+}
+
+// The closing quote, if a cell could end there.
+fn enclosing_quote(text: Str, start: Size, separator: u8) -> Size? {
+  close = try closing_quote(text, start)
+  if cell_end(text, close, separator) == close + 1 { close } else { none }
+}
+
+// The next quote that isn't doubled.
+fn closing_quote(text: Str, start: Size) -> Size? {
+  var at = start + 1
+  loop {
+    at += try text.bytes[at..].find('"')
+    if text.get(at + 1) != '"' { return at }
+    at += 2
+  }
+}
+
+fn cell_end(text: Str, from: Size, separator: u8) -> Size {
+  rest = text.bytes[from..]
+  from + (rest.find_where(byte => byte == separator or line_breaks.has(byte)) else rest.size)
+}
