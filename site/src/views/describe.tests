@@ -1,4 +1,4 @@
-import test_tabs { css, role }
+import test_tabs { BrowserTab, css, role }
 import ../helpers { dates, open_sample, open_sheet, tally }
 
 with test_tabs
@@ -73,4 +73,31 @@ test "a column's answers are forgotten when it's unticked" {
   tab.click(role(:checkbox, "Due"))
   tab.click(role(:checkbox, "Due"))
   expect dates(tab) == ["[open] 03/04/2026"]
+}
+
+fn leeds_and_reno(reno: Str) -> BrowserTab {
+  open_sheet("Office\tDate\nLeeds\t14/01/2026\nReno\t{reno}")
+}
+
+test "the years in full aren't offered if they may leave a date out" {
+  tab = leeds_and_reno(each("26/12/25", "44600"))
+  expect tab.texts(css("form .chips button")) == ["Use 2000–2027"]
+}
+
+test "they're offered if they leave none out" {
+  tab = leeds_and_reno("15/01/26")
+  tab.click("Use 2026")
+  expect dates(tab) == ["2026-01-14", "2026-01-15"]
+}
+
+test "years that are typed are used, whatever is offered" {
+  tab = leeds_and_reno("26/12/25")
+  tab.type("First year", "2025")
+  tab.type("Last year", "2026")
+  tab.click("Set the years")
+  expect dates(tab) == ["2026-01-14", "[open] 26/12/25"]
+  expect tab.texts(css("#cases .dates button")) == ["26 Dec 2025", "25 Dec 2026", "More…"]
+  tab.type("First year", "2026")
+  tab.click("Set the years")
+  expect dates(tab) == ["2026-01-14", "2026-12-25"]
 }
