@@ -1,0 +1,39 @@
+import ../rules/settings { Settings }
+import ../rules/sheet
+import ../rules/untangle { untangle }
+
+fn findings_for(cells: [Text], years: Years?) -> Findings {
+  table = sheet.read("Due\n{cells.join("\n")}")
+  untangle(table, Settings { date_columns: [0], years })
+}
+
+type Style = day_first | month_first | day_then_name | name_first | count
+type ShortYear = Int where 1 <= it <= 31
+type Day = Int where 1 <= it <= 28
+
+fn Style.write(self, date: Date) -> Text {
+  (d, m, y) = (date.day.zero_pad(2), date.month.zero_pad(2), (date.year % 100).zero_pad(2))
+  name = time.month_names[date.month - 1]
+  match self {
+    :day_first => "{d}/{m}/{y}"
+    :month_first => "{m}/{d}/{y}"
+    :day_then_name => "{d} {name} {y}"
+    :name_first => "{name} {d}, {y}"
+    :count => "{time.days_between(Date { year: 1899, month: 12, day: 30 }, date)}"
+  }
+}
+
+test "the years in full are offered just when they hold the true date, which then survives them" (
+  style: Style,
+  year: ShortYear,
+  month: time.Month,
+  day: Day,
+  ends: (ShortYear, ShortYear),
+) {
+  truth = Date { year: 2000 + year, month, day }
+  in_full = Years { first: 2000 + min(ends.0, ends.1), last: 2000 + max(ends.0, ends.1) }
+  cells = [style.write(truth), "1 May {in_full.first}", "1 May {in_full.last}"]
+  offer = years_written(findings_for(cells, none))
+  expect findings_for(cells, offer).verdicts[0].choices().has(truth)
+  expect offer == if in_full.first <= truth.year <= in_full.last { some(in_full) } else { none }
+}
