@@ -99,6 +99,13 @@ This is only tested.
   there that starts with a line break becomes several rows.
 - Blank rows are dropped below the table, and empty lines above one that has several columns.
 
+**Years that leave a date out can get it misread.** With 2026 to 2026, `26/12/25` leaves as
+2026-12-25, with no mark. So give years that cover every date. The offers are only tested.
+- The years that the sheet writes in full aren't offered if some cell, read with a two-digit year
+  last, is a real date that neither century puts within them. Nor are they if some day count, counted
+  from 1900, is outside them.
+- This century so far is always offered, and years that you type are always used.
+
 **The owner has settled what counts as evidence, and as a date.** These are only tested.
 - One row is enough to settle an office, and the stage then says "Only this row says so".
 - In rows that are judged alone, a row's own evidence comes before your format answer. If a hint or a

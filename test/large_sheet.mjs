@@ -61,7 +61,13 @@ async function untangle(sheet) {
     document.querySelector(".drop-zone").dispatchEvent(new DragEvent("drop", { dataTransfer, bubbles: true }));
     await button("New sheet");
   });
-  for (const name of ["Use 2025", "Month first", "Weekdays", "Copy the table"]) {
+  // Osaka's dates could be in other years, so 2025 isn't offered.
+  for (const field of document.querySelectorAll('input[aria-label$=" year"]')) {
+    field.value = "2025";
+    field.dispatchEvent(new Event("input", { bubbles: true }));
+    await pause();
+  }
+  for (const name of ["Set", "Month first", "Weekdays", "Copy the table"]) {
     await timed(name, async () => (await button(name)).click());
   }
   return { copied, times };

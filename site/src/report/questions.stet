@@ -63,10 +63,21 @@ pub fn waiting_for_years(findings: Findings) -> Int {
 }
 
 // The range of the years that are written in full, to offer as the range of the whole sheet.
+// There's none if it may leave a date out, since that date's other readings would then win.
 pub fn years_written(findings: Findings) -> Years? {
   years = findings.verdicts.filter_map(it => {
     if it.entry.has_full_year { Year.of(try it.entry.survivors.first()?.year) } else { none }
   })
 
-  Years { first: try years.min(), last: try years.max() }
+  span = Years { first: try years.min(), last: try years.max() }
+  if findings.verdicts.any(it => may_be_outside(it.entry, span)) { none } else { span }
+}
+
+// This goes by the usual readings, with the year last or counted from 1900, struck or not.
+fn may_be_outside(entry: Entry, years: Years) -> Bool {
+  if entry.has_full_year { return false }
+  all = entry.survivors + entry.struck.map(it => it.reading)
+  usual = all.filter(it => it.format is not some(:year_first | :year_then_name | :from_1904))
+  dates = usual.filter_map(it => it.date())
+  not dates.is_empty() and not dates.any(date => years.has(date.year))
 }

@@ -37,3 +37,20 @@ test "the years in full are offered just when they hold the true date, which the
   expect findings_for(cells, offer).verdicts[0].choices().has(truth)
   expect offer == if in_full.first <= truth.year <= in_full.last { some(in_full) } else { none }
 }
+
+test "the offer is held back by a real date with its year last, or by a count from 1900" {
+  (text, is_offered) = each(
+    ("26/01/09", false),      // It's probably year first, but may be in 2009.
+    ("Fri 26/12/24", false),  // Its weekday has struck 26 December 2024.
+    ("[open] 26/12/25", false),
+    ("44600", false),  // It's in 2026 only if it's counted from 1904.
+    ("31/04/25", true),
+    ("26/1/9", true),
+    ("1 May 1850", true),
+    ("soon", true),
+  )
+  offer = years_written(findings_for([text, "14 Jan 2026"], none))
+  expect offer?.label() == if is_offered { some("2026") } else { none }
+}
+
+expect years_written(findings_for(["13/04/99", "1 May 1999"], none))?.label() == "1999"

@@ -101,3 +101,8 @@ test "years that are typed are used, whatever is offered" {
   tab.click("Set the years")
   expect dates(tab) == ["2026-01-14", "2026-12-25"]
 }
+
+test "the wider offer stays, even where it's the same as the one that's held back" {
+  tab = open_sheet("Due\n1 May 2000\n1 May 2027\n26/12/99")
+  expect tab.texts(css("form .chips button")) == ["Use 2000–2027"]
+}
