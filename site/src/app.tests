@@ -93,3 +93,9 @@ test "ditto marks keep their rows beside a note of two lines, or a short line" {
   second.click("Copy the table")
   expect second.copied() == output
 }
+
+test "a single column with no heading isn't cut at its commas" {
+  tab = open_sheet("March 3, 2026\nMarch 14, 2026\nApril 5, 2026")
+  tab.click("Copy the table")
+  expect tab.copied() == "2026-03-03\n2026-03-14\n2026-04-05\n"
+}
