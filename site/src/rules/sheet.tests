@@ -188,3 +188,33 @@ test "what is written is never refused or misread, wherever its quotes fall" {
     expect read(write(rows, separator)) == Sheet { rows, separator }
   }
 }
+
+test "text that starts with a date is one column, wherever that has a comma and a space" {
+  mark = each("", "[open] ")
+  weekday = each("", "Tue, ")
+  date = each("March 3, 2026", "3rd March,\u{a0}26", "03/03/2026", "February 30, 2026")
+  first = "{mark}{weekday}{date}{each("", ", 2:30 PM")}"
+  lines: List<Text> = [first, "", "soon; or,later", "April 5, 2026"]
+  above: List<Text> = List.filled(each(0, 2), "")
+  rows: List<List<Text>> = (above + lines).map(line => [line].list())
+  expect read((above + lines).join(each("\n", "\r\n"))).rows == rows
+  expect read(write(rows, :tab)).rows == rows
+}
+
+test "any other comma in the first line separates columns" {
+  text = each(
+    "25/02/2026,10:00\n26/02/2026,11:00",
+    "March 3,2026",
+    "Leeds, 25/02/2026",
+    "25/02/2026, 26/02/2026",
+    "25/02/2026,",
+    "1 2, 3",
+    "25/02/2026, 10:00\n26/02/2026, a\tb",
+  )
+  expect read(text).width() == 2
+}
+
+test "two columns that would read as one date are written so that they stay two" {
+  rows: List<List<Text>> = [["2026-02-25", " 10:00"], ["2026-02-26", " 11:00"]]
+  expect read(write(rows, :comma)).rows == rows
+}
