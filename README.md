@@ -99,6 +99,10 @@ This is only tested.
   there that starts with a line break becomes several rows.
 - Blank rows are dropped below the table, and empty lines above one that has several columns.
 
+**A single column isn't cut at its commas.** Text with no tab is one column if its first filled line
+reads as one date, and each comma in that line has a space after it. So `March 3, 2026` is one cell,
+and `25/02/2026,10:00` is two. This is only tested.
+
 **Years that leave a date out can get it misread.** With 2026 to 2026, `26/12/25` leaves as
 2026-12-25, with no mark. So give years that cover every date. The offers are only tested.
 - The years that the sheet writes in full aren't offered if some cell, read with a two-digit year

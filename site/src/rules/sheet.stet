@@ -1,6 +1,7 @@
 // A table as it's pasted from a spreadsheet, or read from a CSV file.
 import csv
 import ./dittos
+import ./entry { Entry }
 
 const line_breaks = ascii_set("\r\n")
 
@@ -95,7 +96,7 @@ pub fn Sheet.cell(self, row: Size, column: Size) -> Str { @rows[row][column] }
 fn without_blank_start(pasted: Str) -> Str {
   text = pasted.trim_prefix("\u{feff}")
   rest = text.trim_start_chars(line_breaks)
-  if first_row_separators(rest).is_empty() { text } else { rest }
+  if is_one_column(rest) { text } else { rest }
 }
 
 fn line_at(text: Str, at: Size) -> Int { dittos.lines(text[..at]).size }
@@ -121,8 +122,19 @@ fn is_blank(row: [Text]) -> Bool { row.all(cell => cell.is_blank()) }
 // Only the first row is asked, since the commas in a column of "March 3, 2026" separate nothing.
 fn separator_of(text: Str) -> Separator {
   found = first_row_separators(text)
-  if found.is_empty() or found.has(:tab) { return :tab }
+  if found.has(:tab) or is_one_column(text) { return :tab }
   if found.count(it => it == :comma) * 2 > found.size { :comma } else { :semicolon }
+}
+
+fn is_one_column(text: Str) -> Bool {
+  first_row_separators(text).is_empty()
+    or (not text.has('\t') and is_one_date(text.trim_start().cut_in(line_breaks).0))
+}
+
+// A person puts a space after a comma, and a CSV file doesn't, as in "25/02/2026,10:00".
+fn is_one_date(line: Str) -> Bool {
+  line.count(",") == line.count(", ") + line.count(",\u{a0}") + line.count(",\u{202f}")
+    and not Entry(line).survivors.is_empty()
 }
 
 // Each possible separator in the first row that isn't inside a quoted cell.
