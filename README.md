@@ -18,7 +18,7 @@ Run `stet run`, and open the address that it prints. Paste some cells, drop a CS
    which threads it cut, the row that did it, and the dates that it settled.
 3. **Decide what's left,** for a whole office or a date at a time. Every change can be undone.
 4. **Take the table,** and its list of open cases. Choose any date in it to see what became of each
-   reading, or to overrule the result.
+   reading, or to overrule the result. The search finds a date as it was written, and as it leaves.
 
 | Written | Leaves as |
 |-|-|

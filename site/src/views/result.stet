@@ -7,7 +7,8 @@ import ./date_cell { DateCell }
 import ./parts { RowNumber }
 import ./takeaway { Takeaway }
 
-// A sheet's columns aren't known in advance, so the table searches `words`, which has all of them.
+// A sheet's columns aren't known in advance, so the table searches `words`, which has all of them,
+// both as they leave and as they were written.
 data Line { row: Size, words: Text }
 Line is fields.Fields
 
@@ -22,10 +23,15 @@ fn columns_for(headings: [Text]) -> List<data_table.Column> {
   columns
 }
 
-fn lines_of(rows: [List<Text>], first_row: Size) -> List<Line> {
+fn lines_of(rows: [List<Text>], written: [List<Text>], first_row: Size) -> List<Line> {
   var lines = List<Line>()
   for row in first_row..rows.size {
-    lines.push(Line { row: row + 1, words: rows[row].join(" ") })
+    var words = rows[row].join(" ")
+    for column, text in written[row] {
+      if text != rows[row][column] { words.add(" {text}") }
+    }
+
+    lines.push(Line { row: row + 1, words })
   }
 
   lines
@@ -33,7 +39,7 @@ fn lines_of(rows: [List<Text>], first_row: Size) -> List<Line> {
 
 pub view Result() {
   live columns = columns_for(work.headings)
-  live lines = lines_of(work.findings.rows, work.told.first_row())
+  live lines = lines_of(work.findings.rows, work.table.rows, work.told.first_row())
   live table = data_table.table(@lines, line => "{line.row}", @columns)
 
   <div class="panel stack">
