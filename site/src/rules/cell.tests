@@ -30,7 +30,8 @@ test "only a cell that says it has no date is passed over" {
 
 test "a choice doesn't move an afternoon to the morning, or a time out of its zone" {
   expect rewrite("3/4/26 2:30\u{202f}PM", :chosen(april_3)) == "2026-04-03 2:30 PM"
-  expect rewrite("3/4/26 {each("2:30 p. m.", "2:30p", "14:30 NPT")}", :chosen(april_3))
+  expect rewrite("3/4/26 2:30 p. m.", :chosen(april_3)) == "2026-04-03 2:30 p. m."
+  expect rewrite("3/4/26 {each("2:30 p. m", "2:30p", "14:30 NPT")}", :chosen(april_3))
     == "2026-04-03"
 }
 

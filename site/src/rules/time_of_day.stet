@@ -8,7 +8,7 @@ const joiners = ascii_set(" ,-.")
 const seconds_a_day = 86_400
 
 // Only these words are part of a time. Any other might be a weekday, or a note about the date.
-const twelve_hour_words = ["am", "pm", "a.m.", "p.m."]
+const twelve_hour_words = ["am", "pm", "a.m.", "p.m.", "a. m.", "p. m."]
 const any_hour_words = ["h", "hrs", "uhr"]
 
 const zones = [
@@ -153,7 +153,12 @@ fn word_end(text: [u8], start: Size, words: [Str]) -> Size {
 
   first = if text.get(start) == ' ' { start + 1 } else { start }
   end = text.skip(first, word_characters)
-  if end > first and is_among(text[first..end], words) { end } else { start }
+  if end > first and is_among(text[first..end], words) { return end }
+  if text.get(end) != ' ' { return start }
+
+  // A word may have a space in it, as "p. m." does.
+  spaced_end = text.skip(end + 1, word_characters)
+  if is_among(text[first..spaced_end], words) { spaced_end } else { start }
 }
 
 fn offset_end(text: [u8], start: Size, follows_zone: Bool) -> Size? {

@@ -19,6 +19,8 @@ test "a time is split off whole, in each of its usual forms" {
     "T00:00:00.000Z",
     " 12:00am",
     " 2:30 p.m.",
+    " 2:30 p. m.",
+    " 10:00-11:00",
     " 14:30 Uhr",
     " 14:30h",
     " 2:30:15 PM EST",
@@ -48,6 +50,10 @@ test "nothing else may follow a date" {
     " 10:00:00.",
     " 13:00 AM",
     " 10:00 AM PM",
+    " 10:00 a.",
+    " 10:00 a. m",
+    " 10:00 a. m.x",
+    " 10:00 NPT",
     " 10:00 Mon",
     " 10:00 canceled",
     " 10:00 estimated",
@@ -76,5 +82,13 @@ test "a time is accepted exactly when it's on the clock" {
 test "no word of a time could be a weekday or a month" {
   for word in twelve_hour_words.list() + any_hour_words.list() + zones.list() {
     expect names.weekdays_called(word).is_empty() and names.months_called(word).is_empty()
+  }
+}
+
+test "a. m. and p. m. are accepted just where AM and PM are" {
+  clock = each(" 2:30", " 2:30 ", "T12:00:15.5 ", " 0:00 ", " 13:00 ", " 2:30  ", " 2:30 CET ")
+  rest = each("", " CET", " GMT+1", "+01:00", " Uhr", " PM", "CET", " ")
+  for word in ["a. m.", "p. m.", "P. M."] {
+    expect is_suffix("{clock}{word}{rest}") == is_suffix("{clock}AM{rest}")
   }
 }

@@ -174,3 +174,9 @@ test "rows whose office wasn't found or isn't known are no evidence for each oth
   nobody = each("#N/A", "?", "unknown")
   expect run("{nobody},13/04/2026 | {nobody},03/04/2026").ends_with(",[open] 03/04/2026")
 }
+
+test "p. m. leaves as it came, on a second run too, unless its time isn't on the clock" {
+  expect run("A,{each("25/02/2026", "2026-02-25")} 2:30 p. m.") == "A,2026-02-25 2:30 p. m."
+  expect run("A,25/02/2026 2:30 p. m. (mié)") == "A,2026-02-25 2:30 p. m."
+  expect run("A,25/02/2026 14:30 p. m.") == "A,[rejected] 25/02/2026 14:30 p. m."
+}
