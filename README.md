@@ -117,7 +117,8 @@ and `25/02/2026,10:00` is two. This is only tested.
   it's listed as odd, with the reason and that date. It doesn't matter whether the answer or the hint
   came first. A date that you picked isn't listed for this.
 - Two capital letters, as in `FR` or `SA`, aren't a weekday, before or after the date. They're other
-  text, so the cell is rejected. `Fr`, `fr`, `FRI`, `25TH`, `3 DE MAYO` and the zones are all read.
+  text, so the cell is rejected. `Fr`, `fr`, `FRI`, `25TH` and the zones are all read. A date's small
+  words are passed over in any case, as in `LE 3 MAI` and `3 DE MAYO`, and so is `(DE)`.
 - Three numbers with a slash, then a dash, then two digits are a date only if they make a real one
   day first, as `24/3-26` and `3/4-26` do. `3/24-26` may be a range, so it's rejected, and is no
   evidence. `3/24-2026` is a date.

@@ -99,3 +99,10 @@ test "a single column with no heading isn't cut at its commas" {
   tab.click("Copy the table")
   expect tab.copied() == "2026-03-03\n2026-03-14\n2026-04-05\n"
 }
+
+test "FR gets its cell rejected, and Fr settles its office" {
+  start = "Office\tDate\nLyon\t"
+  expect dates(open_sheet("{start}03/04/2026 (FR)\nLyon\t05/06/2026"))
+    == ["[rejected] 03/04/2026 (FR)", "[open] 05/06/2026"]
+  expect dates(open_sheet("{start}Fr 03.04.2026\nLyon\t05/06/2026")) == ["2026-04-03", "2026-06-05"]
+}

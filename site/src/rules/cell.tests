@@ -72,3 +72,8 @@ test "a time leaves whole, or else its cell isn't read and a choice replaces all
 test "punctuation around a time doesn't make a day count an amount" {
   expect parse(each("46078, 10:00", "46078 - 10:00", "46078 10:00."))?.shape is :day_count(46078)
 }
+
+test "two capitals after a time are a zone, or else other text" {
+  expect parse("3/4/26 10:00 PT") == parse("3/4/26") and parse("3/4/26 10:00 SA") is none
+  expect rewrite("3/4/26 10:00 SA", :chosen(april_3)) == "2026-04-03"
+}

@@ -1,6 +1,7 @@
 // A first guess at which columns are which. The user sees it, and can change it. Years and hints
 // are never guessed, since those would settle dates.
 import text_search
+import unicode
 import ./cell
 import ./settings { Settings }
 import ./sheet { Sheet }
@@ -39,7 +40,13 @@ fn holds_dates(rows: [List<Text>], column: Size, heading: Str) -> Bool {
     and (mentions(heading, date_words) or not dates.all(text => is_bare_number(text)))
 }
 
-fn looks_like_date(text: Str) -> Bool { cell.is_finished(text) or cell.parse(text) is not none }
+// "03/04/2026 (FR)" will be rejected, but still shows that its column holds dates and that its row
+// isn't headings. Otherwise it would leave with no mark.
+fn looks_like_date(text: Str) -> Bool {
+  cell.is_finished(text)
+    or cell.parse(text) is not none
+    or cell.parse(unicode.lower(text)) is not none
+}
 
 fn is_bare_number(text: Str) -> Bool { text.trim().replace(",", ".").to_float() is not none }
 

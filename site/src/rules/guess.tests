@@ -16,3 +16,8 @@ test "a first row that has a date isn't headings" {
 test "a column that has been through the page is found again" {
   expect guessed("When\n[rejected] soon\n[open] 46115\n2026-04-03").date_columns == [0]
 }
+
+test "a cell that's rejected for what else it could mean still counts as a date" {
+  text = "03/04/2026 (FR)"
+  expect guessed("Lyon\t{text}") == Settings { has_headings: false, date_columns: [1] }
+}

@@ -28,7 +28,7 @@ pub data Written { shape: Shape, weekdays: List<Int> = [] }
 type Token = number(Number) | word(Text)
 
 const digits = ascii_set("0123456789")
-const letters = ascii_set_where(c => c is 'a'..='z')
+const letters = ascii_set_where(c => c is 'a'..='z' | 'A'..='Z')
 const punctuation = ascii_set(" \t/\\-.,'()")
 
 // Reads a date that has no time of day after it. Returns none if the text isn't shaped like one.
@@ -68,15 +68,28 @@ fn from_tokens(tokens: [Token]) -> Written? {
 
 // Punctuation counts as nothing.
 pub fn is_weekday_or_nothing(text: Str) -> Bool {
-  simple = simplify(text).replace("feira", "")
-  word = simple.trim_chars(punctuation)
+  simple = simplify(text)
+  if is_two_capitals(simple.trim_chars(punctuation)) { return false }
+  lower = simple.lower_ascii().replace("feira", "")
+  word = lower.trim_chars(punctuation)
   word.is_empty() or not names.weekdays_called(word).is_empty()
 }
 
-// Lowers the case, and replaces the accents, dashes and spaces that ASCII lacks.
+// "FR" and "SA" are as likely to be countries as weekdays.
+fn is_two_capitals(word: Str) -> Bool {
+  word.size == 2 and word.bytes.all(byte => byte is 'A'..='Z')
+}
+
+// Replaces the accents, dashes and spaces that ASCII lacks, and keeps the capitals.
 fn simplify(text: Str) -> Text {
-  if text.bytes.all(byte => byte < 128) { return text.lower_ascii() }
-  text_search.fold(unicode.nfkc(text)).replace("–", "-").replace("’", "'")
+  if text.bytes.all(byte => byte < 128) { return text }
+  var simple = ""
+  for character in unicode.nfkc(text).chars {
+    folded = text_search.fold("{character}")
+    simple.add(if unicode.is_upper(character) { folded.upper_ascii() } else { folded })
+  }
+
+  simple.replace("–", "-").replace("’", "'")
 }
 
 fn tokenize(text: Str) -> List<Token>? {
@@ -91,9 +104,10 @@ fn tokenize(text: Str) -> List<Token>? {
       tokens.push(:number(Number { value: try text[start..at].to_int(), digits: at - start }))
     } else if letters.has(text[at]) {
       at = text.bytes.skip(at, letters)
-      if not names.is_filler(text[start..at]) or is_thursday(text, start, at) {
-        tokens.push(:word(text[start..at]))
-      }
+      word = text[start..at].lower_ascii()
+      if names.is_filler(word) and not is_thursday(text, start, at) { continue }
+      if is_two_capitals(text[start..at]) { return none }
+      tokens.push(:word(word))
     } else if punctuation.has(text[at]) {
       at += 1
     } else {
@@ -106,7 +120,7 @@ fn tokenize(text: Str) -> List<Token>? {
 
 // "th" usually ends a number, but it's a weekday if it stands by itself at either end of the date.
 fn is_thursday(text: [u8], start: Size, end: Size) -> Bool {
-  if text[start..end] != "th".bytes { return false }
+  if not text[start..end].equals_no_case_ascii("th") { return false }
   text.skip(0, punctuation) == start
     or (text.skip(end, punctuation) == text.size and not digits.has(text[start - 1]))
 }

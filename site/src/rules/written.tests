@@ -108,3 +108,16 @@ test "a number with a sign, a point or brackets isn't a day count" (days: DayCou
 
 // "Mar" is also a Tuesday in three languages, and so is 3-10 2026 if it's read month first.
 expect parse("Mar 3-10, 2026") is none
+
+test "two letters are a weekday unless both are capitals" {
+  word = each("Mo", "Di", "We", "Th", "Fr", "Sa", "Sá", "Su")
+  place = each("_ 03/04/2026", "03/04/2026 (_)", "_., 3. März 2026", "_ 25TH MARCH 2026", "46115 _")
+  expect parse(place.replace("_", unicode.upper(word))) is none
+  expect parse(place.replace("_", word))?.weekdays.is_empty() == false
+  expect parse(place.replace("_", unicode.lower(word))) == parse(place.replace("_", word))
+}
+
+test "capitals change no other word" {
+  text = each("FRI 03/04/2026", "2026 MARCH 25TH", "LE 1ER AOÛT 2026", "3 DE MAYO DE 2026")
+  expect parse(text) is not none and parse(text) == parse(unicode.lower(text))
+}
