@@ -121,7 +121,7 @@ and `25/02/2026,10:00` is two. This is only tested.
   words are passed over in any case, as in `LE 3 MAI` and `3 DE MAYO`, and so is `(DE)`.
 - Three numbers with a slash, then a dash, then two digits are a date only if they make a real one
   day first, as `24/3-26` and `3/4-26` do. `3/24-26` may be a range, so it's rejected, and is no
-  evidence. `3/24-2026` is a date.
+  evidence. So is `2026/03-24`, but `3/24-2026` is a date.
 - `a. m.` and `p. m.` are accepted wherever AM and PM are, and leave as they came. So does
   `10:00-11:00`. `24:00` and unlisted zones are rejected.
 - `NA` is an office, since it may be North America.

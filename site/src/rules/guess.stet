@@ -40,12 +40,12 @@ fn holds_dates(rows: [List<Text>], column: Size, heading: Str) -> Bool {
     and (mentions(heading, date_words) or not dates.all(text => is_bare_number(text)))
 }
 
-// "03/04/2026 (FR)" will be rejected, but still shows that its column holds dates and that its row
-// isn't headings. Otherwise it would leave with no mark.
+// "03/04/2026 (FR)" is rejected only for its capitals, and "3/24-26" for its slash. Each still
+// shows that its column holds dates and its row isn't headings, or it would leave with no mark.
 fn looks_like_date(text: Str) -> Bool {
   cell.is_finished(text)
     or cell.parse(text) is not none
-    or cell.parse(unicode.lower(text)) is not none
+    or cell.parse(unicode.lower(text).replace("/", " ")) is not none
 }
 
 fn is_bare_number(text: Str) -> Bool { text.trim().replace(",", ".").to_float() is not none }

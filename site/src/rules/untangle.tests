@@ -180,3 +180,9 @@ test "p. m. leaves as it came, on a second run too, unless its time isn't on the
   expect run("A,25/02/2026 2:30 p. m. (mié)") == "A,2026-02-25 2:30 p. m."
   expect run("A,25/02/2026 14:30 p. m.") == "A,[rejected] 25/02/2026 14:30 p. m."
 }
+
+test "what may be a range of days is rejected, and is no evidence" {
+  in_2026 = Settings { ..plain, years: Years { first: 2026, last: 2026 } }
+  expect run("Reno,3/24-26 | Reno,05/06/2026 | Oslo,24/3-26", settings: in_2026)
+    == "Reno,[rejected] 3/24-26 | Reno,[open] 05/06/2026 | Oslo,2026-03-24"
+}

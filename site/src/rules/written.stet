@@ -1,5 +1,6 @@
 // Takes a cell's text apart, without deciding which number is the day and which is the month.
 import text_search
+import time { Date }
 import unicode
 import ./names
 
@@ -28,6 +29,7 @@ pub data Written { shape: Shape, weekdays: List<Int> = [] }
 type Token = number(Number) | word(Text)
 
 const digits = ascii_set("0123456789")
+const non_digits = ascii_set_where(c => c is not '0'..='9')
 const letters = ascii_set_where(c => c is 'a'..='z' | 'A'..='Z')
 const punctuation = ascii_set(" \t/\\-.,'()")
 
@@ -35,11 +37,12 @@ const punctuation = ascii_set(" \t/\\-.,'()")
 pub fn parse(text: Str) -> Written? {
   simple = simplify(text)
   found = try from_tokens(try tokenize(simple))
-  if is_range(simple, found.shape) or is_amount(simple, found) { none } else { found }
+  is_range = starts_with_range(simple, found.shape) or may_end_in_range(simple)
+  if is_range or is_amount(simple, found) { none } else { found }
 }
 
 // Whether the only dash comes between two days in rising order, as in "March 24-26" or "10-12/03".
-fn is_range(text: Str, shape: Shape) -> Bool {
+fn starts_with_range(text: Str, shape: Shape) -> Bool {
   is_rising = match shape {
     :numbers(from, to, _) => from.value < to.value
     :in_known_order(to, _, from) => to.digits == 2 and from.value < to.value
@@ -48,6 +51,21 @@ fn is_range(text: Str, shape: Shape) -> Bool {
 
   (before, some(after)) = text.cut('-') else return false
   is_rising and not after.has('-') and tokenize(before)?.count(it => it is :number(_)) == 1
+}
+
+// "3/24-26" may be three days in March. Only offices that put the day first write a date that way,
+// as in the Nordic "24/3-26".
+fn may_end_in_range(text: Str) -> Bool {
+  if not text.has('/') or not text.has('-') { return false }
+  numbers = text.trim_chars(non_digits)
+  [slash, dash] = numbers.split_in(digits).filter(gap => not gap.is_empty()) else return false
+  [:number(day), :number(month), :number(year)] = (tokenize(numbers) else []) else return false
+
+  // Any day that 19xx has, 20xx has too.
+  slash.has('/')
+    and dash.has('-')
+    and year.digits == 2
+    and Date.of(2000 + year.value, month.value, day.value) is none
 }
 
 // Whether a lone number has punctuation, as in "(46115)". A spreadsheet's ' only marks it as text.

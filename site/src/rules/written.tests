@@ -121,3 +121,18 @@ test "capitals change no other word" {
   text = each("FRI 03/04/2026", "2026 MARCH 25TH", "LE 1ER AOÛT 2026", "3 DE MAYO DE 2026")
   expect parse(text) is not none and parse(text) == parse(unicode.lower(text))
 }
+
+test "a slash, a dash and two digits are a date exactly when they're a real one day first" {
+  lengths = [31, 28, 31, 30, 31, 30, 31, 31, 30, 31, 30, 31]
+  (before, dash, after) = each(("", "-", ""), ("Tue-", "–", ""), ("(", " - ", ") Tue"))
+  for first in 0..=32 {
+    for second in 0..=32 {
+      is_real = 1 <= second <= 12 and 1 <= first <= lengths[second - 1]
+      start = "{before}{first}/{second}"
+      expect parse("{start}{dash}26{after}") == if is_real { parse("{start}/26{after}") } else { none }
+      expect parse("{start}{dash}2026{after}") is not none
+    }
+  }
+}
+
+expect parse("29/2-00") is not none and parse("3-24-26") is not none and parse("2026/03-04") is none
