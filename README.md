@@ -72,8 +72,8 @@ writing the table's text, and all that the page shows and does with your clicks.
 - Proved: every date with a verdict that leaves marked is among the open cases to export. Nothing
   with a digit in it counts as saying that it has no date.
 - Only tested: which words say that there's no date or no office, that a time leaves as it came,
-  that a uniform date's verdict is that date, so that no rejected one goes unmarked, which cases are
-  odd, and the exported list's text.
+  that a uniform date's verdict is that date, so that no rejected one goes unmarked, which other cases
+  are odd, and the exported list's text.
 
 **Running the output through again changes nothing,** given the same date columns and row of
 headings. Only your choice can take a mark off a cell, so take it off yourself if you mend a date in
@@ -81,6 +81,13 @@ your spreadsheet.
 - Proved: the table from any first run, whatever you answered, comes back the same from a second run
   until you answer something there, whatever its offices, years and hints.
 - Only tested: that the table's text reads back as it was written.
+
+**In rows that are judged alone, a row's own evidence comes before your format answer, but not
+silently.** It doesn't matter whether the answer or the hint came first.
+- Proved: if a hint or a weekday struck a real date in your format, and the cell is converted to one
+  that your format doesn't give, it's listed as odd with the struck date among its choices, unless
+  you picked its date.
+- Only tested: the words that say why, and that a date which you picked isn't listed for this.
 
 **Every row of a paste that the page accepts leaves as a row of its own,** within the limit below.
 This is only tested.
@@ -112,10 +119,6 @@ and `25/02/2026,10:00` is two. This is only tested.
 
 **The owner has settled what counts as evidence, and as a date.** These are only tested.
 - One row is enough to settle an office, and the stage then says "Only this row says so".
-- In rows that are judged alone, a row's own evidence comes before your format answer. If a hint or a
-  weekday struck the real date that your answer would give, and the cell is converted to another,
-  it's listed as odd, with the reason and that date. It doesn't matter whether the answer or the hint
-  came first. A date that you picked isn't listed for this.
 - Two capital letters, as in `FR` or `SA`, aren't a weekday, before or after the date. They're other
   text, so the cell is rejected. `Fr`, `fr`, `FRI`, `25TH` and the zones are all read. A date's small
   words are passed over in any case, as in `LE 3 MAI` and `3 DE MAYO`, and so is `(DE)`.

@@ -10,8 +10,9 @@ import ../rules/untangle { Findings }
 import ../rules/verdict { Verdict }
 import ./wording
 
-// A date that's `odd` was converted, but goes against the years or a hint. One that's `chosen`
-// stays in the list, so that the next case doesn't slide under the pointer and take a second click.
+// A date that's `odd` was converted, but goes against the years, a hint or a format answer. One
+// that's `chosen` stays in the list, so that the next case doesn't slide under the pointer and take
+// a second click.
 pub type Status = open | rejected | odd | chosen
 
 pub data Case {
@@ -54,6 +55,17 @@ pub fn cases(findings: Findings, settings: Settings, headings: [Text]) -> List<C
     }
   }
 
+  // A row's own evidence never overrules a format answer silently.
+  claim every it in findings.verdicts {
+    every date: SheetDate {
+      if it.overrules(date) {
+        any case in result {
+          is_about(case, it) and case.status == :odd and case.choices.has(date)
+        }
+      }
+    }
+  }
+
   all_hints = hints.with_implied(settings.hints)
   findings.verdicts.filter_map(verdict => {
     (status, why) = try concern(verdict, findings, settings.years, all_hints, headings)
@@ -66,18 +78,19 @@ pub fn cases(findings: Findings, settings: Settings, headings: [Text]) -> List<C
       written: cell.unmarked(entry.text),
       status,
       why,
-      choices: if verdict.outcome.date() is some(date) {
-        with_date(verdict.choices(), date)
-      } else {
-        verdict.choices()
-      },
+      choices: choices(verdict),
     }
   })
 }
 
-fn with_date(take dates: List<SheetDate>, date: SheetDate) -> List<SheetDate> {
-  if not dates.has(date) { dates.push(date) }
-  dates
+fn choices(verdict: Verdict) -> List<SheetDate> {
+  claim every date: SheetDate {
+    if verdict.overrules(date) { result.has(date) }
+  }
+
+  var dates = verdict.choices()
+  if verdict.outcome.date() is some(date) and not dates.has(date) { dates.push(date) }
+  dates + verdict.overruled().filter_map(it => it.reading.date())
 }
 
 fn concern(
@@ -87,6 +100,10 @@ fn concern(
   all_hints: [Hint],
   headings: [Text],
 ) -> (Status, Text)? {
+  claim every date: SheetDate {
+    if verdict.overrules(date) { result is some((:odd, _)) }
+  }
+
   entry = verdict.entry
   date = match verdict.outcome {
     :open => return (Status.open, wording.why_open(verdict))
@@ -94,10 +111,15 @@ fn concern(
     :settled(converted) | :chosen(converted) => converted
   }
 
+  var oddities = verdict.overruled().map(struck => wording.why_overruled(struck, headings))
   if years is some(span) and not span.has(date.year) {
-    (Status.odd, "{date.year} is outside the sheet's years")
+    oddities.push("{date.year} is outside the sheet's years")
   } else if column_overtaken(entry.place, date, findings, all_hints) is some(column) {
-    (Status.odd, "It's before the {headings[column]} date")
+    oddities.push("It's before the {headings[column]} date")
+  }
+
+  if not oddities.is_empty() {
+    (Status.odd, oddities.join(". "))
   } else if entry.answer.date is not none {
     (Status.chosen, "You chose this date")
   } else {

@@ -76,3 +76,30 @@ test "a date that's out of order across an empty cell is exported as odd" {
   expect cases_text(cases(untangle(table, settings), settings, table.rows[0]), :comma).lines()[1..]
     == ["2,Paid,No office,“1 May 2026”,odd,It's before the Ordered date,2026-05-01"]
 }
+
+// Why each date is exported, when its office mixes formats and the answer is month first.
+fn whys(text: Str, years: Years? = none, picked: Date? = none) -> List<Text> {
+  var settings = Settings { ..one_office, years, mixed_offices: ["The whole sheet"] }
+  settings.answer_format("The whole sheet", :numbers, :month_first)
+  settings.answer_date(Place { row: 1, column: 0 }, picked)
+  findings = untangle(sheet.read("Ordered\tShipped\n{text}"), settings)
+  unresolved(cases(findings, settings, headings)).map(it => it.why)
+}
+
+const overruled = "Your answer of month first would give 4 Mar 2026. But that is a Wednesday"
+
+test "a weekday that overrules an answer makes its date odd, unless that was picked" {
+  expect whys("Fri 03/04/2026") == [overruled]
+  expect whys("Fri 03/04/2026", picked: each(Date.of(2026, 4, 3), Date.of(2026, 3, 4))) == []
+}
+
+test "a date that's odd in two ways has both reasons" {
+  expect whys("Fri 03/04/2026", years: Years { first: 2025, last: 2025 })
+    == ["{overruled}. 2026 is outside the sheet's years"]
+}
+
+test "a date isn't odd if the answer gives it, or gives no real date in the years" {
+  expect whys(each("Wed 03/04/2026", "Mon 13/04/2026", "Sat 04/04/2026", "Fri 3 April 2026")) == []
+  expect whys("Wed 3/4/26", years: Years { first: 1900, last: 2099 }) == []
+  expect whys("12/03/04", years: Years { first: 2012, last: 2012 }) == []
+}

@@ -25,8 +25,20 @@ pub fn capitalized(text: Str) -> Text {
 }
 
 pub fn why_struck(struck: Struck, headings: [Text]) -> Text {
+  objection(struck, spelled_out(struck.reading), headings)
+}
+
+pub fn why_overruled(struck: Struck, headings: [Text]) -> Text {
+  format = struck.reading.format else panic("only a reading in a format can be an answer's")
+  but = objection(struck, "that", headings)
+  "Your answer of {format.label} would give {spelled_out(struck.reading)}. But {but}"
+}
+
+fn spelled_out(reading: Reading) -> Text { reading.date().map(it => date(it)) else "that" }
+
+// `spelled` is what to call the reading's date.
+fn objection(struck: Struck, spelled: Str, headings: [Text]) -> Text {
   Reading { format, year, month, day } = struck.reading
-  spelled = struck.reading.date().map(it => date(it)) else "that"
   match struck.reason {
     :impossible_number if month is 1..=12 => "no month has a day {day}"
     :impossible_number => "there is no month {month}"

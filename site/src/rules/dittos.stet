@@ -83,7 +83,8 @@ fn Pair.new(inside: Str, after: Str, separator: u8, column: Int, width: Int?) ->
   }
 }
 
-// A spreadsheet may copy a ditto mark bare, and puts quotes around a cell with a tab or a line break.
+// A spreadsheet may copy a ditto mark bare, and puts quotes around a cell with a tab or a line
+// break.
 fn Pair.meaning_between_tabs(self) -> Meaning {
   if not @first.leaves_quote_alone() {
     runs_on = @could_hide_rows() or (@has_line_break and @as_cell == :long)
@@ -93,8 +94,11 @@ fn Pair.meaning_between_tabs(self) -> Meaning {
   if @as_text == :full { return :ditto }
   match (@first, @last) {
     (_, :text) if not @could_hide_rows() => :quote
-    (_, last) if not @has_line_break and @as_text == :long =>
-      if last == :digit { :quote } else { :unclear }
+    (_, last) if not @has_line_break and @as_text == :long => if last == :digit {
+      :quote
+    } else {
+      :unclear
+    }
     // A real cell may well start and end with a line break, but hardly with a tab.
     (:separator, :line_break) | (_, :separator) => :ditto
     else => if @as_cell == :long { :ditto } else { :unclear }

@@ -1,7 +1,7 @@
 // Decides whether a date is converted. Nothing else does.
 import time { Date }
 import ./cell { Outcome }
-import ./entry { Answer, Entry, Stage, latest }
+import ./entry { Answer, Entry, Stage, Struck, latest }
 import ./readings { Reading, SheetDate, is_on_calendar }
 
 spec fn means(reading: Reading, date: Date) -> Bool {
@@ -93,4 +93,35 @@ pub fn Verdict.choices(self) -> List<SheetDate> {
   }
 
   dates
+}
+
+// The user picked no date, and this one would follow from their format but for a hint or a weekday.
+// The cell is converted all the same, to a date that no reading left in that format has.
+pub spec fn Verdict.overrules(self, date: SheetDate) -> Bool {
+  opaque
+
+  @entry.answer.date is none
+    and @entry.answer.format is some(format)
+    and @outcome.date() is some(converted)
+    and (every it in @entry.survivors { it.format != format or it.date() != converted })
+    and any it in @entry.struck {
+      it.reading.format == format
+        and it.reading.date() == date
+        and it.reason is :wrong_weekday | :earlier_than(_) | :later_than(_)
+    }
+}
+
+// What the user's format would have given, if the date's own row got it converted to something
+// else.
+pub fn Verdict.overruled(self) -> List<Struck> {
+  claim every date: SheetDate {
+    @overrules(date) == (any it in result { it.reading.date() == date })
+  }
+
+  format = @entry.answer.format else return []
+  if @outcome is not :settled(_) or not @entry.in_answered_format().is_empty() { return [] }
+  @entry.struck_in(format).filter(it => {
+    it.reading.date() is not none
+      and it.reason is :wrong_weekday | :earlier_than(_) | :later_than(_)
+  })
 }

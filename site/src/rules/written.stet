@@ -64,7 +64,7 @@ fn may_end_in_range(text: Str) -> Bool {
   // Any day that 19xx has, 20xx has too.
   slash.has('/')
     and dash.has('-')
-    and year.digits == 2
+    and year is Number { value: 0..=99, digits: 2 }
     and Date.of(2000 + year.value, month.value, day.value) is none
 }
 

@@ -129,7 +129,8 @@ test "a slash, a dash and two digits are a date exactly when they're a real one 
     for second in 0..=32 {
       is_real = 1 <= second <= 12 and 1 <= first <= lengths[second - 1]
       start = "{before}{first}/{second}"
-      expect parse("{start}{dash}26{after}") == if is_real { parse("{start}/26{after}") } else { none }
+      expect parse("{start}{dash}26{after}")
+        == if is_real { parse("{start}/26{after}") } else { none }
       expect parse("{start}{dash}2026{after}") is not none
     }
   }

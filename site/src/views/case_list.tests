@@ -47,3 +47,29 @@ test "an office whose clues disagree says so" {
   expect whys(tab) == ["The office's clues disagree"]
   expect tab.is_visible("No one format fits all of its dates.")
 }
+
+test "a hint that overrules an answer makes its dates odd, whichever came first" {
+  tab = open_sheet(
+    "Office\tOrdered\tShipped\n\t05/03/2026\t02/04/2026\n\t01/02/2026\t01/03/2026\n\t25/03/2026\t26/03/2026"
+  )
+  is_hint_first = each(false, true)
+  if is_hint_first { tab.type("Add a hint", "Ordered before Shipped") }
+  tab.click(css(".choice[data-format=month_first]"))
+  if not is_hint_first { tab.type("Add a hint", "Ordered before Shipped") }
+  expect dates(tab)
+    == ["2026-03-05", "2026-04-02", "2026-01-02", "2026-01-03", "2026-03-25", "2026-03-26"]
+
+  ordered =
+    "Your answer of month first would give 3 May 2026. But that would be after the Shipped date"
+  shipped =
+    "Your answer of month first would give 4 Feb 2026. But that would be before the Ordered date"
+  expect whys(tab) == [ordered, shipped] and tab.texts(css("#cases .badge")) == ["odd", "odd"]
+  tab.click("Copy the open cases")
+  expect (tab.copied() else "").lines()[1..] == [
+    "2\tOrdered\tNo office\t“05/03/2026”\todd\t{ordered}\t2026-03-05 or 2026-05-03",
+    "2\tShipped\tNo office\t“02/04/2026”\todd\t{shipped}\t2026-04-02 or 2026-02-04",
+  ]
+
+  tab.click("3 May 2026 for row 2, Ordered")
+  expect dates(tab)[0] == "2026-05-03" and whys(tab)[0] == "You chose this date"
+}
