@@ -99,8 +99,9 @@ This is only tested.
   these cases.
   - The first quote has text after it, as in `"urgent`. Between tabs that's refused if the second
     stands alone on a later line, and the cell would hold a tab or make its row wider than the first.
-  - The first stands alone, and there are line breaks but no separator before the second. Between
-    tabs the second must also follow text other than a digit, as in `late"`.
+  - The first stands alone, and the second follows text other than a digit, as in `late"`. Between
+    tabs that's one cell only if it holds no tab.
+  - In a CSV file, there's no separator between them.
   - The whole paste can be read as having every cell in quotes.
 - In a single column, a quote alone on its line is a ditto mark unless it closes a cell. So a cell
   there that starts with a line break becomes several rows.

@@ -57,12 +57,14 @@ pub fn lines(text: Str) -> List<Text> {
 // What the quote that starts this cell means, if one does. `width` is none in the first row.
 fn meaning_at(text: Str, start: Size, separator: u8, column: Int, width: Int?) -> Meaning? {
   if text[start] != '"' { return none }
+  is_alone = stands_alone(text, start, separator)
+  if separator != '\t' and not is_alone { return :quote }
   if enclosing_quote(text, start, separator) is some(close) {
     pair = Pair(text[start + 1..close], text[close + 1..], separator, column, width)
     return if separator == '\t' { pair.meaning_between_tabs() } else { pair.meaning_in_csv() }
   }
 
-  if separator == '\t' and stands_alone(text, start, separator) { :ditto } else { :quote }
+  if separator == '\t' and is_alone { :ditto } else { :quote }
 }
 
 fn Pair.new(inside: Str, after: Str, separator: u8, column: Int, width: Int?) -> Pair {
@@ -106,8 +108,9 @@ fn Pair.meaning_between_tabs(self) -> Meaning {
 }
 
 // CSV has no bare ditto marks, but a file that was typed by hand mustn't lose its rows to them.
+// This is asked only if the first quote stands alone.
 fn Pair.meaning_in_csv(self) -> Meaning {
-  could_be_text = @first.leaves_quote_alone() and (@last != :text or @as_text == :full)
+  could_be_text = @last != :text or @as_text == :full
   if could_be_text and @could_hide_rows() { :unclear } else { :quote }
 }
 
