@@ -72,8 +72,8 @@ writing the table's text, and all that the page shows and does with your clicks.
 - Proved: every date with a verdict that leaves marked is among the open cases to export. Nothing
   with a digit in it counts as saying that it has no date.
 - Only tested: which words say that there's no date or no office, that a time leaves as it came,
-  that a uniform date's verdict is that date, so that no rejected one goes unmarked, which other cases
-  are odd, and the exported list's text.
+  that a uniform date's verdict is that date, so that no rejected one goes unmarked, the cases that are
+  odd for their year or their order, and the exported list's text.
 
 **Running the output through again changes nothing,** given the same date columns and row of
 headings. Only your choice can take a mark off a cell, so take it off yourself if you mend a date in
@@ -104,7 +104,8 @@ This is only tested.
   - In a CSV file, there's no separator between them.
   - The whole paste can be read as having every cell in quotes.
 - In a single column, a quote alone on its line is a ditto mark unless it closes a cell. So a cell
-  there that starts with a line break becomes several rows.
+  there that starts with a line break becomes several rows. In any table, so does a cell of several
+  lines that has a tab at one end, and a tab or a line break at the other.
 - Blank rows are dropped below the table, and empty lines above one that has several columns.
 
 **A single column isn't cut at its commas.** Text with no tab is one column if its first filled line
