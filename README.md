@@ -134,6 +134,40 @@ and `25/02/2026,10:00` is two. This is only tested.
 
 A script puts 20,000 rows through the built page, where a change took about half a second.
 
+## Days and months that a spreadsheet swapped
+
+Leeds types `03/04/2026` for 3 April. A month-first spreadsheet takes it for 4 March, and hands it on
+as `46085`, `04-Mar-26` or `2026-03-04`. It can't take `25/02/2026`, which stays as typed.
+
+- **Twins.** A real reading whose day is 12 or less, and isn't its month, has a twin: the same year
+  and time, with day and month exchanged. A twin is struck with its reading, except that hints judge
+  each separately. So a weekday is checked against the date as written.
+- **Batches.** A batch is one office's dates in one column, of one kind: day counts, month names, or
+  numbers that start with a year in full. Other dates in numbers are *typed*, and are in no batch.
+  Rows that name no office count as one office, and **Mixes formats** makes no difference. Cells that
+  an earlier run marked form batches of their own, which are always suspect.
+- **Suspicion.** A date is *early* if its own text and your years leave it a real reading whose day is
+  12 or less, and *late* if they leave it only other real ones. Marked cells aren't counted, and your
+  picks and answers change no count. An unmarked batch is suspect if at least five of its early dates
+  have twins, at least nine in ten of its dates are early, and its office has typed dates in that
+  column, at least nine in ten of them late.
+- **Until you answer,** a suspect batch's dates that have twins stay open, with both among their
+  choices, whatever the hints or a format answer say. Even a uniform one leaves marked. The hints
+  allow for both when they judge the rest of the row.
+
+The page asks about each suspect batch that has twins. You can also answer for any batch by choosing
+one of its dates in the table. Your picks stand, and short years and day counts still wait for the
+years. An answer takes the mark off a cell that had a twin and now has one date left.
+
+| Answer | What it does |
+|-|-|
+| As written | There are no twins. |
+| Swapped | Each twin replaces its reading before any hint is used. A repaired date counts as chosen. One that's converted with a day above 12 is listed as odd, unless you picked it. |
+| Some of each | Both are readings, and a date is converted if the hints leave just one. That says nothing about the others. |
+
+**No date leaves as its twin unless you picked it, or answered Swapped or Some of each for its own
+batch.**
+
 ## What it takes for granted
 
 The brief leaves these open, so they're this page's own decisions, which the owner has accepted.
