@@ -1,4 +1,5 @@
 // One date in the sheet, with each of its readings and whatever has been held against them.
+import ./batches { Batch, Kind }
 import ./cell
 import ./formats { Family, Format }
 import ./readings { Reading, SheetDate }
@@ -44,6 +45,7 @@ pub type Entry {
   pub readonly text: Text,
   pub readonly weekdays: List<Int>,
   pub readonly family: Family?,
+  pub readonly kind: Kind?,
   pub readonly has_full_year: Bool,
   pub readonly survivors: List<Reading>,
   pub readonly struck: List<Struck> = [],
@@ -89,8 +91,18 @@ pub fn Entry.new(text: Str, place: Place = Place { row: 0, column: 0 }, office: 
     text,
     weekdays: written?.weekdays else [],
     family: all.first()?.format?.family,
+    kind: if written is some(found) { batches.kind_of(found) } else { none },
     has_full_year: written?.shape.has_full_year() else false,
     survivors: all,
+  }
+}
+
+pub fn Entry.batch(self) -> Batch? {
+  Batch {
+    office: @office,
+    column: @place.column,
+    kind: try @kind,
+    is_marked: cell.is_marked(@text),
   }
 }
 
@@ -107,6 +119,7 @@ pub spec fn Entry.is_same_cell(self, other: Entry) -> Bool {
     and @text == other.text
     and @weekdays == other.weekdays
     and @family == other.family
+    and @kind == other.kind
     and @has_full_year == other.has_full_year
     and @answer == other.answer
 }

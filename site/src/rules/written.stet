@@ -24,7 +24,7 @@ pub fn Shape.has_full_year(self) -> Bool {
 pub type DayCount = Int where 10_000 <= it <= 99_999
 
 // `weekdays` has each day that the written weekday could name, and is empty if there's none.
-pub data Written { shape: Shape, weekdays: List<Int> = [] }
+pub data Written { shape: Shape, weekdays: List<Int> = [], has_month_name: Bool = false }
 
 type Token = number(Number) | word(Text)
 
@@ -76,7 +76,7 @@ fn is_amount(text: Str, found: Written) -> Bool {
 }
 
 fn from_tokens(tokens: [Token]) -> Written? {
-  if shape_of(tokens) is some(shape) { return Written { shape } }
+  if without_weekday(tokens) is some(found) { return found }
 
   // A word is a weekday only if the rest is a whole date. That tells the "mar" of martes from the
   // "mar" of March.
@@ -146,7 +146,11 @@ fn is_thursday(text: [u8], start: Size, end: Size) -> Bool {
 fn with_weekday(token: Token, rest: [Token]) -> Written? {
   :word(word) = token else return none
   weekdays = names.weekdays_called(word)
-  if weekdays.is_empty() { none } else { Written { shape: try shape_of(rest), weekdays } }
+  if weekdays.is_empty() { none } else { Written { ..try without_weekday(rest), weekdays } }
+}
+
+fn without_weekday(tokens: [Token]) -> Written? {
+  Written { shape: try shape_of(tokens), has_month_name: tokens.any(it => it is :word(_)) }
 }
 
 fn shape_of(tokens: [Token]) -> Shape? {

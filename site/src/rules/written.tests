@@ -20,7 +20,8 @@ test "a full year and a month's name leave no doubt about the order" {
     "14 de marzo de 2026",
     "14\u{a0}março 2026",
   )
-  expect parse(text) == Written { shape: :in_known_order(full(2026), 3, pair(14)) }
+  has_month_name = text is not "2026/03/14" | "20260314"
+  expect parse(text) == Written { shape: :in_known_order(full(2026), 3, pair(14)), has_month_name }
 }
 
 expect parse("03-Apr-26")?.shape == Shape.around_name(pair(3), 4, pair(26))
