@@ -6,7 +6,7 @@ import ../rules/formats { Format }
 import ../rules/habits { Habit }
 import ../rules/hints { Hint }
 import ../rules/untangle { Findings }
-import ../rules/verdict { Verdict }
+import ../rules/verdict { Verdict, date_left }
 
 // The median number of days between a hint's two columns. It's shown to help a person choose, and
 // is never used as evidence.
@@ -32,7 +32,9 @@ pub fn questions(findings: Findings, hints: [Hint]) -> List<Question> {
 }
 
 fn is_up_to_its_format(verdict: Verdict) -> Bool {
-  verdict.outcome is :open | :chosen(_) and verdict.entry.answer.date is none
+  verdict.outcome is :open | :chosen(_)
+    and verdict.entry.answer.date is none
+    and date_left(verdict.entry) is none
 }
 
 fn choice(format: Format, entries: [Entry], findings: Findings, hints: [Hint]) -> Choice? {

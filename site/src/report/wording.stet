@@ -38,13 +38,14 @@ fn spelled_out(reading: Reading) -> Text { reading.date().map(it => date(it)) el
 
 // `spelled` is what to call the reading's date.
 fn objection(struck: Struck, spelled: Str, headings: [Text]) -> Text {
-  Reading { format, year, month, day } = struck.reading
+  Reading { format, year, month, day, .. } = struck.reading
   match struck.reason {
     :impossible_number if month is 1..=12 => "no month has a day {day}"
     :impossible_number => "there is no month {month}"
     :outside_years => "{year} is outside the sheet's years"
     :wrong_weekday =>
       "{spelled} is a {struck.reading.date().map(it => weekday(it)) else "different day"}"
+    :replaced_by_twin => "you said that its day and month were swapped"
     :earlier_than(column) => "{spelled} would be before the {headings[column]} date"
     :later_than(column) => "{spelled} would be after the {headings[column]} date"
     :format_ruled_out(_) => "the office's other dates aren't {format?.label else "like that"}"

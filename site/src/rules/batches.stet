@@ -11,6 +11,13 @@ pub table Kind | label: Str {
 // One office's dates in one column, of one kind. Rows that name no office share the empty name.
 pub data Batch { office: Text, column: Size, kind: Kind, is_marked: Bool = false }
 
+// What the user can say of a batch.
+pub table Swap | label: Str {
+  as_written   | "As written"
+  swapped      | "Swapped"
+  some_of_each | "Some of each"
+}
+
 // Other dates in numbers are as they were typed, and belong to no batch.
 pub fn kind_of(written: Written) -> Kind? {
   match written.shape {

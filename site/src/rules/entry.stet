@@ -1,5 +1,5 @@
 // One date in the sheet, with each of its readings and whatever has been held against them.
-import ./batches { Batch, Kind }
+import ./batches { Batch, Kind, Swap }
 import ./cell
 import ./formats { Family, Format }
 import ./readings { Reading, SheetDate }
@@ -13,6 +13,7 @@ pub type Reason =
   | impossible_number
   | outside_years
   | wrong_weekday
+  | replaced_by_twin
   | earlier_than(column: Size)
   | later_than(column: Size)
   | format_ruled_out(stage: Stage)
@@ -22,6 +23,8 @@ pub fn Reason.stage(self) -> Stage {
     :impossible_number => :months
     :outside_years => :years
     :wrong_weekday => :weekdays
+    // The twin carries on in its place, so this settles nothing and cuts no format at any stage.
+    :replaced_by_twin => :as_written
     :earlier_than(_) | :later_than(_) => :hints
     :format_ruled_out(stage) => stage
   }
@@ -36,8 +39,9 @@ pub spec fn Place.is_before(self, other: Place) -> Bool {
 
 pub data Struck { reading: Reading, reason: Reason }
 
-// What the user has said: which date this very cell is, or which format its office uses.
-pub data Answer { date: SheetDate? = none, format: Format? = none }
+// What the user has said: which date this very cell is, which format its office uses, or whether
+// its batch was swapped.
+pub data Answer { date: SheetDate? = none, format: Format? = none, swap: Swap? = none }
 
 pub type Entry {
   pub readonly place: Place,
@@ -55,11 +59,17 @@ pub type Entry {
   // Whether the clues from this office contradict each other.
   pub is_disputed: Bool = false,
 }
-  // Each reading of the text survives or has been struck, and there are no others.
+  // Each reading of the text survives or has been struck, and there are no others but their twins.
   claim every reading in readings_in(@text) {
     @survivors.has(reading) or any it in @struck { it.reading == reading }
   }
-  claim every reading in @survivors { readings_in(@text).has(reading) }
+  claim every reading in @survivors {
+    if reading.is_twin {
+      any it in readings_in(@text) { it.twin() == reading }
+    } else {
+      readings_in(@text).has(reading)
+    }
+  }
   claim @weekdays == weekdays_in(@text) and @has_full_year == has_full_year_in(@text)
   claim every reading in readings_in(@text) { reading.format?.family == @family }
 
@@ -122,6 +132,29 @@ pub spec fn Entry.is_same_cell(self, other: Entry) -> Bool {
     and @kind == other.kind
     and @has_full_year == other.has_full_year
     and @answer == other.answer
+}
+
+pub fn Entry.allows_twins(self) -> Bool { @answer.swap is some(:swapped | :some_of_each) }
+
+// A reading that its own cell has struck gets no twin, so a weekday is checked as it was written.
+pub fn Entry.add_twins(edit self) {
+  if not @allows_twins() { return }
+  var all = List<Reading>()
+  for reading in @survivors {
+    all.push(reading)
+    if reading.twin() is some(twin) { all.push(twin) }
+  }
+
+  @survivors = all
+  if @answer.swap == :swapped {
+    @strike(reading => if reading.twin() is none { none } else { :replaced_by_twin })
+  }
+}
+
+// The twins, and the readings that have one, that nothing but a hint has been held against.
+pub fn Entry.reversible(self) -> List<Reading> {
+  hinted = @struck.filter(it => it.reason.stage() == :hints).map(it => it.reading)
+  (@survivors + hinted).filter(reading => reading.is_reversible())
 }
 
 // Strikes out each surviving reading that there's an objection to. This is the only way in which

@@ -15,6 +15,7 @@ pub spec fn has_grounds_in_cell(struck: Struck, entry: Entry, years: Years?) -> 
     :wrong_weekday => entry.weekdays.size > 0
       and reading.date() is some(date)
       and not entry.weekdays.has(date.weekday())
+    :replaced_by_twin => entry.answer.swap == :swapped and reading.twin() is not none
     :earlier_than(_) | :later_than(_) | :format_ruled_out(_) => false
   }
 }

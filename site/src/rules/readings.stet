@@ -4,8 +4,9 @@ import time { Date }
 import ./formats { Format }
 import ./written { Number, Shape }
 
-// `format` is none if the text means this whatever its office's format is.
-pub data Reading { format: Format?, year: Int, month: Int, day: Int }
+// `format` is none if the text means this whatever its office's format is. A twin is what was
+// meant if a spreadsheet swapped the day and month. It keeps the format of the reading as written.
+pub data Reading { format: Format?, year: Int, month: Int, day: Int, is_twin: Bool = false }
 
 // An earlier year is a slip, as in 0026, or stands for no date, as in 0001-01-01.
 pub type SheetDate = Date where it.year >= 1000, "Give a year from 1000 on."
@@ -29,6 +30,20 @@ pub fn Reading.date(self) -> SheetDate? {
   claim if result is some(date) { (date.year, date.month, date.day) == (@year, @month, @day) }
 
   SheetDate.of(try Date.of(@year, @month, @day))
+}
+
+// Whether exchanging its day and month turns one real date into another.
+pub fn Reading.is_reversible(self) -> Bool { @day <= 12 and @day != @month and @date() is not none }
+
+pub fn Reading.twin(self) -> Reading? {
+  claim (result is not none)
+    == (not @is_twin
+      and @day != @month
+      and is_on_calendar(@year, @month, @day)
+      and is_on_calendar(@year, @day, @month))
+
+  if @is_twin or not @is_reversible() { return none }
+  Reading { ..self, month: @day, day: @month, is_twin: true }
 }
 
 pub fn readings_of(shape: Shape) -> List<Reading> {

@@ -1,6 +1,7 @@
 // Everything that the user has said about a sheet.
 import json { Json }
 import time { Date }
+import ./batches { Batch, Swap }
 import ./clues { Years }
 import ./entry { Place }
 import ./formats { Family, Format }
@@ -13,6 +14,7 @@ pub type Offices = unknown | just_one | named_in(column: Size)
 
 pub data FormatAnswer { office: Text, format: Format }
 pub data DateAnswer { place: Place, date: Date }
+pub data SwapAnswer { batch: Batch, swap: Swap }
 
 pub data Settings {
   has_headings: Bool = true,
@@ -24,6 +26,7 @@ pub data Settings {
   mixed_offices: List<Text> = [],
   formats: List<FormatAnswer> = [],
   dates: List<DateAnswer> = [],
+  swaps: List<SwapAnswer> = [],
 }
 
 pub Settings is Json
@@ -38,7 +41,9 @@ pub fn Settings.first_row(self) -> Size {
   if @has_headings { 1 } else { 0 }
 }
 
-pub fn Settings.has_answers(self) -> Bool { not @formats.is_empty() or not @dates.is_empty() }
+pub fn Settings.has_answers(self) -> Bool {
+  not @formats.is_empty() or not @dates.is_empty() or not @swaps.is_empty()
+}
 
 // Rows that name no office could be from anywhere.
 pub fn Settings.shares_format(self, office: Str) -> Bool {
@@ -65,10 +70,20 @@ pub fn Settings.date_for(self, place: Place) -> Date? {
   @dates.first_where(it => it.place == place)?.date
 }
 
+pub fn Settings.swap_for(self, batch: Batch?) -> Swap? {
+  claim if result is some(swap) {
+    any it in @swaps { it.batch == batch and it.swap == swap }
+  } else {
+    every it in @swaps { it.batch != batch }
+  }
+
+  @swaps.first_where(it => it.batch == batch)?.swap
+}
+
 // What was said about the old offices doesn't carry over, even to one that has the same name.
 pub fn Settings.set_offices(edit self, offices: Offices) {
   if offices == @offices { return }
-  (@offices, @mixed_offices, @formats) = (offices, [], [])
+  (@offices, @mixed_offices, @formats, @swaps) = (offices, [], [], [])
 }
 
 pub fn Settings.set_date_column(edit self, column: Size, has_dates: Bool) {
@@ -79,6 +94,7 @@ pub fn Settings.set_date_column(edit self, column: Size, has_dates: Bool) {
   } else {
     @hints.retain(hint => hint.earlier != column and hint.later != column)
     @dates.retain(answer => answer.place.column != column)
+    @swaps.retain(answer => answer.batch.column != column)
   }
 }
 
@@ -117,4 +133,15 @@ pub fn Settings.answer_date(edit self, place: Place, answer: SheetDate?) {
   if @date_for(place) == answer { return }
   @dates.retain(it => it.place != place)
   if answer is some(date) { @dates.push(DateAnswer { place, date }) }
+}
+
+pub fn Settings.answer_swap(edit self, batch: Batch, answer: Swap?) {
+  claim @swap_for(batch) == answer
+  claim every it: SwapAnswer {
+    if it.batch != batch { @swaps.has(it) == (old @swaps).has(it) }
+  }
+
+  if @swap_for(batch) == answer { return }
+  @swaps.retain(it => it.batch != batch)
+  if answer is some(swap) { @swaps.push(SwapAnswer { batch, swap }) }
 }

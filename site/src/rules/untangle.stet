@@ -65,6 +65,7 @@ spec fn is_from(entry: Entry, sheet: Sheet, settings: Settings) -> Bool {
     and is_office_of(entry.office, sheet.rows[entry.place.row], settings.offices)
     and entry.answer.date == settings.date_for(entry.place)
     and entry.answer.format == settings.format_for(entry.office, entry.family)
+    and entry.answer.swap == settings.swap_for(entry.batch())
 }
 
 // The table has the sheet's shape, and differs from it only in its date cells.
@@ -241,6 +242,7 @@ fn judged_by_row(sheet: Sheet, settings: Settings) -> List<Entry> {
   var entries = List<Entry>()
   for row in settings.first_row()..sheet.rows.size {
     var dates = judged_by_cell(sheet, row, names[row], settings)
+    for edit entry in dates { entry.add_twins() }
     hints.apply(edit dates, all_hints, settings.shares_format(names[row]))
     prove every it in dates { is_judged_by_row(it, settings.years, settings.hints) }
     entries.append(dates)
@@ -278,6 +280,7 @@ fn judged_by_cell(sheet: Sheet, row: Size, office: Str, settings: Settings) -> L
     entry.answer = Answer {
       date: settings.date_for(place),
       format: settings.format_for(office, entry.family),
+      swap: settings.swap_for(entry.batch()),
     }
 
     clues.apply(edit entry, settings.years)

@@ -1,11 +1,27 @@
 // Decides whether a date is converted. Nothing else does.
 import time { Date }
 import ./cell { Outcome }
-import ./entry { Answer, Entry, Stage, Struck, latest }
+import ./entry { Answer, Entry, Stage, Struck, latest, readings_in }
 import ./readings { Reading, SheetDate, is_on_calendar }
 
 spec fn means(reading: Reading, date: Date) -> Bool {
   (reading.year, reading.month, reading.day) == (date.year, date.month, date.day)
+}
+
+spec fn is_left_by_format(date: Date, entry: Entry) -> Bool {
+  entry.answer.format is not none
+    and (any reading in entry.survivors { reading.format == entry.answer.format })
+    and every reading in entry.survivors {
+      reading.format != entry.answer.format or means(reading, date)
+    }
+}
+
+spec fn is_left_by_swap(date: Date, entry: Entry) -> Bool {
+  entry.answer.swap is not none
+    and not entry.awaits_years
+    and entry.survivors.size > 0
+    and (every reading in entry.survivors { means(reading, date) })
+    and (not entry.is_disputed or every it in entry.struck { it.reading.date() is none })
 }
 
 pub type Verdict { pub readonly entry: Entry, pub readonly outcome: Outcome }
@@ -19,15 +35,16 @@ pub type Verdict { pub readonly entry: Entry, pub readonly outcome: Outcome }
   claim if @outcome is :settled(_) and @entry.is_disputed {
     every it in @entry.struck { it.reading.date() is none }
   }
-  // Otherwise the user picked the date, or a format in which it's the only one left.
+  // Otherwise the user picked the date, or gave an answer that leaves no other.
   claim if @outcome is :chosen(date) and @entry.answer.date != date {
-    @entry.answer.format is not none
-      and (any reading in @entry.survivors { reading.format == @entry.answer.format })
-      and every reading in @entry.survivors {
-        reading.format != @entry.answer.format or means(reading, date)
-      }
+    is_left_by_format(date, @entry) or is_left_by_swap(date, @entry)
   }
   claim if @entry.answer.date is some(date) { @outcome == :chosen(date) }
+  // No date leaves as its twin unless the user picked it, or said that its batch has swaps.
+  claim if @outcome.date() is some(date) and @entry.answer.date != date {
+    (any reading in readings_in(@entry.text) { means(reading, date) })
+      or (@outcome is :chosen(_) and @entry.answer.swap is some(:swapped | :some_of_each))
+  }
   // A date is rejected exactly when nothing on the calendar is left, and the user hasn't fixed it.
   claim (@outcome == :rejected)
     == (@entry.answer.date is none
@@ -44,18 +61,24 @@ fn decide(entry: Entry) -> Outcome {
 
   // Left to choose a century, one wrong weekday or one backward row would send a date to 1926.
   if entry.awaits_years and entry.family != :counts { return :open }
-  if not needs_confirming(entry) and only_date(entry.survivors) is some(date) {
-    return :settled(date)
+  if date_left(entry) is some(date) {
+    rests_on_answer = cell.is_marked(entry.text) or entry.survivors.any(it => it.is_twin)
+    return if rests_on_answer { :chosen(date) } else { :settled(date) }
   }
 
   if only_date(entry.in_answered_format()) is some(date) { return :chosen(date) }
   :open
 }
 
+// The date that needs neither a pick nor a format answer, if there is one.
+pub fn date_left(entry: Entry) -> SheetDate? {
+  if needs_confirming(entry) { none } else { only_date(entry.survivors) }
+}
+
 // When an office's clues disagree, one of them is wrong and we can't tell which. So there, a clue
 // isn't enough to get rid of a reading that's on the calendar.
 fn needs_confirming(entry: Entry) -> Bool {
-  cell.is_marked(entry.text)
+  (cell.is_marked(entry.text) and (entry.answer.swap is none or entry.reversible().is_empty()))
     or entry.awaits_years
     or (entry.is_disputed and entry.struck.any(it => it.reading.date() is not none))
 }
@@ -83,6 +106,10 @@ pub fn Verdict.settled_at(self) -> Stage? {
     :chosen(_) => :answers
     :open | :rejected => none
   }
+}
+
+pub fn Verdict.is_swapped_back(self) -> Bool {
+  @outcome is :chosen(date) and @entry.reversible().any(it => it.is_twin and it.date() == date)
 }
 
 // The different dates that the user can choose among, in the order of their formats.
@@ -119,7 +146,8 @@ pub fn Verdict.overruled(self) -> List<Struck> {
   }
 
   format = @entry.answer.format else return []
-  if @outcome is not :settled(_) or not @entry.in_answered_format().is_empty() { return [] }
+  if @outcome.date() is none or @entry.answer.date is not none { return [] }
+  if not @entry.in_answered_format().is_empty() { return [] }
   @entry.struck_in(format).filter(it => {
     it.reading.date() is not none
       and it.reason is :wrong_weekday | :earlier_than(_) | :later_than(_)
