@@ -1,12 +1,12 @@
 // The questions whose answers would settle many dates at once, with what each answer would do.
 import time { Date }
 import ../rules/clues { Year, Years }
-import ../rules/entry { Entry, Place }
+import ../rules/entry { Answer, Entry, Place }
 import ../rules/formats { Format }
 import ../rules/habits { Habit }
 import ../rules/hints { Hint }
 import ../rules/untangle { Findings }
-import ../rules/verdict { Verdict, date_left }
+import ../rules/verdict { Verdict }
 
 // The median number of days between a hint's two columns. It's shown to help a person choose, and
 // is never used as evidence.
@@ -17,7 +17,7 @@ pub data Question { habit: Habit, date_count: Int, choices: List<Choice> }
 
 // A question stays once it's answered, so that the answer can be changed.
 pub fn questions(findings: Findings, hints: [Hint]) -> List<Question> {
-  undecided = findings.verdicts.filter(is_up_to_its_format).map(it => it.entry)
+  undecided = findings.verdicts.filter(it => it.is_up_to_its_format()).map(it => it.entry)
   groups = undecided.group_by(entry => (entry.office, entry.family))
   var all = List<Question>()
   for habit in findings.habits {
@@ -31,12 +31,6 @@ pub fn questions(findings: Findings, hints: [Hint]) -> List<Question> {
   all
 }
 
-fn is_up_to_its_format(verdict: Verdict) -> Bool {
-  verdict.outcome is :open | :chosen(_)
-    and verdict.entry.answer.date is none
-    and date_left(verdict.entry) is none
-}
-
 fn choice(format: Format, entries: [Entry], findings: Findings, hints: [Hint]) -> Choice? {
   if not entries.any(entry => entry.survivors.any(it => it.format == format)) { return none }
   conversions = entries.filter_map(entry => (entry.text, try date_if(format, entry)))
@@ -46,7 +40,7 @@ fn choice(format: Format, entries: [Entry], findings: Findings, hints: [Hint]) -
 }
 
 fn date_if(format: Format, take entry: Entry) -> Date? {
-  if entry.family == format.family { entry.answer.format = format }
+  if entry.family == format.family { entry.set_answer(Answer { ..entry.answer, format }) }
   Verdict(entry).outcome.date()
 }
 

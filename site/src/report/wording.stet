@@ -77,6 +77,7 @@ pub fn why_rejected(entry: Entry, headings: [Text]) -> Text {
 pub fn why_open(verdict: Verdict) -> Text {
   entry = verdict.entry
   if entry.awaits_years { return "It needs the sheet's years" }
+  if entry.awaits_swap() { return "A spreadsheet may have swapped its day and month" }
   if entry.is_disputed { return "The office's clues disagree" }
   if verdict.choices().size > 1 { return "It can be read in {verdict.choices().size} ways" }
   if entry.remaining().last_where(reading => reading.date() is none) is some(slip) {

@@ -76,8 +76,9 @@ pub fn is_finished(text: Str) -> Bool { is_uniform(text) or is_marked(text) }
 
 pub fn rewrite(text: Str, outcome: Outcome) -> Text {
   claim is_finished(result)
-  claim if is_finished(text) and outcome is not :chosen(_) { result == text }
-  claim if outcome is :open { result == text or result == "[open] {text}" }
+  claim if is_marked(text) and outcome is not :chosen(_) { result == text }
+  claim if is_uniform(text) and outcome is :settled(_) | :rejected { result == text }
+  claim if outcome is :open and not is_marked(text) { result == "[open] {text}" }
   claim if outcome is :rejected { result == text or result == "[rejected] {text}" }
   claim if is_marked(result) {
     outcome is :open | :rejected or (outcome is :settled(_) and is_marked(text))
@@ -88,7 +89,8 @@ pub fn rewrite(text: Str, outcome: Outcome) -> Text {
     Date.parse(result.bytes[..10]) == date
   }
 
-  if is_finished(text) and outcome is not :chosen(_) { return text }
+  if is_marked(text) and outcome is not :chosen(_) { return text }
+  if is_uniform(text) and outcome is :settled(_) | :rejected { return text }
   match outcome {
     :settled(date) | :chosen(date) => "{date}{time_of_day.split(unmarked(text)).1}"
     :open => "{open_mark}{text}"
@@ -96,8 +98,10 @@ pub fn rewrite(text: Str, outcome: Outcome) -> Text {
   }
 }
 
-// This holds whatever the evidence makes of the cell on the second run.
+// This holds whatever the evidence makes of the cell on the second run, unless it suspects a
+// uniform date. untangle.stet proves that it doesn't.
 pub proof fn a_second_run_changes_no_cell(text: Str, first: Outcome, second: Outcome) {
   require second is not :chosen(_)
+  require second != :open or is_marked(rewrite(text, first))
   claim rewrite(rewrite(text, first), second) == rewrite(text, first)
 }

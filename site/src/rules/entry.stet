@@ -53,7 +53,9 @@ pub type Entry {
   pub readonly has_full_year: Bool,
   pub readonly survivors: List<Reading>,
   pub readonly struck: List<Struck> = [],
-  pub answer: Answer = Answer {},
+  // Whether its batch is suspect, and the user hasn't answered for it.
+  pub readonly is_in_question: Bool = false,
+  pub readonly answer: Answer = Answer {},
   // Whether its year isn't written in full, and the user hasn't said which years to expect.
   pub awaits_years: Bool = false,
   // Whether the clues from this office contradict each other.
@@ -70,6 +72,10 @@ pub type Entry {
       readings_in(@text).has(reading)
     }
   }
+  claim if @answer.swap is not some(:swapped | :some_of_each) and not @is_in_question {
+    every reading in @survivors { not reading.is_twin }
+  }
+  claim not @is_in_question or @answer.swap is none
   claim @weekdays == weekdays_in(@text) and @has_full_year == has_full_year_in(@text)
   claim every reading in readings_in(@text) { reading.format?.family == @family }
 
@@ -107,6 +113,12 @@ pub fn Entry.new(text: Str, place: Place = Place { row: 0, column: 0 }, office: 
   }
 }
 
+pub fn Entry.set_answer(edit self, answer: Answer) {
+  require answer.swap == @answer.swap or not @allows_twins()
+
+  @answer = answer
+}
+
 pub fn Entry.batch(self) -> Batch? {
   Batch {
     office: @office,
@@ -134,10 +146,13 @@ pub spec fn Entry.is_same_cell(self, other: Entry) -> Bool {
     and @answer == other.answer
 }
 
-pub fn Entry.allows_twins(self) -> Bool { @answer.swap is some(:swapped | :some_of_each) }
+pub fn Entry.allows_twins(self) -> Bool {
+  @is_in_question or @answer.swap is some(:swapped | :some_of_each)
+}
 
 // A reading that its own cell has struck gets no twin, so a weekday is checked as it was written.
-pub fn Entry.add_twins(edit self) {
+pub fn Entry.add_twins(edit self, is_suspect: Bool) {
+  if is_suspect and @answer.swap is none { @is_in_question = true }
   if not @allows_twins() { return }
   var all = List<Reading>()
   for reading in @survivors {
@@ -156,6 +171,9 @@ pub fn Entry.reversible(self) -> List<Reading> {
   hinted = @struck.filter(it => it.reason.stage() == :hints).map(it => it.reading)
   (@survivors + hinted).filter(reading => reading.is_reversible())
 }
+
+// Whether it has to stay open until the user picks it, or answers for its batch.
+pub fn Entry.awaits_swap(self) -> Bool { @is_in_question and not @reversible().is_empty() }
 
 // Strikes out each surviving reading that there's an objection to. This is the only way in which
 // evidence acts, so it can never invent a date, or drop one without a reason.

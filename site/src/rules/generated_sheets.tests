@@ -1,5 +1,6 @@
 // Makes up true dates, has offices write them down, and checks what the rules make of the sheet.
 import time { Date }
+import ./batches { Batch, Kind }
 import ./clues { Years }
 import ./hints { Hint }
 import ./settings { Settings }
@@ -139,12 +140,24 @@ test "an office's dates don't depend on other offices, the order of its rows, or
   sales: List<(Sale, Office)>,
   knows: (Bool, Bool),
 ) {
-  settings = told(knows.0, knows.1)
+  var settings = told(knows.0, knows.1)
+
+  // More rows can make a batch suspect, so their number matters until it's answered.
+  repeats = each(false, true)
+  if repeats {
+    for column in settings.date_columns.list() {
+      for kind in Kind.all {
+        settings.answer_swap(Batch { office: "North", column, kind }, :as_written)
+      }
+    }
+  }
+
   rows = sales.map(((sale, writer)) => sale.row(writer))
   together = untangle(sheet_of(rows), settings).rows.filter(row => row[0] == "North")
 
   north = rows.filter(row => row[0] == "North").reversed()
-  alone = untangle(sheet_of(north + north[..north.size / 2]), settings).rows
+  alone =
+    untangle(sheet_of(north + north[..if repeats { north.size / 2 } else { 0 }]), settings).rows
   expect alone[1..1 + north.size].reversed() == together
 }
 

@@ -73,11 +73,11 @@ test "a repaired date keeps its time, and it alone counts as chosen" {
 }
 
 test "a twin is in place before any hint is used" {
-  (swap, leaves_as) = each(
+  (swap, leaves_as) = each<(Swap?, Str)>(
     (none, "2026-05-04; 2026-06-04"),
-    (some(Swap.as_written), "2026-05-04; 2026-06-04"),
-    (some(Swap.swapped), "2026-04-05; [open] 06/04/2026"),
-    (some(Swap.some_of_each), "[open] 46146; [open] 06/04/2026"),
+    (:as_written, "2026-05-04; 2026-06-04"),
+    (:swapped, "2026-04-05; [open] 06/04/2026"),
+    (:some_of_each, "[open] 46146; [open] 06/04/2026"),
   )
   expect run("46146; 06/04/2026", answered(hinted, :counts, swap)) == leaves_as
 }
@@ -100,4 +100,130 @@ test "a day count with one reading left waits for the years, or for its format" 
   expect run(text, settings) == "[open] Wed 46085"
   settings.answer_format("Leeds", :counts, :from_1900)
   expect run(text, settings) == "2026-04-03"
+}
+
+const five = "46085 | 46146 | 46177 | 46299 | 46027"
+const five_open = "[open] 46085 | [open] 46146 | [open] 46177 | [open] 46299 | [open] 46027"
+const five_as_written = "2026-03-04 | 2026-05-04 | 2026-06-04 | 2026-10-04 | 2026-01-05"
+const five_repaired = "2026-04-03 | 2026-04-05 | 2026-04-06 | 2026-04-10 | 2026-05-01"
+
+const leeds = "25/02/2026 | 14/03/2026 | 46116 | {five} | Reno= 46085"
+
+fn leeds_with(middle: Str) -> Text {
+  "2026-02-25 | 2026-03-14 | 2026-04-04 | {middle} | 2026-03-04"
+}
+
+fn suspect_count(text: Str, settings: Settings = in_2026) -> Int {
+  findings_for(text, settings).suspects.size
+}
+
+fn choices_at(text: Str, settings: Settings, row: Size) -> Text {
+  findings = findings_for(text, settings)
+  verdict = findings.verdict_at(Place { row, column: 1 }) else panic("the row has no date")
+  verdict.choices().map(date => "{date}").join(" ")
+}
+
+test "a suspect batch's twins wait for its answer, which changes no other cell" {
+  (swap, middle) = each<(Swap?, Str)>(
+    (none, five_open),
+    (:as_written, five_as_written),
+    (:swapped, five_repaired),
+    (:some_of_each, five_open),
+  )
+  settings = answered(in_2026, :counts, swap)
+  expect run(leeds, settings) == leeds_with(middle)
+  expect suspect_count(leeds, settings: settings) == 1
+}
+
+test "a pick says nothing about its batch, and stands against the answer" {
+  var settings = in_2026
+  settings.answer_date(Place { row: 3, column: 1 }, Date.of(2026, 3, 4))
+  expect run(leeds, settings) == leeds_with(five_open.replace("[open] 46085", "2026-03-04"))
+  expect run(leeds, answered(settings, :counts, :swapped))
+    == leeds_with(five_repaired.replace("2026-04-03", "2026-03-04"))
+}
+
+test "a batch is suspect only with five twins, and nine in ten on each side" {
+  (text, count) = each(
+    (leeds.replace(" | 46027", ""), 0),
+    ("{leeds} | 05/03/2026", 0),
+    ("{leeds} | 05/03/2026{" | 25/02/2026".repeat(6)}", 0),
+    ("{leeds} | 05/03/2026{" | 25/02/2026".repeat(7)}", 1),
+    ("{leeds} | 46078", 0),
+    ("{leeds} | 46078{" | 46116".repeat(2)}", 0),
+    ("{leeds} | 46078{" | 46116".repeat(3)}", 1),
+  )
+  expect suspect_count(text) == count
+  expect run(text, in_2026).contains("2026-03-04 | 2026-05-04 | 2026-06-04") == (count == 0)
+}
+
+test "marked cells, other offices and dates with no real reading aren't counted" {
+  other = each("[open] 25/02/2026", "Reno= 25/02/2026", "31/04/2026", "Mon 25/02/2026", "soon")
+  expect suspect_count("{five} | {other}") == 0
+  expect suspect_count("{leeds} | [open] 05/03/2026 | [open] 46078 | Mon 46078 | Mon 5/3/2026") == 1
+}
+
+test "rows with no office are one office here, and so is an office that mixes formats" {
+  expect run(leeds, Settings { ..in_2026, mixed_offices: ["Leeds"] }) == leeds_with(five_open)
+  expect suspect_count("?= 25/02/2026 | -= {five.replace("| ", "| n/a= ")}") == 1
+}
+
+test "a format answer doesn't settle a date that's in question" {
+  var settings = each(in_2026, no_years)
+  settings.answer_format("Leeds", :counts, :from_1900)
+  expect run(leeds, settings).contains(five_open)
+  expect choices_at(leeds, settings, 3).starts_with("2026-03-04 2026-04-03")
+}
+
+test "a twin goes with its reading when the office's format is ruled out" {
+  wide = Settings { ..in_2026, years: Years { first: 2026, last: 2030 } }
+  expect choices_at(leeds, wide, 2) == "2026-04-04 2030-04-05 2030-05-04"
+
+  // 47485 is 2 January 2030, and in 2034 if it's counted from 1904.
+  expect run("{leeds} | 47485", wide).contains("2026-04-04 | {five_open}")
+}
+
+test "uniform dates that are suspect leave marked, and can be repaired on a later run" {
+  text = "25/02/2026 | 2026-03-04 09:30 | 2026-05-04 | 2026-06-04 | 2026-10-04 | 2026-01-05"
+  marked = text.replace("25/02/2026", "2026-02-25").replace("| ", "| [open] ")
+  repaired = "2026-02-25 | 2026-04-03 09:30 | 2026-04-05 | 2026-04-06 | 2026-04-10 | 2026-05-01"
+  expect run(text, no_years) == marked
+  expect run(text, answered(no_years, :year_first, :swapped)) == repaired
+  expect run(marked, no_years) == marked and suspect_count(marked, settings: no_years) == 1
+  expect run(repaired, no_years) == repaired and suspect_count(repaired, settings: no_years) == 0
+
+  later = answered(no_years, :year_first, :swapped, is_marked: true)
+  expect run(marked, later) == repaired
+  expect run("{marked} | 2026-03-05", no_years) == "{marked} | 2026-03-05"
+  expect run("{marked} | 2026-03-05", later) == "{repaired} | 2026-03-05"
+}
+
+const orders = "25/02/2026; 27/02/2026 | 46085; 14/04/2026 | 46146; 15/04/2026 | 46177; 16/04/2026"
+  + " | 46299; 17/04/2026 | 46027; 13/05/2026"
+
+test "the hints choose between a reading and its twin only after Some of each" {
+  (swap, ordered) = each<(Swap?, Str)>(
+    (none, five_open),
+    (:some_of_each, "[open] 46085 | 2026-04-05 | 2026-04-06 | 2026-04-10 | [open] 46027"),
+    (:swapped, five_repaired),
+  )
+  rows = findings_for(orders, answered(hinted, :counts, swap)).rows
+  expect rows[1..].map(row => row[1]).join(" | ") == ordered
+  expect choices_at(orders, hinted, 2) == "2026-05-04 2026-04-05"
+}
+
+test "the hints allow for a twin that's in question" {
+  mixed = Settings { ..hinted, mixed_offices: ["Leeds"] }
+  text = "{orders} | 46146; 06/04/2026"
+  expect run(text, mixed).ends_with("[open] 46146; [open] 06/04/2026")
+  expect run(text, answered(mixed, :counts, :as_written)).ends_with("2026-05-04; 2026-06-04")
+}
+
+// Year first, these are 26 March 2004 and a slip for 30 February 2005.
+test "a date in question stays open even if the hints strike both its reading and the twin" {
+  (text, choices) =
+    each(("04-Mar-26", "2026-03-04 2026-04-03 2004-03-26"), ("05-Feb-30", "2030-02-05 2030-05-02"))
+  wide = Settings { ..hinted, years: Years { first: 2000, last: 2030 } }
+  rows = "{"{text}; 20/02/2026 | ".repeat(5)}25/02/2026; -"
+  expect run(rows, wide).starts_with("[open] {text};") and choices_at(rows, wide, 0) == choices
 }

@@ -1,4 +1,5 @@
 // Runs every stage over a sheet.
+import ./batches { Batch }
 import ./cell
 import ./clues
 import ./entry { Answer, Entry, Place, Struck, readings_in }
@@ -9,10 +10,12 @@ import ./hints
 import ./offices { is_office_of, office_names }
 import ./settings { Settings }
 import ./sheet { Sheet }
+import ./suspicion { Suspicion }
 import ./verdict { Verdict }
 
 pub type Findings {
   pub readonly habits: List<Habit>,
+  pub readonly suspects: Map<Batch, Suspicion>,
   pub readonly verdicts: List<Verdict>,
   // The table as it leaves.
   pub readonly rows: List<List<Text>>,
@@ -142,7 +145,7 @@ pub fn untangle(sheet: Sheet, settings: Settings) -> Findings {
 
   claim if is_finished and not settings.has_answers() { result.rows == sheet.rows }
 
-  entries = judged_by_row(sheet, settings)
+  (entries, suspects) = judged_by_row(sheet, settings)
   habits = habits_of(entries, settings)
   verdicts = entries.map(entry => judged_by_office(entry, habits))
   prove every i in 0..verdicts.size {
@@ -154,7 +157,7 @@ pub fn untangle(sheet: Sheet, settings: Settings) -> Findings {
   }
 
   rows = rewritten(sheet, verdicts)
-  Findings { habits: habits.values(), verdicts, rows }
+  Findings { habits: habits.values(), suspects, verdicts, rows }
 }
 
 // The first run may have any answers, and the second any offices, years and hints.
@@ -226,33 +229,40 @@ fn rewritten(sheet: Sheet, verdicts: [Verdict]) -> List<List<Text>> {
   rows
 }
 
-fn judged_by_row(sheet: Sheet, settings: Settings) -> List<Entry> {
-  claim every entry in result { is_from(entry, sheet, settings) }
+// The suspect batches are found between the clues in each cell and the hints, which have to allow
+// for their twins.
+fn judged_by_row(sheet: Sheet, settings: Settings) -> (List<Entry>, Map<Batch, Suspicion>) {
+  claim every entry in result.0 { is_from(entry, sheet, settings) }
   claim every place: Place {
     if is_date_cell(place, sheet, settings) {
-      any entry in result { entry.place == place }
+      any entry in result.0 { entry.place == place }
     }
   }
 
-  claim entry.are_in_order(result)
-  claim every entry in result { is_judged_by_row(entry, settings.years, settings.hints) }
+  claim entry.are_in_order(result.0)
+  claim every entry in result.0 { is_judged_by_row(entry, settings.years, settings.hints) }
 
   all_hints = hints.with_implied(settings.hints)
   names = office_names(sheet, settings.offices)
+  rows = List.filled_by(sheet.rows.size, row => judged_by_cell(sheet, row, names[row], settings))
+  suspects = suspicion.suspects(rows)
   var entries = List<Entry>()
-  for row in settings.first_row()..sheet.rows.size {
-    var dates = judged_by_cell(sheet, row, names[row], settings)
-    for edit entry in dates { entry.add_twins() }
+  for row, alone in take rows {
+    var dates = alone
+    for edit entry in dates {
+      entry.add_twins(entry.batch() is some(batch) and suspects.has(batch))
+    }
+
     hints.apply(edit dates, all_hints, settings.shares_format(names[row]))
     prove every it in dates { is_judged_by_row(it, settings.years, settings.hints) }
     entries.append(dates)
   }
 
-  entries
+  (entries, suspects)
 }
 
 fn judged_by_cell(sheet: Sheet, row: Size, office: Str, settings: Settings) -> List<Entry> {
-  proved require settings.first_row() <= row < sheet.rows.size
+  proved require row < sheet.rows.size
   proved require is_office_of(office, sheet.rows[row], settings.offices)
   claim every entry in result { is_from(entry, sheet, settings) and entry.place.row == row }
   claim every place: Place {
@@ -264,6 +274,7 @@ fn judged_by_cell(sheet: Sheet, row: Size, office: Str, settings: Settings) -> L
   claim entry.are_in_order(result)
   claim every entry in result { is_judged_by_row(entry, settings.years, settings.hints) }
 
+  if row < settings.first_row() { return [] }
   var entries = List<Entry>()
   for column, text in sheet.rows[row] {
     invariant every it in entries { it.place.row == row and it.place.column < column }
@@ -277,11 +288,11 @@ fn judged_by_cell(sheet: Sheet, row: Size, office: Str, settings: Settings) -> L
     if not settings.date_columns.has(column) or cell.is_empty(text) { continue }
     place = Place { row, column }
     var entry = Entry(text, place: place, office: office)
-    entry.answer = Answer {
+    entry.set_answer(Answer {
       date: settings.date_for(place),
       format: settings.format_for(office, entry.family),
       swap: settings.swap_for(entry.batch()),
-    }
+    })
 
     clues.apply(edit entry, settings.years)
     entries.push(entry)

@@ -45,9 +45,12 @@ pub type Verdict { pub readonly entry: Entry, pub readonly outcome: Outcome }
     (any reading in readings_in(@entry.text) { means(reading, date) })
       or (@outcome is :chosen(_) and @entry.answer.swap is some(:swapped | :some_of_each))
   }
+  claim if @entry.awaits_swap() and @entry.answer.date is none { @outcome == :open }
   // A date is rejected exactly when nothing on the calendar is left, and the user hasn't fixed it.
+  // One that awaits its batch's answer has a reading and its twin left, whatever the hints say.
   claim (@outcome == :rejected)
     == (@entry.answer.date is none
+      and not @entry.awaits_swap()
       and every it in @entry.survivors { not is_on_calendar(it.year, it.month, it.day) })
 
 pub fn Verdict.new(take entry: Entry) -> Verdict {
@@ -57,6 +60,7 @@ pub fn Verdict.new(take entry: Entry) -> Verdict {
 
 fn decide(entry: Entry) -> Outcome {
   if entry.answer.date is some(date) { return :chosen(date) }
+  if entry.awaits_swap() { return :open }
   if entry.survivors.all(reading => reading.date() is none) { return :rejected }
 
   // Left to choose a century, one wrong weekday or one backward row would send a date to 1926.
@@ -71,7 +75,7 @@ fn decide(entry: Entry) -> Outcome {
 }
 
 // The date that needs neither a pick nor a format answer, if there is one.
-pub fn date_left(entry: Entry) -> SheetDate? {
+fn date_left(entry: Entry) -> SheetDate? {
   if needs_confirming(entry) { none } else { only_date(entry.survivors) }
 }
 
@@ -91,7 +95,7 @@ fn only_date(all: [Reading]) -> SheetDate? {
 // Caution mustn't turn into asking about everything.
 pub proof fn a_clear_date_is_converted(entry: Entry, date: SheetDate) {
   require entry.answer == Answer {} and not cell.is_marked(entry.text)
-  require not entry.is_disputed and not entry.awaits_years
+  require not entry.is_disputed and not entry.awaits_years and not entry.is_in_question
   require entry.survivors.size > 0 and every reading in entry.survivors { means(reading, date) }
   claim Verdict(entry).outcome == :settled(date)
 }
@@ -108,14 +112,29 @@ pub fn Verdict.settled_at(self) -> Stage? {
   }
 }
 
+// Whether it's open, or would be but for its office's format answer.
+pub fn Verdict.is_up_to_its_format(self) -> Bool {
+  @outcome == :open
+    or (@outcome is :chosen(_) and @entry.answer.date is none and date_left(@entry) is none)
+}
+
 pub fn Verdict.is_swapped_back(self) -> Bool {
   @outcome is :chosen(date) and @entry.reversible().any(it => it.is_twin and it.date() == date)
 }
 
 // The different dates that the user can choose among, in the order of their formats.
 pub fn Verdict.choices(self) -> List<SheetDate> {
-  var dates = List<SheetDate>()
-  for reading in @entry.remaining() {
+  claim if @entry.awaits_swap() {
+    every it in @entry.reversible() { it.date() is some(date) and result.has(date) }
+  }
+
+  var offered = @entry.remaining(), dates = List<SheetDate>()
+  if @entry.awaits_swap() {
+    offered.append(@entry.reversible())
+    offered.sort_by(it => (it.format.map(format => Int(format)) else 0, it.year, it.is_twin))
+  }
+
+  for reading in offered {
     if reading.date() is some(date) and not dates.has(date) { dates.push(date) }
   }
 

@@ -5,7 +5,7 @@ const only_2026 = Years { first: 2026, last: 2026 }
 // The verdict on a date that has no neighbors.
 fn alone(text: Str, years: Years? = none, answer: Answer = Answer {}) -> Text {
   var lone = Entry(text)
-  lone.answer = answer
+  lone.set_answer(answer)
   clues.apply(edit lone, years)
   verdict = Verdict(lone)
   match verdict.outcome {
