@@ -10,7 +10,7 @@ import ../rules/untangle { Findings }
 import ../rules/verdict { Verdict }
 import ./wording
 
-// A date that's `odd` was converted, but goes against the years, a hint or a format answer. One
+// A date that's `odd` was converted, but goes against the years, a hint or an answer. One
 // that's `chosen` stays in the list, so that the next case doesn't slide under the pointer and take
 // a second click.
 pub type Status = open | rejected | odd | chosen
@@ -34,6 +34,14 @@ spec fn is_about(case: Case, verdict: Verdict) -> Bool {
     and case.row == case.place.row + 1
     and (case.status == :open) == (verdict.outcome == :open)
     and (case.status == :rejected) == (verdict.outcome == :rejected)
+}
+
+// The user said that its batch was swapped, but it's converted with a day that can't be a month.
+spec fn cannot_have_been_swapped(verdict: Verdict) -> Bool {
+  verdict.entry.answer.swap == :swapped
+    and verdict.entry.answer.date is none
+    and verdict.outcome.date() is some(date)
+    and date.day > 12
 }
 
 pub fn cases(findings: Findings, settings: Settings, headings: [Text]) -> List<Case> {
@@ -63,6 +71,12 @@ pub fn cases(findings: Findings, settings: Settings, headings: [Text]) -> List<C
           is_about(case, it) and case.status == :odd and case.choices.has(date)
         }
       }
+    }
+  }
+
+  claim every it in findings.verdicts {
+    if cannot_have_been_swapped(it) {
+      any case in result { is_about(case, it) and case.status == :odd }
     }
   }
 
@@ -104,6 +118,8 @@ fn concern(
     if verdict.overrules(date) { result is some((:odd, _)) }
   }
 
+  claim if cannot_have_been_swapped(verdict) { result is some((:odd, _)) }
+
   entry = verdict.entry
   date = match verdict.outcome {
     :open => return (Status.open, wording.why_open(verdict))
@@ -112,6 +128,10 @@ fn concern(
   }
 
   var oddities = verdict.overruled().map(struck => wording.why_overruled(struck, headings))
+  if entry.answer.swap == :swapped and entry.answer.date is none and date.day > 12 {
+    oddities.push("It can't have been swapped, since there is no month {date.day}")
+  }
+
   if years is some(span) and not span.has(date.year) {
     oddities.push("{date.year} is outside the sheet's years")
   } else if column_overtaken(entry.place, date, findings, all_hints) is some(column) {

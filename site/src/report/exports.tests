@@ -1,4 +1,5 @@
 import time { Date }
+import ../rules/batches { Batch, Swap }
 import ../rules/clues { Years }
 import ../rules/formats { Format }
 import ../rules/hints { Hint }
@@ -102,4 +103,57 @@ test "a date isn't odd if the answer gives it, or gives no real date in the year
   expect whys(each("Wed 03/04/2026", "Mon 13/04/2026", "Sat 04/04/2026", "Fri 3 April 2026")) == []
   expect whys("Wed 3/4/26", years: Years { first: 1900, last: 2099 }) == []
   expect whys("12/03/04", years: Years { first: 2012, last: 2012 }) == []
+}
+
+const leeds_counts = Batch { office: "Leeds", column: 1, kind: :counts }
+const suspect = "25/02/2026,14/03/2026,46116,46085,46146,46177,46299,46027"
+
+const by_office = Settings {
+  offices: :named_in(0),
+  date_columns: [1],
+  years: Years { first: 2026, last: 2026 },
+}
+
+// The exported lines for a column of Leeds's dates.
+fn listed(cells: Str, settings: Settings) -> List<Text> {
+  table = sheet.read("Office,Date\nLeeds,{cells.replace(",", "\nLeeds,")}")
+  text = cases_text(cases(untangle(table, settings), settings, table.rows[0]), :tab)
+  sheet.read(text).rows[1..].map(line => line.join("|"))
+}
+
+test "a date in question is exported with its reading, and then the twin" {
+  lines = listed(suspect, by_office)
+  why = "A spreadsheet may have swapped its day and month"
+  expect lines.size == 5 and lines[0] == "5|Date|Leeds|“46085”|open|{why}|2026-03-04 or 2026-04-03"
+}
+
+test "a day above 12 is odd only in a batch that was swapped, and only until it's picked" {
+  var settings = by_office
+  swap = each(Swap.as_written, Swap.swapped, Swap.some_of_each)
+  settings.answer_swap(leeds_counts, swap)
+
+  // 46368 is 12 December.
+  cells = "{suspect},46078,46368"
+  odd = listed(cells, settings).filter(line => line.contains("|odd|")).join("\n")
+  why = "It can't have been swapped, since there is no month 25"
+  expect odd == if swap == :swapped { "10|Date|Leeds|“46078”|odd|{why}|2026-02-25" } else { "" }
+
+  settings.answer_date(Place { row: 9, column: 1 }, Date.of(2026, 2, 25))
+  expect not listed(cells, settings).any(line => line.contains("|odd|"))
+}
+
+test "repairing marked dates doesn't make their unmarked neighbors odd" {
+  var settings = by_office
+  settings.answer_swap(Batch { ..leeds_counts, kind: :year_first, is_marked: true }, :swapped)
+  expect listed("2026-02-25,[open] 2026-03-04 09:30,[open] 2026-05-04", settings) == []
+}
+
+test "a repaired date is odd if its weekday overruled the format answer" {
+  var settings = Settings { ..by_office, years: Years { first: 2026, last: 2030 } }
+  settings.set_mixed("Leeds", true)
+  settings.answer_format("Leeds", :counts, :from_1904)
+  settings.answer_swap(leeds_counts, :swapped)
+  why = "Your answer of counted from 1904 would give 5 Mar 2030. But that is a Tuesday"
+  expect listed("Wed 46085", settings)
+    == ["2|Date|Leeds|“Wed 46085”|odd|{why}|2026-04-03 or 2030-03-05"]
 }
