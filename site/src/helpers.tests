@@ -24,3 +24,11 @@ pub fn tally(tab: BrowserTab) -> Text { tab.texts(css(".counts > span")).join(",
 
 // The dates on the table's first page, as they'll leave.
 pub fn dates(tab: BrowserTab) -> List<Text> { tab.texts(css("#table .date")) }
+
+pub fn open_in_2026(text: Str) -> BrowserTab {
+  tab = open_sheet(text)
+  tab.type("First year", "2026")
+  tab.type("Last year", "2026")
+  tab.click("Set the years")
+  tab
+}

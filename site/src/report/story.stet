@@ -5,20 +5,23 @@ import ../rules/readings { SheetDate }
 import ./wording
 
 // A reading that has no objection is still possible.
-pub data Fate { format: Format?, date: SheetDate?, objection: Text? }
+pub data Fate { format: Format?, is_twin: Bool, date: SheetDate?, objection: Text? }
 
 // The readings that lasted longest come first.
 pub fn fates(entry: Entry, headings: [Text]) -> List<Fate> {
   var all = entry.survivors.map(reading => Fate {
     format: reading.format,
+    is_twin: reading.is_twin,
     date: reading.date(),
     objection: if reading.date() is none { wording.why_too_long(reading) } else { none },
   })
 
-  for struck in entry.struck.sorted_by(it => (-Int(it.reason.stage()), -it.reading.year)) {
+  in_order = entry.struck.sorted_by(it => (it.reason != :replaced_by_twin, -Int(it.reason.stage()), -it.reading.year))
+  for struck in in_order {
     reading = struck.reading
     fate = Fate {
       format: reading.format,
+      is_twin: reading.is_twin,
       date: reading.date(),
       objection: wording.why_struck(struck, headings),
     }

@@ -1,5 +1,6 @@
 // Puts the evidence into words.
 import time { Date }
+import ../rules/batches { Batch }
 import ../rules/cell
 import ../rules/entry { Entry, Struck }
 import ../rules/habits { Exclusion }
@@ -17,6 +18,11 @@ pub fn weekday(day: Date) -> Text { weekdays[day.weekday() - 1] }
 
 pub fn office(name: Str) -> Text {
   if name.is_empty() { "No office" } else { name }
+}
+
+pub fn batch(named: Batch, heading: Str) -> Text {
+  marked = if named.is_marked { "marked " } else { "" }
+  "{office(named.office)}, {marked}{named.kind.label} in {heading}"
 }
 
 pub fn capitalized(text: Str) -> Text {

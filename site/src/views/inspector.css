@@ -22,3 +22,6 @@ li span { color: var(--tone); font-size: 0.85rem; margin-inline-start: 0.3rem }
 li small { color: var(--muted-foreground); display: block }
 .struck b { color: var(--muted-foreground); font-weight: 400; text-decoration: line-through }
 button[aria-pressed="true"] { background: var(--chosen); color: var(--panel) }
+
+.batch { --gap: 0.4rem; border-top: 1px solid var(--border); display: grid; gap: 0.5rem; padding-top: 0.8rem }
+.batch small { display: block }

@@ -3,6 +3,7 @@ import icons { Icon }
 import widgets/dialog
 import ../report/story { Fate, fates }
 import ../report/wording
+import ../rules/batches { Batch, Swap }
 import ../rules/cell
 import ../rules/entry { Place }
 import ../rules/readings { SheetDate }
@@ -48,6 +49,7 @@ pub view Inspector() {
         }
       </ul>
       <OtherDate/>
+      if entry.batch() is some(batch) { <BatchAnswer batch={batch}/> }
     </div>
   </dialog.Dialog>
 }
@@ -55,6 +57,8 @@ pub view Inspector() {
 fn summary(verdict: Verdict) -> Text {
   match verdict.outcome {
     :settled(date) => "Settled as {wording.weekday(date)} {wording.date(date)}."
+    :chosen(date) if verdict.is_swapped_back() =>
+      "Its day and month were swapped back, to {wording.weekday(date)} {wording.date(date)}."
     :chosen(date) => "You chose {wording.weekday(date)} {wording.date(date)}."
     :open => "Open. {wording.why_open(verdict)}."
     :rejected => "Rejected. {wording.why_rejected(verdict.entry, work.headings)}."
@@ -66,6 +70,7 @@ view Reading(fate: Fate, chosen: SheetDate?) {
     <div>
       <b>{fate.date.map(date => wording.date(date)) else "No such date"}</b>
       if fate.format is some(format) { " "<span data-format={format}>{format.label}</span> }
+      if fate.is_twin { " "<span data-outcome="chosen">"if swapped"</span> }
       <small>{wording.capitalized(fate.objection else "nothing rules this out")}</small>
     </div>
     if fate.date is some(date) {
@@ -94,4 +99,34 @@ view OtherDate() {
       "Use {@typed.map(date => wording.date(date)) else "this date"}"
     </button>
   </form>
+}
+
+view BatchAnswer(batch: Batch) {
+  live given = work.told.swap_for(batch)
+
+  fn give(swap: Swap?) { work.change(it => it.answer_swap(batch, swap)) }
+
+  <div class="batch" role="group" aria-labelledby="batch-question">
+    <p id="batch-question">
+      <b>"Did a spreadsheet swap days and months?"</b>
+      <small class="muted">
+        "This answers for all of: {wording.batch(batch, work.heading(batch.column))}."
+      </small>
+    </p>
+    <div class="row">
+      for swap in Swap.all {
+        <button class="small" aria-pressed={swap == @given} on.click={give(swap)}>
+          {swap.label}
+        </button>
+      }
+      <button
+        class="ghost small"
+        aria-label="Take back this answer"
+        disabled={@given is none}
+        on.click={give(none)}
+      >
+        "Take back"
+      </button>
+    </div>
+  </div>
 }

@@ -1,5 +1,5 @@
 import test_tabs { css }
-import ../helpers { open_one_office, dates, open_sheet }
+import ../helpers { open_in_2026, open_one_office, dates, open_sheet, tally }
 
 with test_tabs
 
@@ -52,4 +52,36 @@ test "a likely slip is explained, and each objection is given once" {
     "April 2026 has only 30 days", "Nothing rules this out", "1931 is outside the sheet's years",
     "1926 is outside the sheet's years", "There is no month 31",
   ]
+}
+
+test "a batch that isn't suspect can be answered from any of its dates" {
+  cells = ["Wednesday, March 4, 2026", "Friday, March 4, 2026", "04-May-26", "46085"]
+  rejected = "[rejected] Friday, March 4, 2026"
+  tab = open_in_2026("Office\tDate\nLeeds\t{cells.join("\nLeeds\t")}")
+  tab.click(css("#table tr:first-child .date"))
+  expect tab.is_visible("This answers for all of: Leeds, dates with month names in Date.")
+  tab.click("Swapped")
+  expect tab.is_visible("Its day and month were swapped back, to Friday 3 Apr 2026.")
+  expect tab.texts(css("dialog li b")) == ["3 Apr 2026", "4 Mar 2026"]
+  expect tab.texts(css("dialog li small"))
+    == ["Nothing rules this out", "You said that its day and month were swapped"]
+  tab.click("Close")
+  expect dates(tab) == ["2026-04-03", rejected, "2026-04-05", "2026-03-04"]
+  expect tally(tab) == "1 settled, 2 chosen, 0 open, 1 rejected"
+
+  // A repaired date raises no question about its format.
+  expect tab.count(css(".choice[data-format]")) == 0
+
+  tab.click(rejected)
+  expect tab.texts(css(".batch [aria-pressed=true]")) == ["Swapped"]
+  tab.click("Take back this answer")
+  tab.click("Close")
+  expect dates(tab) == ["2026-03-04", rejected, "2026-05-04", "2026-03-04"]
+}
+
+test "a typed date has no batch to answer for" {
+  (text, count) = each(("25/02/2026", 0), ("2026/02/25", 1))
+  tab = open_sheet("Due\n{text}")
+  tab.click("2026-02-25")
+  expect tab.count(css("dialog .batch")) == count
 }
