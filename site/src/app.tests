@@ -106,3 +106,13 @@ test "FR gets its cell rejected, and Fr settles its office" {
     == ["[rejected] 03/04/2026 (FR)", "[open] 05/06/2026"]
   expect dates(open_sheet("{start}Fr 03.04.2026\nLyon\t05/06/2026")) == ["2026-04-03", "2026-06-05"]
 }
+
+test "work that was saved before batches could be answered still opens" {
+  tab = open_sheet(two_offices)
+  saved = tab.stored(:tab, "work") else panic("nothing was saved")
+  older = saved.replace(`,"swaps":[]`, "")
+  expect saved.contains("swaps") and not older.contains("swaps")
+  tab.store(:tab, "work", older)
+  tab.reload()
+  expect dates(tab) == untangled
+}

@@ -16,7 +16,9 @@ pub fn fates(entry: Entry, headings: [Text]) -> List<Fate> {
     objection: if reading.date() is none { wording.why_too_long(reading) } else { none },
   })
 
-  in_order = entry.struck.sorted_by(it => (it.reason != :replaced_by_twin, -Int(it.reason.stage()), -it.reading.year))
+  in_order = entry.struck.sorted_by(
+    it => (it.reason != :replaced_by_twin, -Int(it.reason.stage()), -it.reading.year)
+  )
   for struck in in_order {
     reading = struck.reading
     fate = Fate {

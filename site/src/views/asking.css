@@ -32,6 +32,7 @@ h3, p { margin: 0; max-width: none }
 .choice small { color: var(--muted-foreground) }
 .choice strong { color: var(--foreground); white-space: nowrap }
 .total { margin-top: 0.4rem }
+.swap { --tone: var(--chosen) }
 
 .dispute { display: grid; font-size: 0.9rem; gap: 0.3rem }
 .dispute p:first-child { color: var(--rejected); font-weight: 600 }

@@ -1,6 +1,8 @@
-// The questions about whole offices.
+// The questions about whole offices, and about batches of their dates.
 import ../report/questions { Choice, Question }
+import ../report/swap_questions { SwapQuestion, swap_questions }
 import ../report/wording
+import ../rules/batches { Swap }
 import ../rules/formats { Format }
 import ../work
 import ./parts { Conversion, ShowMore, Testimony, first_batch }
@@ -26,6 +28,7 @@ pub view Questions() {
       <button on.click={Window.focus("first-year")}>"Give the years"</button>
     </div>
   }
+  <SwapQuestions/>
   <div class="questions">
     for question in @all.first_items(@shown) key (question.habit.office, question.habit.family) {
       <QuestionCard question={question}/>
@@ -99,4 +102,58 @@ view Preview(choice: Choice) {
       <strong>{gap.days.with_noun("day", "days")}</strong>"."
     </small>
   }
+}
+
+view SwapQuestions() {
+  var shown = first_batch
+  live all = swap_questions(work.findings)
+
+  for question in @all.first_items(@shown) key question.batch { <SwapCard question={question}/> }
+  <ShowMore shown={edit @shown} total={@all.size}/>
+}
+
+view SwapCard(question: SwapQuestion) {
+  live subject = wording.batch(question.batch, work.heading(question.batch.column))
+  live given = work.told.swap_for(question.batch)
+
+  fn answer(swap: Swap?) { work.change(it => it.answer_swap(question.batch, swap)) }
+
+  <article class="panel swap">
+    <header>
+      <hgroup>
+        <h3>"{@subject}: were days and months swapped?"</h3>
+        <p>{question.why}</p>
+      </hgroup>
+      <button
+        class="ghost small"
+        aria-label="Take back: {@subject}"
+        disabled={@given is none}
+        on.click={answer(none)}
+      >
+        "Take back"
+      </button>
+    </header>
+    <div class="choices">
+      for swap in Swap.all {
+        <button
+          class="plain choice"
+          data-swap={swap}
+          aria-pressed={swap == @given}
+          on.click={answer(swap)}
+        >
+          <b>{swap.label}</b>
+          if swap == :some_of_each {
+            <small>
+              "A date is converted if your hints leave just one way round. The rest stay open."
+            </small>
+          } else {
+            for index, it in question.examples key index {
+              date = if swap == :swapped { it.swapped } else { it.as_written }
+              <span class="example"><Conversion text={it.text} date={date}/></span>
+            }
+          }
+        </button>
+      }
+    </div>
+  </article>
 }

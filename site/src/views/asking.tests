@@ -1,5 +1,5 @@
 import test_tabs { css }
-import ../helpers { open_one_office, dates, open_sample, open_sheet, tally }
+import ../helpers { open_in_2026, open_one_office, dates, open_sample, open_sheet, tally }
 
 with test_tabs
 
@@ -69,4 +69,73 @@ test "the typical gap is the middle one" {
   tab = open_one_office("Ordered,Shipped\n1/2/2026,1/11/2026\n1/2/2026,1/3/2026\n1/2/2026,1/5/2026")
   tab.type("Add a hint", "Ordered before Shipped")
   expect tab.texts(choice("month_first", inside: "strong")) == ["3 days"]
+}
+
+fn swap(answer: Str, inside: Str = "") -> Text { css(".swap [data-swap={answer}] {inside}") }
+
+fn leeds(cells: Str) -> Text { "Office,Date\nLeeds,{cells.replace(",", "\nLeeds,")}" }
+
+const suspect = "25/02/2026,14/03/2026,46116,46085,46146,46177,46299,46027"
+
+test "a suspect batch is asked about, with the counts and a few dates both ways" {
+  more = "46078,46116,46116,46116,05/03/2026{",25/02/2026".repeat(9)}"
+  tab = open_in_2026("{leeds("{suspect},{more}")}\nReno,46085")
+  expect tab.texts(css(".swap h3")) == ["Leeds, day counts in Date: were days and months swapped?"]
+  expect tab.texts(css(".swap header p"))[0].ends_with(
+    "The day is 12 or less in 9 of these 10 dates, and 5 could be either way round. "
+      + "It's above 12 in 11 of the 12 typed dates beside them."
+  )
+  expect tab.texts(swap("as_written", inside: ".example"))
+    == ["46085 → 4 Mar 2026", "46146 → 4 May 2026", "46177 → 4 Jun 2026"]
+  repaired: List<Text> = ["46085 → 3 Apr 2026", "46146 → 5 Apr 2026", "46177 → 6 Apr 2026"]
+  expect tab.texts(swap("swapped", inside: ".example")) == repaired
+  tab.click(swap("swapped"))
+  expect tab.texts(swap("swapped", inside: ".example")) == repaired
+}
+
+test "a batch's answer can be changed, undone and taken back, and outlasts a reload" {
+  tab = open_in_2026("{leeds(suspect)}\nReno,46085")
+  expect tally(tab) == "4 settled, 0 chosen, 5 open, 0 rejected"
+  tab.click(swap("swapped"))
+  expect tally(tab) == "4 settled, 5 chosen, 0 open, 0 rejected"
+  tab.click(swap("as_written"))
+  expect tally(tab) == "9 settled, 0 chosen, 0 open, 0 rejected" and dates(tab)[3] == "2026-03-04"
+  tab.click("Undo")
+  tab.reload()
+  expect dates(tab)[3] == "2026-04-03"
+    and tab.texts(css(".swap [aria-pressed=true] b")) == ["Swapped"]
+  tab.click("Take back: Leeds, day counts in Date")
+  expect dates(tab)[3] == "[open] 46085"
+}
+
+test "a marked table is asked about again, and a repaired one isn't" {
+  first =
+    open_sheet(leeds("25/02/2026,2026-03-04 09:30,2026-05-04,2026-06-04,2026-10-04,2026-01-05"))
+  first.click("Copy the table")
+  marked = first.copied() else panic("nothing was copied")
+  first.click(swap("swapped"))
+  first.click("Copy the table")
+  repaired = first.copied() else panic("nothing was copied")
+  expect open_sheet(repaired).count(css(".swap")) == 0
+
+  second = open_sheet(marked)
+  expect dates(second)[1] == "[open] 2026-03-04 09:30"
+  expect second.texts(css(".swap header p"))
+    == ["An earlier run left 5 such dates marked, and 5 could be either way round."]
+  second.click(swap("swapped"))
+  second.click("Copy the table")
+  expect second.copied() == repaired and second.count(css("#cases")) == 0
+}
+
+test "a batch that isn't suspect has a question only while it's answered" {
+  tab = open_in_2026(leeds("{suspect},46078"))
+  expect tab.count(css(".swap")) == 0
+  tab.click("2026-03-04")
+  tab.click("Swapped")
+  tab.click("Close")
+  expect dates(tab)[3..].join(" ")
+    == "2026-04-03 2026-04-05 2026-04-06 2026-04-10 2026-05-01 2026-02-25"
+  expect tab.texts(css("#cases .badge")) == ["odd"]
+  tab.click("Take back: Leeds, day counts in Date")
+  expect tab.count(css(".swap")) == 0
 }
