@@ -87,8 +87,10 @@ pub fn are_circular(hints: [Hint]) -> Bool {
   with_implied(hints).any(hint => hint.earlier == hint.later)
 }
 
-// `shares_format` says that the row's dates can be taken to be written in the same way.
-pub fn apply(edit row: List<Entry>, hints: [Hint], shares_format: Bool) {
+// `shares_format` says that the row's dates can be taken to be written in the same way. Returns
+// whether the row can keep its hints.
+pub fn apply(edit row: List<Entry>, hints: [Hint], shares_format: Bool) -> Bool {
+  claim result or identical(row, old row)
   claim row.size == old row.size and every i in 0..row.size { row[i].is_same_cell(old row[i]) }
   claim every i in 0..row.size { row[i].awaits_years == old row[i].awaits_years }
   claim every i in 0..row.size { is_struck_only_by(row[i], old row[i], hints) }
@@ -123,10 +125,11 @@ pub fn apply(edit row: List<Entry>, hints: [Hint], shares_format: Bool) {
 
   // A row that breaks a hint however it's read, or as the user reads it, is no evidence.
   for i, entry in trial {
-    if can_be_read(row[i]) and not can_be_read(entry) { return }
+    if can_be_read(row[i]) and not can_be_read(entry) { return false }
   }
 
   row = trial
+  true
 }
 
 // Whether a date has a reading left, which has to be the user's if they picked one.

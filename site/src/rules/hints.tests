@@ -9,7 +9,7 @@ fn narrowed(texts: [Str], shares_format: Bool = true) -> List<Text> {
   var row = List<Entry>()
   for column, text in texts { row.push(Entry(text, place: Place { row: 0, column })) }
   for edit entry in row { clues.apply(edit entry, none) }
-  apply(edit row, with_implied(left_to_right), shares_format)
+  _ = apply(edit row, with_implied(left_to_right), shares_format)
   row.map(entry => Verdict(entry).choices().map(date => "{date}").join(" "))
 }
 

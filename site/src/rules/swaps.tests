@@ -5,7 +5,7 @@ import ./clues { Years }
 import ./entry { Place }
 import ./hints { Hint }
 import ./settings { Settings }
-import ./sheet
+import ./sheet { Sheet }
 import ./untangle { Findings, untangle }
 
 const in_2026 = Settings {
@@ -20,10 +20,12 @@ const hinted = Settings { ..in_2026, date_columns: [1, 2], hints: [Hint { earlie
 
 // Rows are separated by " | ", and cells by "; ". A row is Leeds's unless it starts as "Reno= "
 // does.
-fn findings_for(text: Str, settings: Settings) -> Findings {
+fn sheet_of(text: Str) -> Sheet {
   rows = text.split_text(" | ").map(row => if row.has('=') { "{row}" } else { "Leeds= {row}" })
-  untangle(sheet.read(rows.join("\n").replace("= ", "\t").replace("; ", "\t")), settings)
+  sheet.read(rows.join("\n").replace("= ", "\t").replace("; ", "\t"))
 }
+
+fn findings_for(text: Str, settings: Settings) -> Findings { untangle(sheet_of(text), settings) }
 
 // The dates as they leave, without their offices.
 fn run(text: Str, settings: Settings) -> Text {
@@ -226,4 +228,32 @@ test "a date in question stays open even if the hints strike both its reading an
   wide = Settings { ..hinted, years: Years { first: 2000, last: 2030 } }
   rows = "{"{text}; 20/02/2026 | ".repeat(5)}25/02/2026; -"
   expect run(rows, wide).starts_with("[open] {text};") and choices_at(rows, wide, 0) == choices
+}
+
+// How many rows of the first column's day counts would break a hint, as written and if swapped.
+fn out_of_order(text: Str, settings: Settings) -> List<Int> {
+  batch = Batch { office: "Leeds", column: 1, kind: :counts }
+  findings = findings_for(text, settings)
+  [Swap.as_written, Swap.swapped].map(
+    swap => findings.rows_out_of_order(batch, swap, sheet_of(text), settings)
+  )
+}
+
+test "only a batch's own rows are counted as out of order" {
+  expect out_of_order("{orders} | Reno= 46146; 15/04/2026 | 4 May 2026; 15/04/2026", hinted)
+    == [3, 0]
+  expect out_of_order("{orders} | 46116; 14/03/2026 | 46085; 14/03/2026", hinted) == [4, 2]
+}
+
+test "a picked date is counted as it was picked, under either answer" {
+  (month, day, counts) = each((5, 4, [3, 1]), (4, 5, [2, 0]))
+  var settings = hinted
+  settings.answer_date(Place { row: 2, column: 1 }, Date.of(2026, month, day))
+  expect out_of_order(orders, settings) == counts
+}
+
+// 46086 is 5 March or 3 May, and 46085 is 4 March or 3 April.
+test "the counts allow for the twins of another batch that's in question" {
+  expect out_of_order("46086; [open] 46085", hinted) == [0, 1]
+  expect out_of_order("46086; 46085", hinted) == [1, 1]
 }

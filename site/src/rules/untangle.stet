@@ -1,5 +1,5 @@
 // Runs every stage over a sheet.
-import ./batches { Batch }
+import ./batches { Batch, Swap }
 import ./cell
 import ./clues
 import ./entry { Answer, Entry, Place, Struck, readings_in }
@@ -249,16 +249,44 @@ fn judged_by_row(sheet: Sheet, settings: Settings) -> (List<Entry>, Map<Batch, S
   var entries = List<Entry>()
   for row, alone in take rows {
     var dates = alone
-    for edit entry in dates {
-      entry.add_twins(entry.batch() is some(batch) and suspects.has(batch))
-    }
-
-    hints.apply(edit dates, all_hints, settings.shares_format(names[row]))
+    add_twins(edit dates, suspects)
+    _ = hints.apply(edit dates, all_hints, settings.shares_format(names[row]))
     prove every it in dates { is_judged_by_row(it, settings.years, settings.hints) }
     entries.append(dates)
   }
 
   (entries, suspects)
+}
+
+fn add_twins(edit dates: List<Entry>, suspects: Map<Batch, Suspicion>) {
+  for edit entry in dates {
+    entry.add_twins(entry.batch() is some(batch) and suspects.has(batch))
+  }
+}
+
+// How many of a batch's rows couldn't keep their hints if it had this answer, and all else that the
+// user has said stayed as it is.
+pub fn Findings.rows_out_of_order(
+  self,
+  batch: Batch,
+  swap: Swap,
+  sheet: Sheet,
+  take settings: Settings,
+) -> Int {
+  settings.answer_swap(batch, swap)
+  all_hints = hints.with_implied(settings.hints)
+  @verdicts.count(verdict => {
+    if verdict.entry.batch() != batch { return false }
+    var dates = judged_by_cell(sheet, verdict.entry.place.row, batch.office, settings)
+    add_twins(edit dates, @suspects)
+
+    // A pick stands under any answer, so it's that cell's only reading.
+    for edit entry in dates {
+      if entry.answer.date is some(date) { entry = Entry("{date}", place: entry.place) }
+    }
+
+    not hints.apply(edit dates, all_hints, settings.shares_format(batch.office))
+  })
 }
 
 fn judged_by_cell(sheet: Sheet, row: Size, office: Str, settings: Settings) -> List<Entry> {

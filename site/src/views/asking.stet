@@ -2,7 +2,7 @@
 import ../report/questions { Choice, Question }
 import ../report/swap_questions { SwapQuestion, swap_questions }
 import ../report/wording
-import ../rules/batches { Swap }
+import ../rules/batches { Batch, Swap }
 import ../rules/formats { Format }
 import ../work
 import ./parts { Conversion, ShowMore, Testimony, first_batch }
@@ -151,9 +151,21 @@ view SwapCard(question: SwapQuestion) {
               date = if swap == :swapped { it.swapped } else { it.as_written }
               <span class="example"><Conversion text={it.text} date={date}/></span>
             }
+            if not work.told.hints.is_empty() { <BrokenHints batch={question.batch} swap={swap}/> }
           }
         </button>
       }
     </div>
   </article>
+}
+
+view BrokenHints(batch: Batch, swap: Swap) {
+  live count = work.findings.rows_out_of_order(batch, swap, work.table, work.told)
+
+  <small class="total">
+    <strong>
+      if @count == 0 { "No row" } else { {@count.with_noun("row", "rows")} }
+    </strong>
+    " would break your hints."
+  </small>
 }

@@ -139,3 +139,21 @@ test "a batch that isn't suspect has a question only while it's answered" {
   tab.click("Take back: Leeds, day counts in Date")
   expect tab.count(css(".swap")) == 0
 }
+
+test "the question counts the rows that couldn't keep the hints, whatever the answer is" {
+  rows = [
+    "25/02/2026,27/02/2026", "46085,14/04/2026", "46146,15/04/2026", "46177,16/04/2026",
+    "46299,17/04/2026", "46027,13/05/2026",
+  ]
+  tab = open_in_2026("Office,Ordered,Shipped\nLeeds,{rows.join("\nLeeds,")}")
+  expect tab.count(css(".swap .total")) == 0
+  tab.type("Add a hint", "Ordered before Shipped")
+  counts: List<Text> = ["3 rows would break your hints.", "No row would break your hints."]
+  expect tab.texts(css(".swap .total")) == counts
+  expect tally(tab) == "7 settled, 0 chosen, 5 open, 0 rejected"
+  tab.click(swap("some_of_each"))
+  expect tally(tab) == "7 settled, 3 chosen, 2 open, 0 rejected"
+    and tab.is_visible("Copy the open cases")
+  tab.click(swap("swapped"))
+  expect tab.texts(css(".swap .total")) == counts and not tab.is_visible("Copy the open cases")
+}
