@@ -1,5 +1,5 @@
 #!/usr/bin/env node
-// Puts a large sheet through the built page in Chromium, answers its one question, and checks every
+// Puts two large sheets through the built page in Chromium, answers their questions, and checks every
 // row that comes out. It also prints how long each step took.
 import assert from "node:assert/strict";
 import { spawn, spawnSync } from "node:child_process";
@@ -12,14 +12,16 @@ import path from "node:path";
 const rowCount = 20_000;
 const chromium = process.env.CHROME_PATH ?? "chromium";
 
-// Returns the sheet as its offices wrote it, and as it should leave.
-function makeSheets() {
-  const pad = (n) => String(n).padStart(2, "0");
+const pad = (n) => String(n).padStart(2, "0");
+const dayCount = (m, d) => `${Date.UTC(2025, m - 1, d) / 86_400_000 + 25_569}`;
+
+// Returns the sheet as its offices wrote it, and as it should leave after the buttons are pressed.
+function mixedSheet() {
   const offices = Object.entries({
     London: (m, d) => `${pad(d)}/${pad(m)}/2025`,
     Chicago: (m, d) => `${m}/${d}/25`,
     Osaka: (m, d) => `25/${pad(m)}/${pad(d)}`,
-    Berlin: (m, d) => `${Date.UTC(2025, m - 1, d) / 86_400_000 + 25_569}`,
+    Berlin: dayCount,
     Toronto: (m, d) => `${pad(m)}/${pad(d)}/25`,
   });
   let written = "Office,Ordered,Shipped\n";
@@ -32,16 +34,30 @@ function makeSheets() {
     written += `${office},${write(month, day)},${write(month, day + 1)}\n`;
     expected += `${office},2025-${pad(month)}-${pad(day)},2025-${pad(month)}-${pad(day + 1)}\n`;
   }
-  return { written, expected };
+  return { written, expected, buttons: ["Month first", "Weekdays"] };
+}
+
+// A month-first spreadsheet has swapped every date that it could, so each column has a suspect batch.
+function swappedSheet() {
+  const write = (m, d) => (d <= 12 ? dayCount(d, m) : `${d}/${pad(m)}/2025`);
+  let written = "Office,Ordered,Shipped\n";
+  let expected = written;
+  for (let row = 0; row < rowCount; row++) {
+    const [month, day] = [(row % 12) + 1, (row % 23) + 1];
+    written += `Leeds,${write(month, day)},${write(month, day + 1)}\n`;
+    expected += `Leeds,2025-${pad(month)}-${pad(day)},2025-${pad(month)}-${pad(day + 1)}\n`;
+  }
+  return { written, expected, hasHint: true, buttons: ["Swapped", "Swapped"] };
 }
 
 // This runs in the page.
-async function untangle(sheet) {
+async function untangle({ written, hasHint, buttons }) {
   const times = {};
   const pause = () => new Promise((resume) => setTimeout(resume, 10));
   const button = async (start) => {
     for (;; await pause()) {
-      const found = [...document.querySelectorAll("button")].find((it) => it.textContent.startsWith(start));
+      const unpressed = document.querySelectorAll("button:not([aria-pressed=true])");
+      const found = [...unpressed].find((it) => it.textContent.startsWith(start));
       if (found) return found;
     }
   };
@@ -57,7 +73,7 @@ async function untangle(sheet) {
   await button("Untangle");
   await timed("Open", async () => {
     const dataTransfer = new DataTransfer();
-    dataTransfer.items.add(new File([sheet], "large.csv"));
+    dataTransfer.items.add(new File([written], "large.csv"));
     document.querySelector(".drop-zone").dispatchEvent(new DragEvent("drop", { dataTransfer, bubbles: true }));
     await button("New sheet");
   });
@@ -67,7 +83,13 @@ async function untangle(sheet) {
     field.dispatchEvent(new Event("input", { bubbles: true }));
     await pause();
   }
-  for (const name of ["Set", "Month first", "Weekdays", "Copy the table"]) {
+  await timed("Set", async () => (await button("Set")).click());
+  if (hasHint) {
+    const hints = document.querySelector('select[aria-label="Add a hint"]');
+    hints.value = "0";
+    await timed("Hint", () => hints.dispatchEvent(new Event("change", { bubbles: true })));
+  }
+  for (const name of [...buttons, "Copy the table"]) {
     await timed(name, async () => (await button(name)).click());
   }
   return { copied, times };
@@ -114,16 +136,18 @@ const flags = ["--headless", "--no-sandbox", "--remote-debugging-pipe", `--user-
 const browser = spawn(chromium, flags, { stdio: ["ignore", "ignore", "ignore", "pipe", "pipe"], timeout: 180_000 });
 const send = connect(browser);
 try {
-  const { targetId } = await send("Target.createTarget", { url: "about:blank" });
-  const { sessionId } = await send("Target.attachToTarget", { targetId, flatten: true });
-  await send("Page.navigate", { url: await serve(process.env.SITE) }, sessionId);
+  const url = await serve(process.env.SITE);
+  for (const { expected, ...job } of [mixedSheet(), swappedSheet()]) {
+    const { targetId } = await send("Target.createTarget", { url: "about:blank" });
+    const { sessionId } = await send("Target.attachToTarget", { targetId, flatten: true });
+    await send("Page.navigate", { url }, sessionId);
 
-  const { written, expected } = makeSheets();
-  const expression = `(${untangle})(${JSON.stringify(written)})`;
-  const reply = await send("Runtime.evaluate", { expression, awaitPromise: true, returnByValue: true }, sessionId);
-  assert.equal(reply.exceptionDetails, undefined);
-  assert.equal(reply.result.value.copied, expected.replaceAll(",", "\t"));
-  console.log(`${rowCount} rows came out right. Times in ms:`, reply.result.value.times);
+    const expression = `(${untangle})(${JSON.stringify(job)})`;
+    const reply = await send("Runtime.evaluate", { expression, awaitPromise: true, returnByValue: true }, sessionId);
+    assert.equal(reply.exceptionDetails, undefined);
+    assert.equal(reply.result.value.copied, expected.replaceAll(",", "\t"));
+    console.log(`${rowCount} rows came out right. Times in ms:`, reply.result.value.times);
+  }
 } finally {
   send("Browser.close");
   await once(browser, "exit");
