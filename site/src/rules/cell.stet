@@ -7,7 +7,7 @@ import time { Date }
 import unicode
 import ./readings { SheetDate }
 import ./time_of_day
-import ./written { Written }
+import ./written { Number, Written }
 
 const open_mark = "[open] "
 const rejected_mark = "[rejected] "
@@ -46,6 +46,15 @@ pub fn is_empty(text: Str) -> Bool {
 pub fn parse(text: Str) -> Written? {
   claim never panics
   claim terminates
+  claim if is_uniform(text) {
+    result?.shape is some(:in_known_order(year, _, _)) and year.digits == 4
+  }
+
+  // A uniform date is read directly, so that it can't be taken for a typed one on a second run.
+  if is_uniform(text) and Date.parse(text.bytes[..10]) is some(date) {
+    (year, day) = (Number { value: date.year, digits: 4 }, Number { value: date.day, digits: 2 })
+    return Written { shape: :in_known_order(year, date.month, day) }
+  }
 
   written.parse(time_of_day.split(unmarked(text)).0)
 }

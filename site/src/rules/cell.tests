@@ -77,3 +77,12 @@ test "two capitals after a time are a zone, or else other text" {
   expect parse("3/4/26 10:00 PT") == parse("3/4/26") and parse("3/4/26 10:00 SA") is none
   expect rewrite("3/4/26 10:00 SA", :chosen(april_3)) == "2026-04-03"
 }
+
+test "a uniform date reads the same with a mark as without" (
+  date: Date,
+  endings: List<(Gap, Ending)>,
+) {
+  ending = endings.first_items(2).map(((gap, word)) => "{gap.text}{word.text}").join("")
+  text = "{date}{each("", "T09:30:00.5Z", " 10:00-11:00", " 2:30{ending}")}"
+  expect parse(text) == parse("[open] {text}")
+}

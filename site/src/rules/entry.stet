@@ -67,7 +67,7 @@ pub type Entry {
   }
   claim every reading in @survivors {
     if reading.is_twin {
-      any it in readings_in(@text) { it.twin() == reading }
+      reading.is_reversible() and any it in readings_in(@text) { it.twin() == reading }
     } else {
       readings_in(@text).has(reading)
     }
@@ -76,6 +76,13 @@ pub type Entry {
     every reading in @survivors { not reading.is_twin }
   }
   claim not @is_in_question or @answer.swap is none
+  claim if (any it in @struck { it.reason == :replaced_by_twin }) {
+    (any reading in @survivors { reading.is_twin })
+      or any it in @struck { it.reading.is_twin and it.reading.is_reversible() }
+  }
+  claim if cell.is_uniform(@text) {
+    @has_full_year and @family is none and readings_in(@text).size <= 1
+  }
   claim @weekdays == weekdays_in(@text) and @has_full_year == has_full_year_in(@text)
   claim every reading in readings_in(@text) { reading.format?.family == @family }
 
@@ -150,40 +157,83 @@ pub fn Entry.allows_twins(self) -> Bool {
   @is_in_question or @answer.swap is some(:swapped | :some_of_each)
 }
 
+// Adding twins may put a date in question, or replace a reading with its twin, and strikes no
+// other.
+pub spec fn Entry.is_twinned(self, before: Entry, is_suspect: Bool) -> Bool {
+  @is_same_cell(before)
+    and @awaits_years == before.awaits_years
+    and @is_disputed == before.is_disputed
+    and @is_in_question == (before.is_in_question or (is_suspect and @answer.swap is none))
+    and every it in @struck {
+      before.struck.has(it)
+        or (it.reason == :replaced_by_twin
+          and @answer.swap == :swapped
+          and it.reading.twin() is not none)
+    }
+}
+
 // A reading that its own cell has struck gets no twin, so a weekday is checked as it was written.
 pub fn Entry.add_twins(edit self, is_suspect: Bool) {
+  claim @is_twinned(old self, is_suspect)
+  claim every it in old @survivors {
+    if @allows_twins() and it.twin() is some(twin) { @survivors.has(twin) }
+  }
+
   if is_suspect and @answer.swap is none { @is_in_question = true }
   if not @allows_twins() { return }
   var all = List<Reading>()
   for reading in @survivors {
-    all.push(reading)
+    if @answer.swap == :swapped and reading.twin() is not none {
+      @struck.push(Struck { reading, reason: :replaced_by_twin })
+    } else {
+      all.push(reading)
+    }
+
     if reading.twin() is some(twin) { all.push(twin) }
   }
 
   @survivors = all
-  if @answer.swap == :swapped {
-    @strike(reading => if reading.twin() is none { none } else { :replaced_by_twin })
-  }
 }
 
-// The twins, and the readings that have one, that nothing but a hint has been held against.
+// Nothing but a hint has been held against this reading, in its own row or through its office.
+pub spec fn Entry.stands_without_hints(self, reading: Reading) -> Bool {
+  @survivors.has(reading)
+    or any it in @struck { it.reading == reading and it.reason.stage() == :hints }
+}
+
+// The twins, and the readings that have one, whatever the hints say.
 pub fn Entry.reversible(self) -> List<Reading> {
+  claim every it: Reading {
+    result.has(it) == (it.is_reversible() and @stands_without_hints(it))
+  }
+
   hinted = @struck.filter(it => it.reason.stage() == :hints).map(it => it.reading)
   (@survivors + hinted).filter(reading => reading.is_reversible())
 }
 
+pub fn Entry.has_twin(self) -> Bool {
+  @survivors.any(reading => reading.is_reversible())
+    or @struck.any(it => it.reason.stage() == :hints and it.reading.is_reversible())
+}
+
 // Whether it has to stay open until the user picks it, or answers for its batch.
-pub fn Entry.awaits_swap(self) -> Bool { @is_in_question and not @reversible().is_empty() }
+pub fn Entry.awaits_swap(self) -> Bool { @is_in_question and @has_twin() }
 
 // Strikes out each surviving reading that there's an objection to. This is the only way in which
 // evidence acts, so it can never invent a date, or drop one without a reason.
 pub fn Entry.strike(edit self, objection: pure fn(Reading) -> Reason?) {
+  proved require every it in @survivors { objection(it) != :replaced_by_twin }
   claim @survivors == (old @survivors).filter(reading => objection(reading) is none)
   claim @survivors.size + @struck.size == old @survivors.size + old @struck.size
   claim every it in @struck { (old @struck).has(it) or objection(it.reading) == it.reason }
 
   var kept = List<Reading>()
-  for reading in @survivors {
+  for at, reading in @survivors {
+    invariant every it in old @struck { @struck.has(it) }
+    invariant every done in @survivors[..at] {
+      kept.has(done) or any it in @struck { it.reading == done }
+    }
+
     match objection(reading) {
       some(reason) => @struck.push(Struck { reading, reason })
       none => kept.push(reading)

@@ -31,5 +31,6 @@ pub spec fn has_grounds_in_row(struck: Struck, entry: Entry, years: Years?, told
 
 pub spec fn is_judged_by_row(entry: Entry, years: Years?, told: [Hint]) -> Bool {
   entry.awaits_years == (years is none and not entry.has_full_year)
+    and not entry.is_disputed
     and every it in entry.struck { has_grounds_in_row(it, entry, years, told) }
 }

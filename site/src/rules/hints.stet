@@ -93,6 +93,8 @@ pub fn apply(edit row: List<Entry>, hints: [Hint], shares_format: Bool) -> Bool 
   claim result or identical(row, old row)
   claim row.size == old row.size and every i in 0..row.size { row[i].is_same_cell(old row[i]) }
   claim every i in 0..row.size { row[i].awaits_years == old row[i].awaits_years }
+  claim every i in 0..row.size { row[i].is_in_question == old row[i].is_in_question }
+  claim every i in 0..row.size { row[i].is_disputed == old row[i].is_disputed }
   claim every i in 0..row.size { is_struck_only_by(row[i], old row[i], hints) }
 
   // A date keeps the reading that the user picked. If they picked none, it keeps at least one.

@@ -35,15 +35,21 @@ fn Suspicion.is_strong(self) -> Bool {
 // alone, so no pick or answer changes a count.
 pub fn suspects(rows: [List<Entry>]) -> Map<Batch, Suspicion> {
   // Where every typed date is marked, as it is in a table that has left, only marks are suspect.
-  claim if (every row in rows {
+  spec has_no_typed = every row in rows {
     every it in row { it.family != :numbers or cell.is_marked(it.text) }
-  }) {
+  }
+
+  claim if has_no_typed {
     every batch, _ in result { batch.is_marked }
   }
 
   var batched = Map<Batch, Counts>(), typed = Map<(Text, Size), Counts>()
   for row in rows {
+    invariant if has_no_typed { typed.is_empty() }
+
     for entry in row {
+      invariant if has_no_typed { typed.is_empty() }
+
       if entry.batch() is some(batch) {
         batched.get_or_insert(batch, Counts {}).add(entry)
       } else if entry.family == :numbers and not cell.is_marked(entry.text) {
@@ -54,6 +60,10 @@ pub fn suspects(rows: [List<Entry>]) -> Map<Batch, Suspicion> {
 
   var found = Map<Batch, Suspicion>()
   for batch, own in batched {
+    invariant if has_no_typed {
+      every it, _ in found { it.is_marked }
+    }
+
     suspicion = Suspicion { own, typed: typed.get((batch.office, batch.column)) else Counts {} }
     is_suspect = batch.is_marked or suspicion.is_strong()
     if is_suspect and own.with_twins > 0 { found[batch] = suspicion }

@@ -109,6 +109,15 @@ spec fn goes_against_habit(struck: Struck, office: Str, family: Family?, habits:
   }
 }
 
+// Every date is uniform or marked, as it is when a sheet leaves.
+spec fn is_finished(sheet: Sheet, settings: Settings) -> Bool {
+  every place: Place {
+    if is_date_cell(place, sheet, settings) {
+      cell.is_finished(sheet.rows[place.row][place.column])
+    }
+  }
+}
+
 pub fn untangle(sheet: Sheet, settings: Settings) -> Findings {
   require settings.fits(sheet)
   claim every it in result.verdicts { is_from(it.entry, sheet, settings) }
@@ -118,6 +127,7 @@ pub fn untangle(sheet: Sheet, settings: Settings) -> Findings {
 
   claim every habit in result.habits { is_founded(habit, sheet, settings) }
   claim every it in result.verdicts { is_judged_fairly(it.entry, result.habits, settings) }
+  claim every it in result.verdicts { is_asked_fairly(it.entry, result.suspects) }
   claim if settings.years is none {
     every it in result.verdicts {
       if it.outcome is :settled(_) { it.entry.has_full_year }
@@ -135,15 +145,7 @@ pub fn untangle(sheet: Sheet, settings: Settings) -> Findings {
     every it in result.verdicts { it.outcome is not :chosen(_) }
   }
 
-  // A sheet whose dates are all uniform or marked, as they are when one leaves, comes back the
-  // same.
-  spec is_finished = every place: Place {
-    if is_date_cell(place, sheet, settings) {
-      cell.is_finished(sheet.rows[place.row][place.column])
-    }
-  }
-
-  claim if is_finished and not settings.has_answers() { result.rows == sheet.rows }
+  claim if is_finished(sheet, settings) and not settings.has_answers() { result.rows == sheet.rows }
 
   (entries, suspects) = judged_by_row(sheet, settings)
   habits = habits_of(entries, settings)
@@ -154,6 +156,14 @@ pub fn untangle(sheet: Sheet, settings: Settings) -> Findings {
         has_grounds_in_row(it, verdicts[i].entry, settings.years, settings.hints)
       }
     }
+  }
+
+  prove if is_finished(sheet, settings) and not settings.has_answers() {
+    every it in verdicts { cell.is_marked(it.entry.text) or not it.entry.allows_twins() }
+  }
+
+  prove if is_finished(sheet, settings) and not settings.has_answers() {
+    every it in verdicts { cell.is_marked(it.entry.text) or it.outcome != :open }
   }
 
   rows = rewritten(sheet, verdicts)
@@ -195,7 +205,9 @@ pub proof fn a_lone_date_is_never_guessed(
     }
   }
 
-  prove every it in verdict.entry.struck { it.reading.date() is none }
+  prove if verdict.outcome is :settled(_) {
+    every it in verdict.entry.struck { it.reading.date() is none }
+  }
 }
 
 fn rewritten(sheet: Sheet, verdicts: [Verdict]) -> List<List<Text>> {
@@ -229,6 +241,27 @@ fn rewritten(sheet: Sheet, verdicts: [Verdict]) -> List<List<Text>> {
   rows
 }
 
+// These are all of one row's dates, in order, and only that row has been held against them.
+spec fn are_dates_of(entries: [Entry], row: Int, sheet: Sheet, settings: Settings) -> Bool {
+  entry.are_in_order(entries)
+    and (every it in entries { is_from(it, sheet, settings) and it.place.row == row })
+    and (every it in entries { is_judged_by_row(it, settings.years, settings.hints) })
+    and every place: Place {
+      if place.row == row and is_date_cell(place, sheet, settings) {
+        any it in entries { it.place == place }
+      }
+    }
+}
+
+// A date is in question exactly when its own batch is suspect, and has no answer.
+spec fn is_asked_fairly(entry: Entry, suspects: Map<Batch, Suspicion>) -> Bool {
+  entry.is_in_question == (entry.answer.swap is none and is_suspect(entry, suspects))
+}
+
+fn is_suspect(entry: Entry, suspects: Map<Batch, Suspicion>) -> Bool {
+  not suspects.is_empty() and entry.batch() is some(batch) and suspects.has(batch)
+}
+
 // The suspect batches are found between the clues in each cell and the hints, which have to allow
 // for their twins.
 fn judged_by_row(sheet: Sheet, settings: Settings) -> (List<Entry>, Map<Batch, Suspicion>) {
@@ -241,17 +274,42 @@ fn judged_by_row(sheet: Sheet, settings: Settings) -> (List<Entry>, Map<Batch, S
 
   claim entry.are_in_order(result.0)
   claim every entry in result.0 { is_judged_by_row(entry, settings.years, settings.hints) }
+  claim every entry in result.0 { is_asked_fairly(entry, result.1) }
+  claim if is_finished(sheet, settings) {
+    every batch, _ in result.1 { batch.is_marked }
+  }
 
   all_hints = hints.with_implied(settings.hints)
   names = office_names(sheet, settings.offices)
   rows = List.filled_by(sheet.rows.size, row => judged_by_cell(sheet, row, names[row], settings))
+  prove if is_finished(sheet, settings) {
+    every dates in rows {
+      every it in dates { cell.is_finished(it.text) }
+    }
+  }
+
   suspects = suspicion.suspects(rows)
   var entries = List<Entry>()
   for row, alone in take rows {
+    invariant every it in entries { it.place.row < row }
+    invariant entry.are_in_order(entries)
+    invariant every it in entries { is_from(it, sheet, settings) }
+    invariant every it in entries { is_judged_by_row(it, settings.years, settings.hints) }
+    invariant every it in entries { is_asked_fairly(it, suspects) }
+    invariant every place: Place {
+      if place.row < row and is_date_cell(place, sheet, settings) {
+        any it in entries { it.place == place }
+      }
+    }
+
     var dates = alone
     add_twins(edit dates, suspects)
+    prove are_dates_of(dates, row, sheet, settings)
+    prove every it in dates { is_asked_fairly(it, suspects) }
     _ = hints.apply(edit dates, all_hints, settings.shares_format(names[row]))
     prove every it in dates { is_judged_by_row(it, settings.years, settings.hints) }
+    prove are_dates_of(dates, row, sheet, settings)
+    prove every it in dates { is_asked_fairly(it, suspects) }
     entries.append(dates)
   }
 
@@ -259,9 +317,12 @@ fn judged_by_row(sheet: Sheet, settings: Settings) -> (List<Entry>, Map<Batch, S
 }
 
 fn add_twins(edit dates: List<Entry>, suspects: Map<Batch, Suspicion>) {
-  for edit entry in dates {
-    entry.add_twins(entry.batch() is some(batch) and suspects.has(batch))
+  claim dates.size == old dates.size
+  claim every i in 0..dates.size {
+    dates[i].is_twinned(old dates[i], is_suspect(old dates[i], suspects))
   }
+
+  for edit entry in dates { entry.add_twins(is_suspect(entry, suspects)) }
 }
 
 // How many of a batch's rows couldn't keep their hints if it had this answer, and all else that the
@@ -290,23 +351,26 @@ pub fn Findings.rows_out_of_order(
 }
 
 fn judged_by_cell(sheet: Sheet, row: Size, office: Str, settings: Settings) -> List<Entry> {
-  proved require row < sheet.rows.size
-  proved require is_office_of(office, sheet.rows[row], settings.offices)
-  claim every entry in result { is_from(entry, sheet, settings) and entry.place.row == row }
-  claim every place: Place {
-    if place.row == row and is_date_cell(place, sheet, settings) {
-      any entry in result { entry.place == place }
-    }
+  require row < sheet.rows.size
+  claim if is_office_of(office, sheet.rows[row], settings.offices) {
+    are_dates_of(result, row, sheet, settings)
   }
 
-  claim entry.are_in_order(result)
-  claim every entry in result { is_judged_by_row(entry, settings.years, settings.hints) }
+  claim every it in result { not it.is_in_question }
 
   if row < settings.first_row() { return [] }
   var entries = List<Entry>()
   for column, text in sheet.rows[row] {
     invariant every it in entries { it.place.row == row and it.place.column < column }
     invariant entry.are_in_order(entries)
+    invariant every it in entries {
+      not it.is_in_question and is_judged_by_row(it, settings.years, settings.hints)
+    }
+
+    invariant if is_office_of(office, sheet.rows[row], settings.offices) {
+      every it in entries { is_from(it, sheet, settings) }
+    }
+
     invariant every done: Place {
       if done.row == row and done.column < column and is_date_cell(done, sheet, settings) {
         any it in entries { it.place == done }
@@ -332,6 +396,8 @@ fn judged_by_cell(sheet: Sheet, row: Size, office: Str, settings: Settings) -> L
 fn judged_by_office(take entry: Entry, habits: Map<(Text, Family), Habit>) -> Verdict {
   proved require every key, habit in habits { key == (habit.office, habit.family) }
   claim result.entry.is_same_cell(old entry) and result.entry.awaits_years == old entry.awaits_years
+  claim result.entry.is_in_question == old entry.is_in_question
+  claim if result.entry.family is none { result.entry.is_disputed == old entry.is_disputed }
   claim every it in result.entry.struck {
     (old entry.struck).has(it)
       or goes_against_habit(it, result.entry.office, result.entry.family, habits.values())

@@ -29,8 +29,11 @@ pub type Verdict { pub readonly entry: Entry, pub readonly outcome: Outcome }
   claim if @outcome is :settled(date) {
     @entry.survivors.size > 0 and every reading in @entry.survivors { means(reading, date) }
   }
-  // It never converts one that's marked, or that's waiting for the sheet's years.
+  // It never converts one that's marked or waiting for the sheet's years, and never to a twin.
   claim if @outcome is :settled(_) { not cell.is_marked(@entry.text) and not @entry.awaits_years }
+  claim if @outcome is :settled(_) {
+    every reading in @entry.survivors { not reading.is_twin }
+  }
   // Where the clues disagree, it converts only a date that has one meaning on the calendar.
   claim if @outcome is :settled(_) and @entry.is_disputed {
     every it in @entry.struck { it.reading.date() is none }
@@ -46,6 +49,10 @@ pub type Verdict { pub readonly entry: Entry, pub readonly outcome: Outcome }
       or (@outcome is :chosen(_) and @entry.answer.swap is some(:swapped | :some_of_each))
   }
   claim if @entry.awaits_swap() and @entry.answer.date is none { @outcome == :open }
+  // Only a twin can get a uniform date marked.
+  claim if @outcome == :open and cell.is_uniform(@entry.text) and not cell.is_marked(@entry.text) {
+    @entry.allows_twins() or @entry.awaits_years or @entry.is_disputed
+  }
   // A date is rejected exactly when nothing on the calendar is left, and the user hasn't fixed it.
   // One that awaits its batch's answer has a reading and its twin left, whatever the hints say.
   claim (@outcome == :rejected)
@@ -54,6 +61,8 @@ pub type Verdict { pub readonly entry: Entry, pub readonly outcome: Outcome }
       and every it in @entry.survivors { not is_on_calendar(it.year, it.month, it.day) })
 
 pub fn Verdict.new(take entry: Entry) -> Verdict {
+  claim identical(result.entry, old entry)
+
   outcome = decide(entry)
   Verdict { entry, outcome }
 }
@@ -82,7 +91,7 @@ fn date_left(entry: Entry) -> SheetDate? {
 // When an office's clues disagree, one of them is wrong and we can't tell which. So there, a clue
 // isn't enough to get rid of a reading that's on the calendar.
 fn needs_confirming(entry: Entry) -> Bool {
-  (cell.is_marked(entry.text) and (entry.answer.swap is none or entry.reversible().is_empty()))
+  (cell.is_marked(entry.text) and (entry.answer.swap is none or not entry.has_twin()))
     or entry.awaits_years
     or (entry.is_disputed and entry.struck.any(it => it.reading.date() is not none))
 }
@@ -125,16 +134,27 @@ pub fn Verdict.is_swapped_back(self) -> Bool {
 // The different dates that the user can choose among, in the order of their formats.
 pub fn Verdict.choices(self) -> List<SheetDate> {
   claim if @entry.awaits_swap() {
-    every it in @entry.reversible() { it.date() is some(date) and result.has(date) }
+    every it: Reading {
+      if it.is_reversible() and @entry.stands_without_hints(it) {
+        it.date() is some(date) and result.has(date)
+      }
+    }
   }
 
-  var offered = @entry.remaining(), dates = List<SheetDate>()
-  if @entry.awaits_swap() {
-    offered.append(@entry.reversible())
-    offered.sort_by(it => (it.format.map(format => Int(format)) else 0, it.year, it.is_twin))
+  if not @entry.awaits_swap() { return dates_of(@entry.remaining()) }
+  offered = @entry.remaining() + @entry.reversible()
+  dates_of(
+    offered.sorted_by(it => (it.format.map(format => Int(format)) else 0, it.year, it.is_twin))
+  )
+}
+
+fn dates_of(all: [Reading]) -> List<SheetDate> {
+  claim every it in all {
+    if it.date() is some(date) { result.has(date) }
   }
 
-  for reading in offered {
+  var dates = List<SheetDate>()
+  for reading in all {
     if reading.date() is some(date) and not dates.has(date) { dates.push(date) }
   }
 
