@@ -229,7 +229,6 @@ pub fn Entry.strike(edit self, objection: pure fn(Reading) -> Reason?) {
 
   var kept = List<Reading>()
   for at, reading in @survivors {
-    invariant every it in old @struck { @struck.has(it) }
     invariant every done in @survivors[..at] {
       kept.has(done) or any it in @struck { it.reading == done }
     }

@@ -130,6 +130,11 @@ pub fn apply(edit row: List<Entry>, hints: [Hint], shares_format: Bool) -> Bool 
     if can_be_read(row[i]) and not can_be_read(entry) { return false }
   }
 
+  // With no pick, a date can be read so long as it has any reading.
+  prove every it in row {
+    if it.answer.date is none and it.survivors.first() is not none { can_be_read(it) }
+  }
+
   row = trial
   true
 }

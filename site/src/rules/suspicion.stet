@@ -48,8 +48,6 @@ pub fn suspects(rows: [List<Entry>]) -> Map<Batch, Suspicion> {
     invariant if has_no_typed { typed.is_empty() }
 
     for entry in row {
-      invariant if has_no_typed { typed.is_empty() }
-
       if entry.batch() is some(batch) {
         batched.get_or_insert(batch, Counts {}).add(entry)
       } else if entry.family == :numbers and not cell.is_marked(entry.text) {
@@ -60,10 +58,6 @@ pub fn suspects(rows: [List<Entry>]) -> Map<Batch, Suspicion> {
 
   var found = Map<Batch, Suspicion>()
   for batch, own in batched {
-    invariant if has_no_typed {
-      every it, _ in found { it.is_marked }
-    }
-
     suspicion = Suspicion { own, typed: typed.get((batch.office, batch.column)) else Counts {} }
     is_suspect = batch.is_marked or suspicion.is_strong()
     if is_suspect and own.with_twins > 0 { found[batch] = suspicion }

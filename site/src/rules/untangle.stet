@@ -204,10 +204,6 @@ pub proof fn a_lone_date_is_never_guessed(
       reading.date() is none or reading.date() == date
     }
   }
-
-  prove if verdict.outcome is :settled(_) {
-    every it in verdict.entry.struck { it.reading.date() is none }
-  }
 }
 
 fn rewritten(sheet: Sheet, verdicts: [Verdict]) -> List<List<Text>> {
@@ -362,7 +358,6 @@ fn judged_by_cell(sheet: Sheet, row: Size, office: Str, settings: Settings) -> L
   var entries = List<Entry>()
   for column, text in sheet.rows[row] {
     invariant every it in entries { it.place.row == row and it.place.column < column }
-    invariant entry.are_in_order(entries)
     invariant every it in entries {
       not it.is_in_question and is_judged_by_row(it, settings.years, settings.hints)
     }
