@@ -39,7 +39,7 @@ fn why(batch: Batch, suspicion: Suspicion?) -> Text {
   }
 
   early = "{own.early.with_commas()} of these {own.total().with_commas()} dates"
-  late = "{typed.late.with_commas()} of the {typed.total().with_noun("typed date", "typed dates")}"
+  late = "{typed.late.with_commas()} of {typed.total().with_noun("typed date", "typed dates")}"
   "A spreadsheet can swap only a day of 12 or less, and leaves the rest as typed. "
     + "The day is 12 or less in {early}, and {either_way}. "
     + "It's above 12 in {late} beside them."

@@ -83,7 +83,7 @@ test "a suspect batch is asked about, with the counts and a few dates both ways"
   expect tab.texts(css(".swap h3")) == ["Leeds, day counts in Date: were days and months swapped?"]
   expect tab.texts(css(".swap header p"))[0].ends_with(
     "The day is 12 or less in 9 of these 10 dates, and 5 could be either way round. "
-      + "It's above 12 in 11 of the 12 typed dates beside them."
+      + "It's above 12 in 11 of 12 typed dates beside them."
   )
   expect tab.texts(swap("as_written", inside: ".example"))
     == ["46085 → 4 Mar 2026", "46146 → 4 May 2026", "46177 → 4 Jun 2026"]
@@ -156,4 +156,10 @@ test "the question counts the rows that couldn't keep the hints, whatever the an
     and tab.is_visible("Copy the open cases")
   tab.click(swap("swapped"))
   expect tab.texts(css(".swap .total")) == counts and not tab.is_visible("Copy the open cases")
+}
+
+test "the question about a batch fits a phone" {
+  tab = open_in_2026(leeds(suspect))
+  tab.resize(360, 740)
+  expect tab.count(css(".swap")) == 1 and not tab.overflows_horizontally(css("html"))
 }

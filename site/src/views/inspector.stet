@@ -110,7 +110,7 @@ view BatchAnswer(batch: Batch) {
     <p id="batch-question">
       <b>"Did a spreadsheet swap days and months?"</b>
       <small class="muted">
-        "This answers for all of: {wording.batch(batch, work.heading(batch.column))}."
+        "This answers for the whole batch: {wording.batch(batch, work.heading(batch.column))}."
       </small>
     </p>
     <div class="row">

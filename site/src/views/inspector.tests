@@ -59,7 +59,7 @@ test "a batch that isn't suspect can be answered from any of its dates" {
   rejected = "[rejected] Friday, March 4, 2026"
   tab = open_in_2026("Office\tDate\nLeeds\t{cells.join("\nLeeds\t")}")
   tab.click(css("#table tr:first-child .date"))
-  expect tab.is_visible("This answers for all of: Leeds, dates with month names in Date.")
+  expect tab.is_visible("This answers for the whole batch: Leeds, dates with month names in Date.")
   tab.click("Swapped")
   expect tab.is_visible("Its day and month were swapped back, to Friday 3 Apr 2026.")
   expect tab.texts(css("dialog li b")) == ["3 Apr 2026", "4 Mar 2026"]
