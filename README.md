@@ -16,7 +16,8 @@ Run `stet run`, and open the address that it prints. Paste some cells, drop a CS
    and hints such as Ordered before Shipped.
 2. **Follow the evidence.** Each format that an office might use is a thread. Choose a stage to see
    which threads it cut, the row that did it, and the dates that it settled.
-3. **Decide what's left,** for a whole office or a date at a time. Every change can be undone.
+3. **Decide what's left,** for a whole office, for a batch that a spreadsheet may have swapped, or a
+   date at a time. Every change can be undone.
 4. **Take the table,** and its list of open cases. Choose any date in it to see what became of each
    reading, or to overrule the result. The search finds a date as it was written, and as it leaves.
 
@@ -27,6 +28,7 @@ Run `stet run`, and open the address that it prints. Paste some cells, drop a CS
 | `46078`, a five-digit count of days from 1900 or 1904 | `2026-02-25` |
 | `25/02/2026 2:30 PM` | `2026-02-25 2:30 PM` |
 | `03/04/2026`, if nothing settles it | `[open] 03/04/2026` |
+| `46085` or `2026-03-04`, if a swap of day and month is suspected | `[open] 46085`, `[open] 2026-03-04` |
 | `31/04/2026`, or text that isn't a date | `[rejected] 31/04/2026` |
 | `25/02/2026 25:99`, or a date with a wrong weekday or other text after it | `[rejected] 25/02/2026 25:99` |
 | Nothing, `-`, `n/a`, `tbd` | The same |
@@ -40,10 +42,12 @@ writing the table's text, and all that the page shows and does with your clicks.
 
 **A date with two surviving readings is never converted without your choice.**
 - Proved: the evidence converts a date only if every surviving reading is that date. Any other
-  conversion is a date that you picked, or the only one left in the format that you picked. Until
-  you give the years, the evidence converts only dates whose year was read as written in full.
+  conversion is a date that you picked, or the only one left in the format that you picked, or after
+  your answer for its batch. Until you give the years, the evidence converts only dates whose year was
+  read as written in full.
 - Proved: every reading survives, unless it has an impossible month or day, has a short year or a
-  day count outside your years, goes against its weekday, or is struck by a hint or by its office.
+  day count outside your years, goes against its weekday, is struck by a hint or by its office, or
+  has a twin in a batch that you said was swapped.
 - Proved: an office's format is ruled out only by a date of the same office and kind (numbers, month
   names or day counts), whose own row leaves it no reading in that format and a real one in another.
   None is ruled out for an office that mixes formats, a row that names none, or an office whose
@@ -60,13 +64,14 @@ writing the table's text, and all that the page shows and does with your clicks.
 **An impossible date is rejected, and doesn't roll into the next month.**
 - Proved: a reading becomes a date only if it's on the calendar, from the year 1000 on, and then
   keeps its own year, month and day. A date is rejected exactly when it has no such reading left, and
-  you haven't given it another.
+  you haven't given it another. One that's waiting for its batch's answer stays open.
 - Only tested: turning a day count into those numbers, and that a wrong weekday leads to rejection.
 
 **The table leaves with uniform dates, and a list of open cases.**
 - Proved: each cell of a date column has exactly one verdict, unless it's a heading or says that it
-  has no date. A cell that's already uniform or marked stays as it is until you choose. Any other
-  leaves as its verdict's date, or with its verdict's mark. Cells with no verdict don't change.
+  has no date. A cell that's already uniform or marked stays as it is until you choose, except that a
+  uniform one is marked if it's open. Any other leaves as its verdict's date, or with its verdict's
+  mark. Cells with no verdict don't change.
 - Proved: a uniform cell is a real date followed by nothing, or by a time on the clock. That the
   time split from a cell is such a time is checked on every call, and the cell is rejected if not.
 - Proved: every date with a verdict that leaves marked is among the open cases to export. Nothing
@@ -132,7 +137,8 @@ and `25/02/2026,10:00` is two. This is only tested.
 - `NA` is an office, since it may be North America.
 - A second run guesses its date columns afresh.
 
-A script puts 20,000 rows through the built page, where a change took about half a second.
+A script puts 20,000 rows through the built page, where a change took about 0.7 s, or 1.1 s with a
+hint and two large batches to ask about.
 
 ## Days and months that a spreadsheet swapped
 
@@ -167,6 +173,37 @@ years. An answer takes the mark off a cell that had a twin and now has one date 
 
 **No date leaves as its twin unless you picked it, or answered Swapped or Some of each for its own
 batch.**
+- Proved: any other date that's converted is a reading of its text as written. The answer that a date
+  gets is the one given for its own batch, and giving one changes no other batch's.
+- Proved: in an unanswered batch that was found suspect, a date that you haven't picked is open if it
+  has a reading with a twin that only hints have struck, or nothing has. Each such reading or twin is
+  among its choices.
+- Proved: the evidence alone never converts a date to its twin. After Swapped, a date that's converted
+  with a day above 12 is listed as odd, unless you picked it.
+- Only tested: which batch a date is in, which batches are suspect, that every twin is put forward,
+  that an answer converts all that it should and takes off just those marks, and the counts in the
+  question. Generated sheets are compared with a slow model, and with dates whose truth is known.
+
+**These swaps go unnoticed,** and leave as written with no mark. If you know of one, choose any date
+of its batch in the table, and answer there.
+- A batch with fewer than five twins. Each column and kind is counted apart, so swaps that are spread
+  over several may reach five in none.
+- A batch in which more than one date in ten is late, as when only some of its rows went through the
+  spreadsheet. Rows that name no office, or a sheet with no office column chosen, can hide a swap so.
+- A column in which the office has no unmarked typed date: every day was 12 or less, or the others
+  have been converted since. That includes a table that left this page with its swaps unmarked.
+- A column in which more than one in ten of the office's typed dates is early. `25/02/09` is early
+  while your years allow 9 February 2025.
+- A swapped date that's handed on as `04/03/2026` counts as typed, so it has to be picked by itself.
+
+These details are this page's own decisions, which the owner hasn't yet seen.
+- **A hint never releases a date that's waiting for its batch's answer,** even by striking both the
+  reading and its twin. The years or a weekday can, in its own cell or through its office's format.
+- **The question judges each row alone when it counts broken hints,** with your picks as picked and
+  the other batches as they stand.
+- **A batch's answer** keeps a question on the page, even if the batch isn't suspect. It's forgotten
+  if you change the office column, or untick its column.
+- **A format answer still stands in for the years** for a day count, once its batch is answered.
 
 ## What it takes for granted
 
@@ -203,8 +240,8 @@ The brief leaves these open, so they're this page's own decisions, which the own
     stet test --thorough --scripts    # needs Node 22.15 or later, and Chromium
 
 In site/src/, rules/ has the reasoning, and untangle.stet there is the place to start. grounds.stet
-says when a row may strike a reading. report/ turns the findings into words, questions and threads,
-work.stet holds the state, and views/ draws it.
+says when a row may strike a reading, and suspicion.stet which batches may have been swapped. report/
+turns the findings into words, questions and threads, work.stet holds the state, and views/ draws it.
 
 The page uses Stet's look, data_table, uploads, icons, undo, tabs, dialog, toasts, tooltips and
 shortcuts. It leaves out these parts, which might have fitted:
