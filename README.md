@@ -181,8 +181,9 @@ batch.**
 - Proved: the evidence alone never converts a date to its twin. After Swapped, a date that's converted
   with a day above 12 is listed as odd, unless you picked it.
 - Only tested: which batch a date is in, which batches are suspect, that every twin is put forward,
-  that an answer converts all that it should and takes off just those marks, and the counts in the
-  question. Generated sheets are compared with a slow model, and with dates whose truth is known.
+  that the list of cases shows those choices, that an answer converts all that it should and takes off
+  just those marks, and the counts in the question. Generated sheets are compared with a slow model,
+  and with dates whose truth is known.
 
 **These swaps go unnoticed,** and leave as written with no mark. If you know of one, choose any date
 of its batch in the table, and answer there.
