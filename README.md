@@ -7,6 +7,10 @@ given answers and haven't taken the table since, the browser asks before it clos
 
 It's written in Stet, whose pages are experimental. It has been tried only in Chromium.
 
+**A question for the owner:** may a sheet whose dates are all written as `04 Mar 2026` start with
+month names? `2026-03-04` is the default, but then a table that left with month names would change on
+a second run. The page keeps the rule about second runs, as [The two forms](#the-two-forms) says.
+
 ## Using it
 
 Run `stet run`, and open the address that it prints. Paste some cells, drop a CSV file, or press
@@ -18,10 +22,11 @@ Run `stet run`, and open the address that it prints. Paste some cells, drop a CS
    which threads it cut, the row that did it, and the dates that it settled.
 3. **Decide what's left,** for a whole office, for a batch that a spreadsheet may have swapped, or a
    date at a time. Every change can be undone.
-4. **Take the table,** and its list of open cases. Choose any date in it to see what became of each
-   reading, or to overrule the result. The search finds a date as it was written, and as it leaves.
+4. **Take the table,** and its list of open cases, with dates as `2026-02-25` or as `25 Feb 2026`.
+   Choose any date in it to see what became of each reading, or to overrule the result. The search
+   finds a date as it was written, and as it leaves.
 
-| Written | Leaves as |
+| Written | Leaves by default as |
 |-|-|
 | `25/02/2026`, `2.25.26`, `20260225` | `2026-02-25` |
 | `Wed 25 Feb 26`, `25. Februar 2026`, and French, Spanish, Italian or Portuguese | `2026-02-25` |
@@ -140,6 +145,28 @@ and `25/02/2026,10:00` is two. This is only tested.
 A script puts 20,000 rows through the built page, where a change took about 0.7 s, or 1.1 s with a
 hint and two large batches to ask about.
 
+## The two forms
+
+Beside the buttons that take the table, you choose whether dates leave as `2026-03-04`, which is the
+default, or as `04 Mar 2026`: a two-digit day, three letters of the English month, and the year in
+full, with single spaces. A date is *uniform* if it's written in just that way, in either form.
+
+- The choice covers every converted date, settled or chosen, even one that came in the other form. It
+  applies to the table as shown, searched, copied and downloaded, and to "Could be" in the exported
+  list. Open and rejected dates keep their marks and their text, and other cells leave as they came.
+- A time follows as it came, except that with month names a `T` before it becomes a space.
+- The choice can be undone, and outlasts a reload. A new sheet doesn't inherit it. It isn't an answer,
+  so changing it doesn't make the browser ask before it closes.
+- **A table that left with month names keeps them on a second run,** until you choose a form there.
+  The page takes a sheet for such a table if every unmarked date in the ticked columns is written
+  exactly as `04 Mar 2026`, with or without a space and a time, and there's at least one. It can't
+  tell who wrote them. One date such as `4 March 2026`, `4 Mar 2026` or `2026-03-04` brings back the
+  default.
+
+**A date leaves as the same day in either form.**
+
+**The form never changes which dates are settled, chosen, open, rejected or odd.**
+
 ## Days and months that a spreadsheet swapped
 
 Leeds types `03/04/2026` for 3 April. A month-first spreadsheet takes it for 4 March, and hands it on
@@ -197,7 +224,7 @@ of its batch in the table, and answer there.
   while your years allow 9 February 2025.
 - A swapped date that's handed on as `04/03/2026` counts as typed, so it has to be picked by itself.
 
-These details are this page's own decisions, which the owner hasn't yet seen.
+The owner has accepted these details, and that a marked batch with twins always raises the question.
 - **A hint never releases a date that's waiting for its batch's answer,** even by striking both the
   reading and its twin. The years or a weekday can, in its own cell or through its office's format.
 - **The question judges each row alone when it counts broken hints,** with your picks as picked and
