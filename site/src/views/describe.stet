@@ -171,7 +171,7 @@ view Hints() {
       if @columns.size < 2 {
         "A hint needs two columns of dates."
       } else {
-        "The same day counts as in order."
+        "A hint still holds if its two dates are the same."
       }
     </small>
   </div>

@@ -106,3 +106,10 @@ test "the wider offer stays, even where it's the same as the one that's held bac
   tab = open_sheet("Due\n1 May 2000\n1 May 2027\n26/12/99")
   expect tab.texts(css("form .chips button")) == ["Use 2000–2027"]
 }
+
+test "a hint holds if its two dates are the same, and the page says so" {
+  tab = open_sheet("Ordered,Shipped\n25/02/2026,25 February 2026")
+  tab.type("Add a hint", "Ordered before Shipped")
+  expect tab.is_visible("A hint still holds if its two dates are the same.")
+  expect tab.is_visible("Every date is converted, and no case is open.")
+}
