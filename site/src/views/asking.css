@@ -36,3 +36,8 @@ h3, p { margin: 0; max-width: none }
 
 .dispute { display: grid; font-size: 0.9rem; gap: 0.3rem }
 .dispute p:first-child { color: var(--rejected); font-weight: 600 }
+
+@media (width < 40rem) {
+  .swap header { display: grid; grid-template-columns: minmax(0, 1fr) }
+  .swap header button { justify-self: end }
+}

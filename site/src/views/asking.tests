@@ -163,3 +163,11 @@ test "the question about a batch fits a phone" {
   tab.resize(360, 740)
   expect tab.count(css(".swap")) == 1 and not tab.overflows_horizontally(css("html"))
 }
+
+test "on a phone, the question about a batch has the width of its card" {
+  tab = open_in_2026(leeds(suspect))
+  tab.resize(each(360, 600), 740)
+  (text, choices) = (tab.bounding_box(css(".swap hgroup")), tab.bounding_box(css(".swap .choices")))
+  button = tab.bounding_box("Take back: Leeds, day counts in Date")
+  expect text.width == choices.width and button.y >= text.y + text.height
+}
