@@ -101,12 +101,27 @@ fn only_date(all: [Reading]) -> SheetDate? {
   if all.all(reading => reading.date() == date) { date } else { none }
 }
 
-// Caution mustn't turn into asking about everything.
+spec fn has_twin(reading: Reading) -> Bool {
+  reading.day != reading.month
+    and is_on_calendar(reading.year, reading.month, reading.day)
+    and is_on_calendar(reading.year, reading.day, reading.month)
+}
+
+// Caution mustn't turn into asking about everything. In a suspect batch, only a date that has a
+// twin may be held back.
 pub proof fn a_clear_date_is_converted(entry: Entry, date: SheetDate) {
   require entry.answer == Answer {} and not cell.is_marked(entry.text)
-  require not entry.is_disputed and not entry.awaits_years and not entry.is_in_question
+  require not entry.is_disputed and not entry.awaits_years
+  require if entry.is_in_question {
+    every it: Reading { not (entry.stands_without_hints(it) and has_twin(it)) }
+  }
+
   require entry.survivors.size > 0 and every reading in entry.survivors { means(reading, date) }
   claim Verdict(entry).outcome == :settled(date)
+
+  prove every it: Reading { it.is_reversible() == has_twin(it) }
+  prove not entry.awaits_swap()
+  prove every it in entry.survivors { not it.is_twin and it.date() == date }
 }
 
 // The stage that left a converted date with just one meaning.
