@@ -5,6 +5,7 @@
 // since the neighbors have been converted, but only the user's choice can change a marked cell.
 import time { Date }
 import unicode
+import ./forms { Form }
 import ./readings { SheetDate }
 import ./time_of_day
 import ./written { Number, Written }
@@ -51,9 +52,13 @@ pub fn parse(text: Str) -> Written? {
   }
 
   // A uniform date is read directly, so that it can't be taken for a typed one on a second run.
-  if is_uniform(text) and Date.parse(text.bytes[..10]) is some(date) {
+  named = uniform_date(text, :month_names)
+  if (named else uniform_date(text, :iso)) is some(date) {
     (year, day) = (Number { value: date.year, digits: 4 }, Number { value: date.day, digits: 2 })
-    return Written { shape: :in_known_order(year, date.month, day) }
+    return Written {
+      shape: :in_known_order(year, date.month, day),
+      has_month_name: named is not none,
+    }
   }
 
   written.parse(time_of_day.split(unmarked(text)).0)
@@ -67,41 +72,47 @@ pub fn is_marked(text: Str) -> Bool {
   text.starts_with(open_mark) or text.starts_with(rejected_mark)
 }
 
-// Whether this is a real date, written as 2026-04-03, with or without a time.
-pub fn is_uniform(text: Str) -> Bool {
-  claim if result {
-    text.size >= 10
-      and Date.parse(text.bytes[..10]) is not none
-      and (text.size == 10 or time_of_day.is_time(text.bytes[10..]))
+// The date of a cell that's written just as this form has it, with or without a time.
+pub fn uniform_date(text: Str, form: Form) -> SheetDate? {
+  claim if result is some(date) {
+    text.size >= form.size
+      and form.read(text.bytes[..form.size]) == date
+      and (text.size == form.size or time_of_day.is_time(text.bytes[form.size..]))
   }
 
-  text.size >= 10
-    and Date.parse(text.bytes[..10]) is some(date)
-    and SheetDate.of(date) is not none
-    and time_of_day.is_suffix(text.bytes[10..])
+  if text.size < form.size { return none }
+  date = try form.read(text.bytes[..form.size])
+  clock = text.bytes[form.size..]
+  if form == :month_names and clock.first() == 'T' { return none }
+  if time_of_day.is_suffix(clock) { date } else { none }
 }
 
-pub fn is_finished(text: Str) -> Bool { is_uniform(text) or is_marked(text) }
+pub fn is_in_form(text: Str, form: Form) -> Bool { uniform_date(text, form) is not none }
 
-pub fn rewrite(text: Str, outcome: Outcome) -> Text {
-  claim is_finished(result)
+pub fn is_uniform(text: Str) -> Bool { is_in_form(text, :iso) or is_in_form(text, :month_names) }
+
+pub fn is_finished(text: Str, form: Form) -> Bool { is_in_form(text, form) or is_marked(text) }
+
+pub fn rewrite(text: Str, outcome: Outcome, form: Form = :iso) -> Text {
+  claim is_finished(result, form)
   claim if is_marked(text) and outcome is not :chosen(_) { result == text }
-  claim if is_uniform(text) and outcome is :settled(_) | :rejected { result == text }
+  claim if is_in_form(text, form) and outcome is :settled(_) | :rejected { result == text }
   claim if outcome is :open and not is_marked(text) { result == "[open] {text}" }
   claim if outcome is :rejected { result == text or result == "[rejected] {text}" }
   claim if is_marked(result) {
     outcome is :open | :rejected or (outcome is :settled(_) and is_marked(text))
   }
 
-  claim if outcome is :chosen(date) { Date.parse(result.bytes[..10]) == date }
-  claim if outcome is :settled(date) and not is_finished(text) {
-    Date.parse(result.bytes[..10]) == date
+  claim if outcome is :chosen(date) { uniform_date(result, form) == date }
+  claim if outcome is :settled(date) and not is_finished(text, form) {
+    uniform_date(result, form) == date
   }
 
   if is_marked(text) and outcome is not :chosen(_) { return text }
-  if is_uniform(text) and outcome is :settled(_) | :rejected { return text }
+  if is_in_form(text, form) and outcome is :settled(_) | :rejected { return text }
   match outcome {
-    :settled(date) | :chosen(date) => "{date}{time_of_day.split(unmarked(text)).1}"
+    :settled(date) | :chosen(date) =>
+      "{form.write(date)}{form.write_time(time_of_day.split(unmarked(text)).1)}"
     :open => "{open_mark}{text}"
     :rejected => "{rejected_mark}{text}"
   }
@@ -109,8 +120,9 @@ pub fn rewrite(text: Str, outcome: Outcome) -> Text {
 
 // This holds whatever the evidence makes of the cell on the second run, unless it suspects a
 // uniform date. untangle.stet proves that it doesn't.
-pub proof fn a_second_run_changes_no_cell(text: Str, first: Outcome, second: Outcome) {
+pub proof fn a_second_run_changes_no_cell(text: Str, first: Outcome, second: Outcome, form: Form) {
   require second is not :chosen(_)
-  require second != :open or is_marked(rewrite(text, first))
-  claim rewrite(rewrite(text, first), second) == rewrite(text, first)
+  require second != :open or is_marked(rewrite(text, first, form: form))
+  claim rewrite(rewrite(text, first, form: form), second, form: form)
+    == rewrite(text, first, form: form)
 }

@@ -81,8 +81,32 @@ test "two capitals after a time are a zone, or else other text" {
 test "a uniform date reads the same with a mark as without" (
   date: Date,
   endings: List<(Gap, Ending)>,
+  form: Form,
 ) {
+  start = SheetDate.of(date).map(it => form.write(it)) else "{date}"
   ending = endings.first_items(2).map(((gap, word)) => "{gap.text}{word.text}").join("")
-  text = "{date}{each("", "T09:30:00.5Z", " 10:00-11:00", " 2:30{ending}")}"
+  text = "{start}{each("", "T09:30:00.5Z", " 10:00-11:00", " 2:30{ending}")}"
   expect parse(text) == parse("[open] {text}")
+}
+
+test "with month names a time follows as it came, but for its T" {
+  (text, named, iso) = each(
+    ("3/4/26", "03 Apr 2026", "2026-04-03"),
+    ("2026-04-03", "03 Apr 2026", "2026-04-03"),
+    ("03 Apr 2026", "03 Apr 2026", "2026-04-03"),
+    ("3/4/26 2:30 PM", "03 Apr 2026 2:30 PM", "2026-04-03 2:30 PM"),
+    ("2026-04-03T14:30:00Z", "03 Apr 2026 14:30:00Z", "2026-04-03T14:30:00Z"),
+    ("2026-04-03 14:30 GMT", "03 Apr 2026 14:30 GMT", "2026-04-03 14:30 GMT"),
+    ("03 Apr 2026T14:30 CET", "03 Apr 2026 14:30 CET", "2026-04-03T14:30 CET"),
+    ("46115.5", "03 Apr 2026 12:00:00", "2026-04-03 12:00:00"),
+  )
+  outcome = each(Outcome.settled(april_3), Outcome.chosen(april_3))
+  expect rewrite(text, outcome, form: :month_names) == named and rewrite(text, outcome) == iso
+}
+
+test "a date that isn't converted keeps its text in either form" (form: Form) {
+  text = each("3/4/26", "2026-04-03T09:30", "03 Apr 2026")
+  expect rewrite(text, :open, form: form) == "[open] {text}"
+  expect rewrite("[open] {text}", :open, form: form) == "[open] {text}"
+  expect rewrite("31 Apr 2026", :rejected, form: form) == "[rejected] 31 Apr 2026"
 }

@@ -43,7 +43,7 @@ fn holds_dates(rows: [List<Text>], column: Size, heading: Str) -> Bool {
 // "03/04/2026 (FR)" is rejected only for its capitals, and "3/24-26" for its slash. Each still
 // shows that its column holds dates and its row isn't headings, or it would leave with no mark.
 fn looks_like_date(text: Str) -> Bool {
-  cell.is_finished(text)
+  cell.is_marked(text)
     or cell.parse(text) is not none
     or cell.parse(unicode.lower(text).replace("/", " ")) is not none
 }

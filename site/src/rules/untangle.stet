@@ -37,7 +37,7 @@ spec fn is_carried_out(verdict: Verdict, rows: [List<Text>]) -> Bool {
   row < rows.size
     and column < rows[row].size
     and rows[row][column] == cell.rewrite(verdict.entry.text, verdict.outcome)
-    and cell.is_finished(rows[row][column])
+    and cell.is_finished(rows[row][column], :iso)
 }
 
 pub fn Findings.verdict_at(self, place: Place) -> read Verdict? {
@@ -113,7 +113,7 @@ spec fn goes_against_habit(struck: Struck, office: Str, family: Family?, habits:
 spec fn is_finished(sheet: Sheet, settings: Settings) -> Bool {
   every place: Place {
     if is_date_cell(place, sheet, settings) {
-      cell.is_finished(sheet.rows[place.row][place.column])
+      cell.is_finished(sheet.rows[place.row][place.column], :iso)
     }
   }
 }
@@ -137,7 +137,7 @@ pub fn untangle(sheet: Sheet, settings: Settings) -> Findings {
   claim keeps_other_cells(result.rows, sheet, settings)
   claim every place: Place {
     if is_date_cell(place, sheet, settings) {
-      cell.is_finished(result.rows[place.row][place.column])
+      cell.is_finished(result.rows[place.row][place.column], :iso)
     }
   }
 
@@ -213,7 +213,7 @@ fn rewritten(sheet: Sheet, verdicts: [Verdict]) -> List<List<Text>> {
     row < result.size
       and column < result[row].size
       and result[row][column] == cell.rewrite(sheet.rows[row][column], it.outcome)
-      and cell.is_finished(result[row][column])
+      and cell.is_finished(result[row][column], :iso)
   }
 
   claim result.size == sheet.rows.size
@@ -280,7 +280,7 @@ fn judged_by_row(sheet: Sheet, settings: Settings) -> (List<Entry>, Map<Batch, S
   rows = List.filled_by(sheet.rows.size, row => judged_by_cell(sheet, row, names[row], settings))
   prove if is_finished(sheet, settings) {
     every dates in rows {
-      every it in dates { cell.is_finished(it.text) }
+      every it in dates { cell.is_finished(it.text, :iso) }
     }
   }
 
