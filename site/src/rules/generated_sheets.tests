@@ -2,6 +2,7 @@
 import time { Date }
 import ./batches { Batch, Kind }
 import ./clues { Years }
+import ./forms { Form }
 import ./hints { Hint }
 import ./settings { Settings }
 import ./sheet { Separator, Sheet }
@@ -104,11 +105,12 @@ test "the text that leaves is the same after a second run, whatever that run is 
   junk: Text,
   separator: Separator,
   knows: (Bool, Bool, Bool, Bool),
+  form: Form?,
 ) {
   var rows = sales.map(((sale, writer)) => sale.row(writer))
   rows.push(["North", "31/04/12 9:30", junk])
   first = sheet_of(rows)
-  output = sheet.write(untangle(first, told(knows.0, knows.1)).rows, separator)
+  output = sheet.write(untangle(first, told(knows.0, knows.1), chosen_form: form).rows, separator)
 
   second = sheet.read(output)
   again = untangle(second, told(knows.2, knows.3)).rows

@@ -2,6 +2,7 @@
 import time { Date }
 import ./batches { Batch, Kind, Swap }
 import ./clues { Years }
+import ./forms { Form }
 import ./hints { Hint }
 import ./settings { Settings }
 import ./sheet { Sheet }
@@ -68,10 +69,17 @@ fn modeled(cell: Cell, all: [Cell], answer: Swap?) -> Date? {
   }
 }
 
+fn leaving(date: Date, form: Form) -> Text {
+  if form == :iso { return "{date}" }
+  month = "Jan Feb Mar Apr May Jun Jul Aug Sep Oct Nov Dec".words().list()[date.month - 1]
+  "{date.day / 10}{date.day % 10} {month} {date.year}"
+}
+
 test "a sheet leaves as the model says, and a second run changes nothing" (
   kind: Kind,
   drawn: List<(Cell, Copies)>,
   answers: List<(Spot, Kind, Swap?)>,
+  form: Form,
 ) {
   // One batch starts out only just suspect, so that the drawn cells can tip it either way.
   var cells = List.filled(5, Cell { spot: :usual, kind, month: 3, day: 12 })
@@ -93,11 +101,13 @@ test "a sheet leaves as the model says, and a second run changes nothing" (
     rows.push(cell.spot.row(if cell.spot == :marked { "[open] {text}" } else { text }))
     answer = answers.last_where(it => it.0 == cell.spot and it.1 == cell.kind)?.2
     expected.push(
-      cell.spot.row(modeled(cell, cells, answer).map(date => "{date}") else "[open] {text}")
+      cell.spot.row(
+        modeled(cell, cells, answer).map(date => leaving(date, form)) else "[open] {text}"
+      )
     )
   }
 
-  expect untangle(Sheet { rows, separator: :tab }, settings).rows == expected
+  expect untangle(Sheet { rows, separator: :tab }, settings, chosen_form: form).rows == expected
   expect untangle(Sheet { rows: expected, separator: :tab }, in_2026).rows == expected
 }
 

@@ -4,6 +4,7 @@ import ./cell
 import ./clues
 import ./entry { Answer, Entry, Place, Struck, readings_in }
 import ./formats { Family }
+import ./forms { Form }
 import ./grounds { has_grounds_in_row, is_judged_by_row }
 import ./habits { Habit }
 import ./hints
@@ -17,12 +18,13 @@ pub type Findings {
   pub readonly habits: List<Habit>,
   pub readonly suspects: Map<Batch, Suspicion>,
   pub readonly verdicts: List<Verdict>,
-  // The table as it leaves.
+  // The table as it leaves, and the form of its dates.
   pub readonly rows: List<List<Text>>,
+  pub readonly form: Form,
 }
   // The verdicts are in the sheet's order, and no cell has two.
   claim are_in_order(@verdicts)
-  claim every it in @verdicts { is_carried_out(it, @rows) }
+  claim every it in @verdicts { is_carried_out(it, @rows, @form) }
 
 spec fn are_in_order(verdicts: [Verdict]) -> Bool {
   every later in 0..verdicts.size {
@@ -32,12 +34,12 @@ spec fn are_in_order(verdicts: [Verdict]) -> Bool {
   }
 }
 
-spec fn is_carried_out(verdict: Verdict, rows: [List<Text>]) -> Bool {
+spec fn is_carried_out(verdict: Verdict, rows: [List<Text>], form: Form) -> Bool {
   Place { row, column } = verdict.entry.place
   row < rows.size
     and column < rows[row].size
-    and rows[row][column] == cell.rewrite(verdict.entry.text, verdict.outcome)
-    and cell.is_finished(rows[row][column], :iso)
+    and rows[row][column] == cell.rewrite(verdict.entry.text, verdict.outcome, form: form)
+    and cell.is_finished(rows[row][column], form)
 }
 
 pub fn Findings.verdict_at(self, place: Place) -> read Verdict? {
@@ -109,16 +111,21 @@ spec fn goes_against_habit(struck: Struck, office: Str, family: Family?, habits:
   }
 }
 
-// Every date is uniform or marked, as it is when a sheet leaves.
-spec fn is_finished(sheet: Sheet, settings: Settings) -> Bool {
+// Every date is in this form or marked, as it is when a sheet leaves.
+spec fn is_finished_in(form: Form, sheet: Sheet, settings: Settings) -> Bool {
   every place: Place {
     if is_date_cell(place, sheet, settings) {
-      cell.is_finished(sheet.rows[place.row][place.column], :iso)
+      cell.is_finished(sheet.rows[place.row][place.column], form)
     }
   }
 }
 
-pub fn untangle(sheet: Sheet, settings: Settings) -> Findings {
+spec fn is_finished(sheet: Sheet, settings: Settings) -> Bool {
+  is_finished_in(:iso, sheet, settings) or is_finished_in(:month_names, sheet, settings)
+}
+
+// The form is kept apart from the settings, so that no evidence can depend on it.
+pub fn untangle(sheet: Sheet, settings: Settings, chosen_form: Form? = none) -> Findings {
   require settings.fits(sheet)
   claim every it in result.verdicts { is_from(it.entry, sheet, settings) }
   claim every place: Place {
@@ -137,7 +144,7 @@ pub fn untangle(sheet: Sheet, settings: Settings) -> Findings {
   claim keeps_other_cells(result.rows, sheet, settings)
   claim every place: Place {
     if is_date_cell(place, sheet, settings) {
-      cell.is_finished(result.rows[place.row][place.column], :iso)
+      cell.is_finished(result.rows[place.row][place.column], result.form)
     }
   }
 
@@ -145,7 +152,17 @@ pub fn untangle(sheet: Sheet, settings: Settings) -> Findings {
     every it in result.verdicts { it.outcome is not :chosen(_) }
   }
 
-  claim if is_finished(sheet, settings) and not settings.has_answers() { result.rows == sheet.rows }
+  claim if chosen_form is some(it) {
+    result.form == it
+  } else {
+    (result.form == :month_names)
+      == (is_finished_in(:month_names, sheet, settings)
+        and not is_finished_in(:iso, sheet, settings))
+  }
+
+  claim if is_finished_in(result.form, sheet, settings) and not settings.has_answers() {
+    result.rows == sheet.rows
+  }
 
   (entries, suspects) = judged_by_row(sheet, settings)
   habits = habits_of(entries, settings)
@@ -166,22 +183,34 @@ pub fn untangle(sheet: Sheet, settings: Settings) -> Findings {
     every it in verdicts { cell.is_marked(it.entry.text) or it.outcome != :open }
   }
 
-  rows = rewritten(sheet, verdicts)
-  Findings { habits: habits.values(), suspects, verdicts, rows }
+  form = chosen_form else starting_form(entries)
+  rows = rewritten(sheet, verdicts, form)
+  Findings { habits: habits.values(), suspects, verdicts, rows, form }
 }
 
-// The first run may have any answers, and the second any offices, years and hints.
+// A table that left with month names keeps them, or a second run would change all of its dates.
+fn starting_form(entries: [Entry]) -> Form {
+  keeps_names = entries.all(it => cell.is_finished(it.text, :month_names))
+    and not entries.all(it => cell.is_finished(it.text, :iso))
+  if keeps_names { :month_names } else { :iso }
+}
+
+// The first run may have any answers and form, and the second any offices, years and hints. There
+// the user needn't choose the form again.
 pub proof fn a_second_run_changes_nothing(
   sheet: Sheet,
   first: Settings,
+  first_form: Form?,
   output: Sheet,
   second: Settings,
+  second_form: Form?,
 ) {
   require first.fits(sheet) and second.fits(output) and not second.has_answers()
   require second.has_headings == first.has_headings
   require every column in second.date_columns { first.date_columns.has(column) }
-  claim if untangle(sheet, first) returns once
-      and untangle(output, second) returns twice
+  claim if untangle(sheet, first, chosen_form: first_form) returns once
+      and untangle(output, second, chosen_form: second_form) returns twice
+      and (second_form is none or second_form == once.form)
       and output.rows == once.rows {
     twice.rows == once.rows
   }
@@ -206,14 +235,14 @@ pub proof fn a_lone_date_is_never_guessed(
   }
 }
 
-fn rewritten(sheet: Sheet, verdicts: [Verdict]) -> List<List<Text>> {
+fn rewritten(sheet: Sheet, verdicts: [Verdict], form: Form) -> List<List<Text>> {
   proved require are_in_order(verdicts)
   claim every it in verdicts {
     Place { row, column } = it.entry.place
     row < result.size
       and column < result[row].size
-      and result[row][column] == cell.rewrite(sheet.rows[row][column], it.outcome)
-      and cell.is_finished(result[row][column], :iso)
+      and result[row][column] == cell.rewrite(sheet.rows[row][column], it.outcome, form: form)
+      and cell.is_finished(result[row][column], form)
   }
 
   claim result.size == sheet.rows.size
@@ -223,7 +252,7 @@ fn rewritten(sheet: Sheet, verdicts: [Verdict]) -> List<List<Text>> {
     result[row].size == sheet.rows[row].size and every column in 0..result[row].size {
       result[row][column] == sheet.rows[row][column] or any it in verdicts {
         it.entry.place == Place { row, column }
-          and result[row][column] == cell.rewrite(sheet.rows[row][column], it.outcome)
+          and result[row][column] == cell.rewrite(sheet.rows[row][column], it.outcome, form: form)
       }
     }
   }
@@ -231,7 +260,7 @@ fn rewritten(sheet: Sheet, verdicts: [Verdict]) -> List<List<Text>> {
   var rows = sheet.rows
   for verdict in verdicts {
     Place { row, column } = verdict.entry.place
-    rows[row][column] = cell.rewrite(sheet.cell(row, column), verdict.outcome)
+    rows[row][column] = cell.rewrite(sheet.cell(row, column), verdict.outcome, form: form)
   }
 
   rows
@@ -280,7 +309,7 @@ fn judged_by_row(sheet: Sheet, settings: Settings) -> (List<Entry>, Map<Batch, S
   rows = List.filled_by(sheet.rows.size, row => judged_by_cell(sheet, row, names[row], settings))
   prove if is_finished(sheet, settings) {
     every dates in rows {
-      every it in dates { cell.is_finished(it.text, :iso) }
+      every it in dates { cell.is_uniform(it.text) or cell.is_marked(it.text) }
     }
   }
 

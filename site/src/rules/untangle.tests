@@ -7,10 +7,12 @@ const plain = Settings { has_headings: false, offices: :named_in(0), date_column
 const hinted = Settings { ..plain, hints: [Hint { earlier: 1, later: 2 }] }
 
 // Takes and returns a table whose rows are separated by " | ".
-fn run(text: Str, settings: Settings = plain) -> Text {
+fn run(text: Str, settings: Settings = plain, form: Form? = none) -> Text {
   table = sheet.read(text.replace(" | ", "\n"))
   date_columns = settings.date_columns.filter(column => column < table.width())
-  untangle(table, Settings { ..settings, date_columns }).rows.map(row => row.join(",")).join(" | ")
+  untangle(table, Settings { ..settings, date_columns }, chosen_form: form).rows
+    .map(row => row.join(","))
+    .join(" | ")
 }
 
 test "an impossible month settles its own office, and no other" {
@@ -185,4 +187,42 @@ test "what may be a range of days is rejected, and is no evidence" {
   in_2026 = Settings { ..plain, years: Years { first: 2026, last: 2026 } }
   expect run("Reno,3/24-26 | Reno,05/06/2026 | Oslo,24/3-26", settings: in_2026)
     == "Reno,[rejected] 3/24-26 | Reno,[open] 05/06/2026 | Oslo,2026-03-24"
+}
+
+test "a table that left with month names keeps them, until a form is chosen" {
+  named = "A,04 Mar 2026,25 Feb 2026 14:30:00Z | A,[open] 2026-03-04,[rejected] soon | A,n/a,"
+  expect run(named, form: each(none, Form.month_names)) == named
+  expect run(named, form: :iso)
+    == "A,2026-03-04,2026-02-25 14:30:00Z | A,[open] 2026-03-04,[rejected] soon | A,n/a,"
+}
+
+test "one date that couldn't have left with month names brings back the default form" {
+  other = each(
+    "4 March 2026",
+    "4 Mar 2026",
+    "04 MAR 2026",
+    "04 Mar 2026 ",
+    "04 Mar 2026T10:00",
+    "2026-03-04",
+    "14/03/2026",
+    "31 Apr 2026",
+    "soon",
+  )
+  expect run("A,25 Feb 2026 | A,{other}").starts_with("A,2026-02-25 | ")
+}
+
+test "a sheet with no converted date has the default form" {
+  table = sheet.read(each("A,[open] 04 Mar 2026,n/a", "A,,"))
+  expect untangle(table, plain).form == :iso
+}
+
+test "only the date columns say whether a table left with month names" {
+  text = "A,25 Feb 2026,2026-01-02"
+  expect run(text, settings: Settings { ..plain, date_columns: [1] }) == text
+}
+
+test "dates with month names can be suspect beside typed ones, and leave marked" {
+  named = "A,04 Mar 2026 | A,04 May 2026 | A,04 Jun 2026 | A,04 Oct 2026 | A,05 Jan 2026"
+  expect run("A,25/02/2026 | {named}", form: :month_names)
+    == "A,25 Feb 2026 | {named.replace("A,", "A,[open] ")}"
 }
