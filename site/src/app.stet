@@ -71,7 +71,7 @@ view Workspace() {
     <Step
       id="table"
       title="Take the table"
-      summary="Dates leave as year-month-day. The rest keep their text behind a mark, so that no spreadsheet guesses at them. Choose any date to see why."
+      summary="Dates leave as year-month-day, or with month names. The rest keep their text behind a mark, so that no spreadsheet guesses at them. Choose any date to see why."
     >
       <Result/>
     </Step>

@@ -4,14 +4,19 @@ import router
 import storage
 import extra/undo
 import ./report/cases { cases }
+import ./rules/forms { Form }
 import ./rules/guess
 import ./rules/settings { Settings }
 import ./rules/sheet { Sheet, read }
 import ./rules/untangle { untangle }
 import ./sample
 
-data Saved { text: Text = "", settings: Settings = Settings {} }
+// `form` is none until the user chooses one.
+data Saved { text: Text = "", settings: Settings = Settings {}, form: Form? = none }
 Saved is Json
+
+// All that can be undone.
+data Said { settings: Settings, form: Form? }
 
 const no_sheet = Sheet { rows: [], separator: :tab }
 
@@ -22,7 +27,8 @@ live text = @saved.value.text
 pub live table = read(@text) catch _ { no_sheet }
 pub live is_open = not @table.rows.is_empty()
 pub live told = if @saved.value.settings.fits(@table) { @saved.value.settings } else { Settings {} }
-pub live findings = untangle(@table, @told)
+live said = Said { settings: @told, form: @saved.value.form }
+pub live findings = untangle(@table, @told, chosen_form: @said.form)
 
 // A column's heading, or its number if it has none.
 pub live headings = List.filled_by(@table.width(), column => {
@@ -34,7 +40,7 @@ pub live open_cases = cases(@findings, @told, @headings)
 
 pub fn heading(column: Size) -> Text { @headings.get(column) else "" }
 
-var history = undo.History<Settings>.new()
+var history = undo.History<Said>.new()
 pub live can_undo = @history.can_undo()
 pub live can_redo = @history.can_redo()
 
@@ -57,20 +63,24 @@ pub fn open_sample() { begin(Saved { text: sample.text, settings: sample.told })
 
 pub fn close() { begin(Saved {}) }
 
+pub fn change(make_change: fn(edit Settings)) { step(it => make_change(edit it.settings)) }
+
+pub fn choose_form(form: Form) { step(it => it.form = form) }
+
 // Each change is one step to undo.
-pub fn change(make_change: fn(edit Settings)) {
-  var next = copy @told
+fn step(make_change: fn(edit Said)) {
+  var next = copy @said
   @history.change(edit next, make_change)
   keep(next)
 }
 
 pub fn go_back() {
-  var next = copy @told
+  var next = copy @said
   if @history.undo(edit next) { keep(next) }
 }
 
 pub fn go_forward() {
-  var next = copy @told
+  var next = copy @said
   if @history.redo(edit next) { keep(next) }
 }
 
@@ -80,4 +90,6 @@ fn begin(fresh: Saved) {
   @saved.set(fresh)
 }
 
-fn keep(next: Settings) { @saved.set(Saved { text: @text, settings: next }) }
+fn keep(next: Said) {
+  @saved.set(Saved { text: @text, settings: next.settings, form: next.form })
+}

@@ -2,6 +2,7 @@
 import csv
 import ../rules/cell
 import ../rules/entry { Place }
+import ../rules/forms { Form }
 import ../rules/settings { Settings }
 import ../rules/sheet { Separator, Sheet }
 import ../rules/untangle { is_date_cell, untangle }
@@ -12,11 +13,12 @@ pub fn unresolved(cases: [Case]) -> List<Case> { cases.filter(it => it.status !=
 pub proof fn every_marked_date_is_listed(
   sheet: Sheet,
   settings: Settings,
+  form: Form?,
   headings: [Text],
   place: Place,
 ) {
   require settings.fits(sheet) and is_date_cell(place, sheet, settings)
-  claim if untangle(sheet, settings) returns findings
+  claim if untangle(sheet, settings, chosen_form: form) returns findings
       and cases(findings, settings, headings) returns listed
       and cell.is_marked(findings.rows[place.row][place.column]) {
     any it in unresolved(listed) { it.place == place }
@@ -24,11 +26,11 @@ pub proof fn every_marked_date_is_listed(
 }
 
 // What was written goes in quote marks, or a spreadsheet would take its own guess at it.
-pub fn cases_text(cases: [Case], separator: Separator) -> Text {
+pub fn cases_text(cases: [Case], separator: Separator, form: Form) -> Text {
   var writer = csv.Writer.for_people(separator.byte, line_ending: :lf)
   writer.write_row(["Row", "Column", "Office", "Written", "Status", "Why", "Could be"])
   for it in unresolved(cases) {
-    choices = it.choices.map(date => "{date}").join(" or ")
+    choices = it.choices.map(date => form.write(date)).join(" or ")
     writer.write_row([
       "{it.row}",
       it.column,

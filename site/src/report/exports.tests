@@ -17,6 +17,7 @@ table Sample    | text: Str {
   was_open      | "[open] 13/04/2026"
   was_rejected  | "[rejected] 1 May 2026"
   uniform       | "2031-04-03"
+  named         | "03 Apr 2026 9:00"
   blank         | "n/a"
 }
 
@@ -24,8 +25,9 @@ const headings: List<Text> = ["Ordered", "Shipped"]
 const one_office = Settings { offices: :just_one, date_columns: [0, 1] }
 
 // The row and column of each exported case that's open or rejected.
-fn exported(table: Sheet, settings: Settings) -> List<Text> {
-  text = cases_text(cases(untangle(table, settings), settings, headings), table.separator)
+fn exported(table: Sheet, settings: Settings, form: Form = :iso) -> List<Text> {
+  found = cases(untangle(table, settings, chosen_form: form), settings, headings)
+  text = cases_text(found, table.separator, form)
   lines = sheet.read(text).rows.filter(line => line[4] is "open" | "rejected")
   lines.map(line => "{line[0]} {line[1]}")
 }
@@ -36,6 +38,7 @@ test "the exported list names each marked cell of the exported table, once and i
   knows_more: Bool,
   answer: Format?,
   picks_first: Bool,
+  form: Form,
 ) {
   var rows: List<List<Text>> = [headings], settings = one_office
   for (left, right) in samples { rows.push([left.text, right.text]) }
@@ -53,7 +56,7 @@ test "the exported list names each marked cell of the exported table, once and i
   }
 
   table = Sheet { rows, separator }
-  output = sheet.read(sheet.write(untangle(table, settings).rows, separator))
+  output = sheet.read(sheet.write(untangle(table, settings, chosen_form: form).rows, separator))
   var marked = List<Text>()
   for row, texts in output.rows {
     for column, text in texts {
@@ -61,7 +64,7 @@ test "the exported list names each marked cell of the exported table, once and i
     }
   }
 
-  expect exported(table, settings) == marked
+  expect exported(table, settings, form: form) == marked
 }
 
 test "a year before 1000 is marked and listed, even where it looks uniform" {
@@ -74,7 +77,8 @@ test "a date that's out of order across an empty cell is exported as odd" {
   table = sheet.read("Ordered,Shipped,Paid\n2 May 2026,,1 May 2026")
   chain = [Hint { earlier: 0, later: 1 }, Hint { earlier: 1, later: 2 }]
   settings = Settings { date_columns: [0, 1, 2], hints: chain }
-  expect cases_text(cases(untangle(table, settings), settings, table.rows[0]), :comma).lines()[1..]
+  expect cases_text(cases(untangle(table, settings), settings, table.rows[0]), :comma, :iso)
+      .lines()[1..]
     == ["2,Paid,No office,“1 May 2026”,odd,It's before the Ordered date,2026-05-01"]
 }
 
@@ -117,7 +121,7 @@ const by_office = Settings {
 // The exported lines for a column of Leeds's dates.
 fn listed(cells: Str, settings: Settings) -> List<Text> {
   table = sheet.read("Office,Date\nLeeds,{cells.replace(",", "\nLeeds,")}")
-  text = cases_text(cases(untangle(table, settings), settings, table.rows[0]), :tab)
+  text = cases_text(cases(untangle(table, settings), settings, table.rows[0]), :tab, :iso)
   sheet.read(text).rows[1..].map(line => line.join("|"))
 }
 

@@ -1,8 +1,9 @@
-// The buttons that copy and download the table and its open cases.
+// The buttons that copy and download the table and its open cases, and the form of their dates.
 import browser
 import icons { Icon }
 import widgets/toasts
 import ../report/exports
+import ../rules/forms { Form }
 import ../rules/sheet { Separator }
 import ../work
 
@@ -16,6 +17,12 @@ pub view Takeaway() {
   live row_count = work.table.rows.size - work.told.first_row()
 
   <div class="takeaway">
+    <label class="row">
+      "Dates leave as"
+      <select value={work.findings.form} on.change={work.choose_form(value)}>
+        for form in Form.all { <option value={form.name}>{form.example}</option> }
+      </select>
+    </label>
     <Offer what={:rows} size={@row_count.with_noun("row", "rows")}/>
     if @open_count > 0 {
       <Offer what={:cases} size={@open_count.with_noun("case", "cases")}/>
@@ -38,7 +45,7 @@ view Offer(what: Export, size: Str) {
 fn text_of(what: Export, separator: Separator) -> Text {
   match what {
     :rows => sheet.write(work.findings.rows, separator)
-    :cases => exports.cases_text(work.open_cases, separator)
+    :cases => exports.cases_text(work.open_cases, separator, work.findings.form)
   }
 }
 
