@@ -1,6 +1,6 @@
 #!/usr/bin/env node
-// Puts two large sheets through the built page in Chromium, answers their questions, and checks every
-// row that comes out. It also prints how long each step took.
+// Puts three large sheets through the built page in Chromium, answers their questions, and checks every
+// row that comes out, in both forms. It also prints how long each step took.
 import assert from "node:assert/strict";
 import { spawn, spawnSync } from "node:child_process";
 import { once } from "node:events";
@@ -14,6 +14,8 @@ const chromium = process.env.CHROME_PATH ?? "chromium";
 
 const pad = (n) => String(n).padStart(2, "0");
 const dayCount = (m, d) => `${Date.UTC(2025, m - 1, d) / 86_400_000 + 25_569}`;
+const months = "Jan Feb Mar Apr May Jun Jul Aug Sep Oct Nov Dec".split(" ");
+const withNames = (text) => text.replace(/(\d{4})-(\d\d)-(\d\d)/g, (_, y, m, d) => `${d} ${months[m - 1]} ${y}`);
 
 // Returns the sheet as its offices wrote it, and as it should leave after the buttons are pressed.
 function mixedSheet() {
@@ -48,6 +50,12 @@ function swappedSheet() {
     expected += `Leeds,2025-${pad(month)}-${pad(day)},2025-${pad(month)}-${pad(day + 1)}\n`;
   }
   return { written, expected, hasHint: true, buttons: ["Swapped", "Swapped"] };
+}
+
+// A table that left with month names keeps them, though no form has been chosen.
+function secondRun() {
+  const written = withNames(mixedSheet().expected);
+  return { written, expected: written, buttons: [] };
 }
 
 // This runs in the page.
@@ -92,7 +100,12 @@ async function untangle({ written, hasHint, buttons }) {
   for (const name of [...buttons, "Copy the table"]) {
     await timed(name, async () => (await button(name)).click());
   }
-  return { copied, times };
+  const byDefault = copied;
+  const form = document.querySelector(".takeaway select");
+  form.value = "month_names";
+  await timed("Month names", () => form.dispatchEvent(new Event("change", { bubbles: true })));
+  await timed("Copy again", async () => (await button("Copy the table")).click());
+  return { byDefault, named: copied, times };
 }
 
 async function serve(folder) {
@@ -137,7 +150,7 @@ const browser = spawn(chromium, flags, { stdio: ["ignore", "ignore", "ignore", "
 const send = connect(browser);
 try {
   const url = await serve(process.env.SITE);
-  for (const { expected, ...job } of [mixedSheet(), swappedSheet()]) {
+  for (const { expected, ...job } of [mixedSheet(), swappedSheet(), secondRun()]) {
     const { targetId } = await send("Target.createTarget", { url: "about:blank" });
     const { sessionId } = await send("Target.attachToTarget", { targetId, flatten: true });
     await send("Page.navigate", { url }, sessionId);
@@ -145,7 +158,8 @@ try {
     const expression = `(${untangle})(${JSON.stringify(job)})`;
     const reply = await send("Runtime.evaluate", { expression, awaitPromise: true, returnByValue: true }, sessionId);
     assert.equal(reply.exceptionDetails, undefined);
-    assert.equal(reply.result.value.copied, expected.replaceAll(",", "\t"));
+    assert.equal(reply.result.value.byDefault, expected.replaceAll(",", "\t"));
+    assert.equal(reply.result.value.named, withNames(expected).replaceAll(",", "\t"));
     console.log(`${rowCount} rows came out right. Times in ms:`, reply.result.value.times);
   }
 } finally {

@@ -1,8 +1,9 @@
 import time { Date }
-import ../rules/batches { Batch, Swap }
+import ../rules/batches { Batch, Kind, Swap }
 import ../rules/clues { Years }
 import ../rules/formats { Format }
 import ../rules/hints { Hint }
+import ../rules/readings { SheetDate }
 
 table Sample    | text: Str {
   either_way    | "03/04/2026"
@@ -17,6 +18,7 @@ table Sample    | text: Str {
   was_open      | "[open] 13/04/2026"
   was_rejected  | "[rejected] 1 May 2026"
   uniform       | "2031-04-03"
+  timestamp     | "2026-03-04T14:30:00Z"
   named         | "03 Apr 2026 9:00"
   blank         | "n/a"
 }
@@ -65,6 +67,44 @@ test "the exported list names each marked cell of the exported table, once and i
   }
 
   expect exported(table, settings, form: form) == marked
+}
+
+test "the form changes no verdict or case, and each date leaves as the same day in both" (
+  samples: List<(Sample, Sample)>,
+  knows_more: Bool,
+  answer: Format?,
+  swap: (Kind, Swap?),
+  picked: SheetDate?,
+) {
+  var rows: List<List<Text>> = [headings], settings = one_office
+  for (left, right) in samples { rows.push([left.text, right.text]) }
+  if knows_more {
+    settings.years = Years { first: 2026, last: 2026 }
+    settings.hints = [Hint { earlier: 0, later: 1 }]
+  }
+
+  if answer is some(format) {
+    settings.answer_format("The whole sheet", format.family, format)
+  }
+
+  settings.answer_swap(Batch { office: "The whole sheet", column: 1, kind: swap.0 }, swap.1)
+  settings.answer_date(Place { row: 1, column: 0 }, picked)
+
+  table = Sheet { rows, separator: :tab }
+  iso = untangle(table, settings, chosen_form: :iso)
+  named = untangle(table, settings, chosen_form: :month_names)
+  expect named.verdicts == iso.verdicts
+  expect cases(named, settings, headings) == cases(iso, settings, headings)
+  expect named.rows == iso.rows.map(row => row.map(text => with_month_name(text)))
+}
+
+// Turns 2026-03-04T09:30 into 04 Mar 2026 09:30, and leaves any other cell alone.
+fn with_month_name(text: Str) -> Text {
+  if not text[0].is_digit() { return text }
+  month = (text[5..7].to_int() else panic("it has no month")) - 1
+  name = "JanFebMarAprMayJunJulAugSepOctNovDec"[month * 3..month * 3 + 3]
+  clock = if text.size > 10 { " {text[11..]}" } else { "" }
+  "{text[8..10]} {name} {text[..4]}{clock}"
 }
 
 test "a year before 1000 is marked and listed, even where it looks uniform" {
