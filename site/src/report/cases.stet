@@ -97,6 +97,20 @@ pub fn cases(findings: Findings, settings: Settings, headings: [Text]) -> List<C
   })
 }
 
+// The cases follow from the verdicts, and those are the same in either form.
+pub proof fn the_form_changes_no_case(
+  one: Findings,
+  other: Findings,
+  settings: Settings,
+  headings: [Text],
+) {
+  require identical(one.verdicts, other.verdicts)
+  claim if cases(one, settings, headings) returns first
+      and cases(other, settings, headings) returns second {
+    first == second
+  }
+}
+
 fn choices(verdict: Verdict) -> List<SheetDate> {
   claim every date: SheetDate {
     if verdict.overrules(date) { result.has(date) }

@@ -111,11 +111,24 @@ pub fn rewrite(text: Str, outcome: Outcome, form: Form = :iso) -> Text {
   if is_marked(text) and outcome is not :chosen(_) { return text }
   if is_in_form(text, form) and outcome is :settled(_) | :rejected { return text }
   match outcome {
-    :settled(date) | :chosen(date) =>
-      "{form.write(date)}{form.write_time(time_of_day.split(unmarked(text)).1)}"
+    :settled(date) | :chosen(date) => in_form(date, time_of_day.split(unmarked(text)).1, form)
     :open => "{open_mark}{text}"
     :rejected => "{rejected_mark}{text}"
   }
+}
+
+fn in_form(date: SheetDate, clock: Str, form: Form) -> Text {
+  proved require time_of_day.is_suffix(clock)
+  claim uniform_date(result, form) == date and not is_marked(result)
+
+  (start, rest) = (form.write(date), form.write_time(clock))
+  prove time_of_day.is_suffix(rest) by {
+    if rest != clock { time_of_day.may_start_with_a_space(clock, rest) }
+  }
+
+  text = "{start}{rest}"
+  prove text.bytes[..form.size] == start.bytes and text.bytes[form.size..] == rest.bytes
+  text
 }
 
 // This holds whatever the evidence makes of the cell on the second run, unless it suspects a

@@ -2,6 +2,7 @@
 import ./batches { Batch, Kind, Swap }
 import ./cell
 import ./formats { Family, Format }
+import ./forms { Form }
 import ./readings { Reading, SheetDate }
 
 // The kinds of evidence, in the order in which they're told.
@@ -82,6 +83,11 @@ pub type Entry {
   }
   claim if cell.is_uniform(@text) {
     @has_full_year and @family is none and readings_in(@text).size <= 1
+  }
+  claim every form: Form {
+    if cell.uniform_date(@text, form) is some(date) {
+      every it in readings_in(@text) { it.date() == date }
+    }
   }
   claim @weekdays == weekdays_in(@text) and @has_full_year == has_full_year_in(@text)
   claim every reading in readings_in(@text) { reading.format?.family == @family }

@@ -92,6 +92,34 @@ pub fn is_suffix(text: [u8]) -> Bool {
   text.is_empty() or time_size(text) == text.size
 }
 
+// A time is still one with a space in place of its T.
+pub proof fn may_start_with_a_space(text: [u8], spaced: [u8]) {
+  require text.size > 0 and is_suffix(text)
+  require spaced.size == text.size and spaced[0] == ' ' and spaced[1..] == text[1..]
+  claim is_suffix(spaced)
+
+  prove every i in 1..text.size { spaced[i] == text[i] }
+  prove hour_and_minute(spaced) == hour_and_minute(text)
+
+  if hour_and_minute(text) is some((hour, seconds)) {
+    word = seconds_end(text, seconds)
+    prove seconds_end(spaced, seconds) == word
+    ends_alike(text, spaced, word, twelve_hour_words)
+    ends_alike(text, spaced, word, any_hour_words)
+    half_day_end = word_end(text, word, twelve_hour_words)
+    zone = if half_day_end > word { half_day_end } else { word_end(text, word, any_hour_words) }
+    ends_alike(text, spaced, zone, zones)
+    offset = word_end(text, zone, zones)
+    prove offset_end(spaced, offset, offset > zone) == offset_end(text, offset, offset > zone)
+  }
+}
+
+proof fn ends_alike(text: [u8], other: [u8], start: Size, words: [Str]) {
+  require 1 <= start <= text.size and other.size == text.size
+  require every i in 1..text.size { other[i] == text[i] }
+  claim word_end(other, start, words) == word_end(text, start, words)
+}
+
 // Returns the text without its time, and the time, which is empty if there's none.
 pub fn split(text: Str) -> (Text, Text) {
   claim is_suffix(result.1)

@@ -25,6 +25,12 @@ pub type Findings {
   // The verdicts are in the sheet's order, and no cell has two.
   claim are_in_order(@verdicts)
   claim every it in @verdicts { is_carried_out(it, @rows, @form) }
+  // A converted date leaves as that very day, in the table's form, however it came.
+  claim every it in @verdicts {
+    if it.outcome.date() is some(date) {
+      cell.uniform_date(@rows[it.entry.place.row][it.entry.place.column], @form) == date
+    }
+  }
 
 spec fn are_in_order(verdicts: [Verdict]) -> Bool {
   every later in 0..verdicts.size {
@@ -213,6 +219,14 @@ pub proof fn a_second_run_changes_nothing(
       and (second_form is none or second_form == once.form)
       and output.rows == once.rows {
     twice.rows == once.rows
+  }
+}
+
+pub proof fn the_form_changes_no_verdict(sheet: Sheet, settings: Settings, a: Form?, b: Form?) {
+  require settings.fits(sheet)
+  claim if untangle(sheet, settings, chosen_form: a) returns one
+      and untangle(sheet, settings, chosen_form: b) returns other {
+    identical(one.verdicts, other.verdicts)
   }
 }
 

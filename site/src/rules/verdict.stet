@@ -2,6 +2,7 @@
 import time { Date }
 import ./cell { Outcome }
 import ./entry { Answer, Entry, Stage, Struck, latest, readings_in }
+import ./forms { Form }
 import ./readings { Reading, SheetDate, is_on_calendar }
 
 spec fn means(reading: Reading, date: Date) -> Bool {
@@ -33,6 +34,12 @@ pub type Verdict { pub readonly entry: Entry, pub readonly outcome: Outcome }
   claim if @outcome is :settled(_) { not cell.is_marked(@entry.text) and not @entry.awaits_years }
   claim if @outcome is :settled(_) {
     every reading in @entry.survivors { not reading.is_twin }
+  }
+  // A uniform date is settled only as itself.
+  claim every form: Form {
+    if @outcome is :settled(date) and cell.uniform_date(@entry.text, form) is some(own) {
+      date == own
+    }
   }
   // Where the clues disagree, it converts only a date that has one meaning on the calendar.
   claim if @outcome is :settled(_) and @entry.is_disputed {
