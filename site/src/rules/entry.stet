@@ -189,6 +189,9 @@ pub fn Entry.add_twins(edit self, is_suspect: Bool) {
   if not @allows_twins() { return }
   var all = List<Reading>()
   for reading in @survivors {
+    // A reading is replaced only by putting its twin forward.
+    invariant identical(@struck, old @struck) or any it in all { it.is_twin }
+
     if @answer.swap == :swapped and reading.twin() is not none {
       @struck.push(Struck { reading, reason: :replaced_by_twin })
     } else {
