@@ -98,9 +98,6 @@ pub proof fn may_start_with_a_space(text: [u8], spaced: [u8]) {
   require spaced.size == text.size and spaced[0] == ' ' and spaced[1..] == text[1..]
   claim is_suffix(spaced)
 
-  prove every i in 1..text.size { spaced[i] == text[i] }
-  prove hour_and_minute(spaced) == hour_and_minute(text)
-
   if hour_and_minute(text) is some((hour, seconds)) {
     word = seconds_end(text, seconds)
     prove seconds_end(spaced, seconds) == word
