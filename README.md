@@ -62,7 +62,9 @@ writing the table's text, and all that the page shows and does with your clicks.
   hints whether a row shares a format is only tested.
 - Proved: the hints never strike a reading that you picked, or a date's last one if you picked none.
   That a row which can't keep its hints gets nothing from them is only tested.
-- Only tested: that the evidence settles as much as it should, and that all of an office's dates are
+- Proved: an unmarked date that no answer covers is settled once it has just one meaning left, unless
+  it's waiting for the years, its office's clues disagree, or it has a twin in a suspect batch.
+- Only tested: that the evidence strikes as much as it should, and that all of an office's dates are
   consulted. Generated sheets with known dates check that each is converted to the truth, or left
   open with the truth among its choices, and that other offices and the order of rows don't matter.
 
@@ -74,22 +76,23 @@ writing the table's text, and all that the page shows and does with your clicks.
 
 **The table leaves with uniform dates, and a list of open cases.**
 - Proved: each cell of a date column has exactly one verdict, unless it's a heading or says that it
-  has no date. A cell that's already uniform or marked stays as it is until you choose, except that a
-  uniform one is marked if it's open. Any other leaves as its verdict's date, or with its verdict's
-  mark. Cells with no verdict don't change.
+  has no date. A cell that's already in the table's [form](#the-two-forms), or marked, stays as it is
+  until you choose, except that one in that form is marked if it's open. Any other leaves as its
+  verdict's date in that form, or with its verdict's mark. Cells with no verdict don't change.
 - Proved: a uniform cell is a real date followed by nothing, or by a time on the clock. That the
   time split from a cell is such a time is checked on every call, and the cell is rejected if not.
 - Proved: every date with a verdict that leaves marked is among the open cases to export. Nothing
   with a digit in it counts as saying that it has no date.
 - Only tested: which words say that there's no date or no office, that a time leaves as it came,
-  that a uniform date's verdict is that date, so that no rejected one goes unmarked, the cases that are
-  odd for their year or their order, and the exported list's text.
+  that no uniform date is rejected, since it could go unmarked, the cases that are odd for their year
+  or their order, and the exported list's text.
 
 **Running the output through again changes nothing,** given the same date columns and row of
 headings. Only your choice can take a mark off a cell, so take it off yourself if you mend a date in
 your spreadsheet.
-- Proved: the table from any first run, whatever you answered, comes back the same from a second run
-  until you answer something there, whatever its offices, years and hints.
+- Proved: the table from any first run, whatever you answered and in either form, comes back the same
+  from a second run, whatever its offices, years and hints, until you answer something there or choose
+  the other form.
 - Only tested: that the table's text reads back as it was written.
 
 **In rows that are judged alone, a row's own evidence comes before your format answer, but not
@@ -143,7 +146,7 @@ and `25/02/2026,10:00` is two. This is only tested.
 - A second run guesses its date columns afresh.
 
 A script puts 20,000 rows through the built page, where a change took about 0.7 s, or 1.1 s with a
-hint and two large batches to ask about.
+hint and two large batches to ask about. Choosing a form takes as long as any other change.
 
 ## The two forms
 
@@ -161,11 +164,18 @@ full, with single spaces. A date is *uniform* if it's written in just that way, 
   The page takes a sheet for such a table if every unmarked date in the ticked columns is written
   exactly as `04 Mar 2026`, with or without a space and a time, and there's at least one. It can't
   tell who wrote them. One date such as `4 March 2026`, `4 Mar 2026` or `2026-03-04` brings back the
-  default.
+  default. So does a column of other dates that you had left unticked, until you untick it again.
 
 **A date leaves as the same day in either form.**
+- Proved: every converted date leaves in the form that you chose, with its verdict's day, month and
+  year. The verdict is the same in both forms, and a uniform date is settled only as itself.
+- Proved: until you choose, the form is `2026-03-04` for every sheet but those described above.
+- Only tested: the time that follows the date, and the dates under "Could be".
 
 **The form never changes which dates are settled, chosen, open, rejected or odd.**
+- Proved: a sheet has the same verdicts and the same list of cases, whichever form is chosen.
+- Only tested: that the page shows, searches, copies and downloads the form that you chose, and that
+  the choice is undone and saved.
 
 ## Days and months that a spreadsheet swapped
 
@@ -268,8 +278,9 @@ The brief leaves these open, so they're this page's own decisions, which the own
     stet test --thorough --scripts    # needs Node 22.15 or later, and Chromium
 
 In site/src/, rules/ has the reasoning, and untangle.stet there is the place to start. grounds.stet
-says when a row may strike a reading, and suspicion.stet which batches may have been swapped. report/
-turns the findings into words, questions and threads, work.stet holds the state, and views/ draws it.
+says when a row may strike a reading, suspicion.stet which batches may have been swapped, and
+forms.stet how a date is written as it leaves. report/ turns the findings into words, questions and
+threads, work.stet holds the state, and views/ draws it.
 
 The page uses Stet's look, data_table, uploads, icons, undo, tabs, dialog, toasts, tooltips and
 shortcuts. It leaves out these parts, which might have fitted:
