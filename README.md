@@ -40,30 +40,39 @@ Run `stet run`, and open the address that it prints. Paste some cells, drop a CS
 
 ## Its rules
 
-The proofs are about site/src/rules/ and the list of cases in site/src/report/, for calls that
-return. They start from the sheet's cells and the readings found in each, and stop at the cells and
-cases that leave. Only tested: finding those readings and weekdays in a cell's text, reading and
-writing the table's text, and all that the page shows and does with your clicks.
+A *reading* is one thing that a cell could mean, as 3 April and 4 March are for `03/04/2026`. It
+*survives* until some evidence *strikes* it. Each date ends up *settled* by the evidence, *chosen* by
+you, *open* or *rejected*. The first two are *converted*, and the other two leave with a mark.
+
+The proofs start from the readings found in each cell of the ticked columns, and stop at the cells
+and cases that leave. They don't show that the page always finishes. **These are only tested, and a
+mistake in one can give a wrong date, or miss one, with every proof still true:**
+- Finding the readings and the weekday in a cell's text.
+- Telling which cells name no office, or say that they have no date.
+- Guessing the date columns, the office column and the row of headings. Check these yourself, since a
+  date in a heading or an unticked column leaves as it came, with no mark.
+- Reading and writing the table's text, and all that the page shows and does with your clicks.
+
+[REVIEWS.md](REVIEWS.md) has the mistakes that are known.
 
 **A date with two surviving readings is never converted without your choice.**
-- Proved: the evidence converts a date only if every surviving reading is that date. Any other
-  conversion is a date that you picked, or the only one left in the format that you picked, or after
-  your answer for its batch. Until you give the years, the evidence converts only dates whose year was
-  read as written in full.
-- Proved: every reading survives, unless it has an impossible month or day, has a short year or a
-  day count outside your years, goes against its weekday, is struck by a hint or by its office, or
-  has a twin in a batch that you said was swapped.
-- Proved: an office's format is ruled out only by a date of the same office and kind (numbers, month
-  names or day counts), whose own row leaves it no reading in that format and a real one in another.
-  None is ruled out for an office that mixes formats, a row that names none, or an office whose
-  clues were found to disagree.
-- Proved: each hint that's used follows from yours. If there's a way to read a whole row that keeps
-  those hints, in one format where its dates share one, the hints strike none of it. Telling the
-  hints whether a row shares a format is only tested.
+- Proved: the evidence settles a date only if every surviving reading is that date. Any other that's
+  converted is one that you picked, or the only one left by your answer for its office's format or for
+  its [batch](#days-and-months-that-a-spreadsheet-swapped). Until you give the years, only dates with a
+  year in full are settled.
+- Proved: a reading is struck only for an impossible month or day, a short year or a day count outside
+  your years, a wrong weekday, a hint, its office's format, or your answer that its batch was swapped.
+- Proved: an office's format is ruled out only by one of its own dates of the same kind (numbers, month
+  names or day counts). That date's row has to leave it no reading in that format, and a real one in
+  another. Nothing is ruled out for an office that mixes formats or whose clues were found to disagree,
+  or for rows that were found to name no office.
+- Proved: each hint that's used follows from yours. If a whole row can be read so that it keeps them,
+  they strike none of those readings. Dates that share a format have to be read in the same one, and
+  telling whether a row's dates share one is only tested.
 - Proved: the hints never strike a reading that you picked, or a date's last one if you picked none.
   That a row which can't keep its hints gets nothing from them is only tested.
-- Proved: an unmarked date that no answer covers is settled once it has just one meaning left, unless
-  it's waiting for the years, its office's clues disagree, or it has a twin in a suspect batch.
+- Proved: a date with just one meaning left is settled, unless it's marked, an answer covers it,
+  it's waiting for the years or for its batch's answer, or its office's clues were found to disagree.
 - Only tested: that the evidence strikes as much as it should, and that all of an office's dates are
   consulted. Generated sheets with known dates check that each is converted to the truth, or left
   open with the truth among its choices, and that other offices and the order of rows don't matter.
@@ -75,32 +84,34 @@ writing the table's text, and all that the page shows and does with your clicks.
 - Only tested: turning a day count into those numbers, and that a wrong weekday leads to rejection.
 
 **The table leaves with uniform dates, and a list of open cases.**
-- Proved: each cell of a date column has exactly one verdict, unless it's a heading or says that it
-  has no date. A cell that's already in the table's [form](#the-two-forms), or marked, stays as it is
-  until you choose, except that one in that form is marked if it's open. Any other leaves as its
-  verdict's date in that form, or with its verdict's mark. Cells with no verdict don't change.
-- Proved: a uniform cell is a real date followed by nothing, or by a time on the clock. That the
-  time split from a cell is such a time is checked on every call, and the cell is rejected if not.
-- Proved: every date with a verdict that leaves marked is among the open cases to export. Nothing
-  with a digit in it counts as saying that it has no date.
-- Only tested: which words say that there's no date or no office, that a time leaves as it came,
-  that no uniform date is rejected, since it could go unmarked, the cases that are odd for their year
-  or their order, and the exported list's text.
+- Proved: every date in a ticked column leaves in the table's [form](#the-two-forms), or with a mark.
+  A converted one leaves as its date, an open one is always marked, and a mark stays until you choose.
+  Headings, other columns, and cells that say they have no date don't change.
+- Proved: in a converted cell, nothing but a time on the clock follows the date. The time itself is
+  checked on every call, and a cell that fails is rejected.
+- Proved: every date that leaves marked is among the open cases to export. A cell with a digit in it
+  is never passed over as having no date.
+- Only tested: that a time leaves as it came, the cases that are odd for their year or their order,
+  and the exported list's text.
+- Only tested: that a date which came in the table's form is never rejected. If one were, it could
+  leave with no mark.
 
 **Running the output through again changes nothing,** given the same date columns and row of
-headings. Only your choice can take a mark off a cell, so take it off yourself if you mend a date in
-your spreadsheet.
-- Proved: the table from any first run, whatever you answered and in either form, comes back the same
-  from a second run, whatever its offices, years and hints, until you answer something there or choose
-  the other form.
+headings. A second run guesses those afresh, so if you corrected them, correct them again. Only your
+choice can take a mark off a cell, so take it off yourself if you mend a date in your spreadsheet.
+- Proved: the table from any first run, in either form and whatever you answered, comes back the same
+  until you answer something in the second run, or choose the other form. The second run's offices,
+  years and hints make no difference.
 - Only tested: that the table's text reads back as it was written.
 
-**In rows that are judged alone, a row's own evidence comes before your format answer, but not
+**In rows that are judged alone, a hint or a weekday comes before your format answer, but not
 silently.** It doesn't matter whether the answer or the hint came first.
-- Proved: if a hint or a weekday struck a real date in your format, and the cell is converted to one
-  that your format doesn't give, it's listed as odd with the struck date among its choices, unless
+- Proved: if a hint or a weekday strikes a date in your format, and the cell is converted to one that
+  your format doesn't give, it's listed as odd, with the struck date among its choices. That's unless
   you picked its date.
 - Only tested: the words that say why, and that a date which you picked isn't listed for this.
+- **The years do overrule your answer silently.** With 2026 to 2026 and Day first, `26/12/25` in such
+  a row leaves as 2026-12-25, and isn't listed.
 
 **Every row of a paste that the page accepts leaves as a row of its own,** within the limit below.
 This is only tested.
@@ -143,7 +154,6 @@ and `25/02/2026,10:00` is two. This is only tested.
 - `a. m.` and `p. m.` are accepted wherever AM and PM are, and leave as they came. So does
   `10:00-11:00`. `24:00` and unlisted zones are rejected.
 - `NA` is an office, since it may be North America.
-- A second run guesses its date columns afresh.
 
 A script puts 20,000 rows through the built page, where a change took about 0.7 s, or 1.1 s with a
 hint and two large batches to ask about. Choosing a form takes as long as any other change.
@@ -167,13 +177,13 @@ full, with single spaces. A date is *uniform* if it's written in just that way, 
   default. So does a column of other dates that you had left unticked, until you untick it again.
 
 **A date leaves as the same day in either form.**
-- Proved: every converted date leaves in the form that you chose, with its verdict's day, month and
-  year. The verdict is the same in both forms, and a uniform date is settled only as itself.
+- Proved: every converted date leaves in the form that you chose, with the same day, month and year in
+  both. The evidence never settles a uniform date as any day but its own.
 - Proved: until you choose, the form is `2026-03-04` for every sheet but those described above.
 - Only tested: the time that follows the date, and the dates under "Could be".
 
 **The form never changes which dates are settled, chosen, open, rejected or odd.**
-- Proved: a sheet has the same verdicts and the same list of cases, whichever form is chosen.
+- Proved: each date ends up the same way, and the list of cases is the same, whichever form is chosen.
 - Only tested: that the page shows, searches, copies and downloads the form that you chose, and that
   the choice is undone and saved.
 
@@ -212,9 +222,8 @@ years. An answer takes the mark off a cell that had a twin and now has one date 
 batch.**
 - Proved: any other date that's converted is a reading of its text as written. The answer that a date
   gets is the one given for its own batch, and giving one changes no other batch's.
-- Proved: in an unanswered batch that was found suspect, a date that you haven't picked is open if it
-  has a reading with a twin that only hints have struck, or nothing has. Each such reading or twin is
-  among its choices.
+- Proved: once a batch is found suspect, a date in it that has a twin stays open until you pick it or
+  answer for the batch. A hint can't release it, or take a reading or twin out of its choices.
 - Proved: the evidence alone never converts a date to its twin. After Swapped, a date that's converted
   with a day above 12 is listed as odd, unless you picked it.
 - Only tested: which batch a date is in, which batches are suspect, that every twin is put forward,
