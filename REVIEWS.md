@@ -72,3 +72,87 @@ or a case on the date that's wrong.
 - Undo, reload, double clicks, bad years, search, download, and a phone's screen. A 6 MB sheet works,
   and the page says that it couldn't be saved.
 - 20,000 rows with quotes, marks or 20,000 offices took at most 2 s a step, and 200 date columns 4.4 s.
+
+## 2027-01-08, a second review, at 8a7613f
+
+This one looked where the first didn't. The code is the same, so the first one's bugs and gaps stand.
+Everything was seen in the built page, in Chromium, with sheets pasted as above.
+
+### Bugs
+
+**1. Mending a rejected date can move an afternoon to the morning.** Leeds has `25/02/2026` and
+`26/02/2026`. Seoul has `2026. 2. 25. 오후 2:30`, which is 2:30 PM in Korean, and is rejected. Press
+**Mend…**, and give 25 February 2026.
+
+- Right: `2026-02-25`, or a time that still says PM. README.md says that anything but a time gets the
+  cell rejected, "and if you then give it a date, that replaces all of it, time included".
+  `25/02/2026 2:30p` does leave as `2026-02-25`.
+- Seen: it leaves as `2026-02-25 2:30`, twelve hours early, and isn't among the exported cases. The
+  dialog says only "You chose Wednesday 25 Feb 2026." Whatever stands between the date and the clock
+  is dropped, and the clock is kept:
+
+| Written | Leaves, once it's mended, as |
+|-|-|
+| `25/02/2026 PM 2:30`, or the Chinese `2026/2/25 下午 2:30` | `2026-02-25 2:30` |
+| `25/02/2026 9am - 5:30` | `2026-02-25 5:30` |
+| `25/02/2026 EST 14:30`, or `25/02/2026 before 14:30` | `2026-02-25 14:30` |
+
+**2. A small CSV file with many empty columns freezes the page for minutes.** A spreadsheet can save
+such a file when whole rows were formatted, with commas out to its last column: 1,024 or 16,384. The
+file has the line `Office,Date` and 25 lines such as `Leeds,25/02/2026`, each padded with commas to
+the width below. Drop it on the page.
+
+- Right: it opens in a few seconds, or is refused with a reason. It has only 25 dates, and 100,000
+  rows of three columns open in 3 s.
+- Seen: twice the columns take four times as long, and the page shows nothing meanwhile. A reload
+  doesn't get you out: at 1,024 and 2,048 columns it opened the saved sheet, and took as long again.
+
+| Columns | File | Time to open |
+|-|-|-|
+| 1,024 | 27 KB | 15 s |
+| 2,048 | 54 KB | 58 s |
+| 16,384 | 426 KB | Still frozen when it was stopped, after 8 minutes |
+
+### For the owner to decide
+
+README.md allows each of these, or doesn't say.
+
+1. **A second run trusts marked rows, though the rows that contradicted them have been converted.**
+   Leeds has `25/02/2026`, `26/02/2026`, `Wed 03/04/2026` and `05/06/2026`. The clues disagree, so the
+   last two leave open. Paste that table back to finish it, and the page concludes that Leeds is month
+   first. That's the only answer it offers, and "Could be" for `05/06/2026` has lost 5 June. A new row
+   of `07/08/2026` below them is settled as `2026-07-08` with no case, where the first sheet would
+   have left it open.
+2. **More single cells that turn an office, with no case.** `12/31/9999`, a common stand-in for "no
+   end", settles `05/06/2026` beside it as 6 May. It's listed as odd only if you give the years. The
+   Dutch `ma 02/03/2026`, Monday 2 March, is taken for a Tuesday. It leaves as `2026-02-03`, and
+   settles its office as month first.
+3. **A date with no year can be given one.** After **Use 2000–2027**, the French `mar. 24/02`, Tuesday
+   24 February, leaves as `2002-03-24`, though `lun. 23/02` is rejected. With those years the two days
+   `March 10/11` leave as `2011-03-10`.
+4. **Year, day, month is never considered.** An office's `2026/25/02` is rejected, and its
+   `2026/03/04` is still settled as 4 March.
+5. **An arrow key adds a hint.** With the focus on **Add a hint…** and its list closed, each press of
+   Down adds the first hint on offer. Under the headings Office, Shipped and Ordered, that's "Shipped
+   before Ordered", which settles Kobe's `03/04/2026` and `04/03/2026` the wrong way round. The hint
+   is shown.
+6. **A comma in a single column's heading cuts its dates.** Under `Date, local`, and below three dates
+   in numbers, `March 3, 2026` leaves as `[rejected] March 3`, with `2026` in a new column. Pasted
+   back, that would overwrite the column beside it.
+7. **A space before a ditto mark gets the whole paste refused,** even between tabs. So does a space
+   before a cell that's all in quotes, such as `"a"`. The message does name the line.
+
+### Tried, with nothing else found
+
+- 200 generated sheets with marks, times and impossible dates, and 18 random steps on each: years,
+  hints, ticks, answers, picks, forms, undo and redo. Nothing panicked. The tally, the table shown and
+  the table copied agreed, each change could be undone and redone, and each format answer converted
+  as many dates as its button said.
+- Real keys and clicks: half-typed years and dates, Ctrl+Z in a field, a double click in a sorted list
+  of cases, the browser's Back, and its question before a reload.
+- Files through the file button: Latin-1, UTF-16, an empty one, and semicolons with a line break in a
+  cell. Both downloads of that last one were right.
+- Quotes inside other cells, control characters, digits in other scripts, and second runs of a single
+  column with blank lines.
+- 100,000 rows took at most 5 s a step, a chain of 19 hints on 200 rows 0.4 s, and 300 rows with long
+  notes in Japanese and German under 1 s to open.
