@@ -7,10 +7,6 @@ given answers and haven't taken the table since, the browser asks before it clos
 
 It's written in Stet, whose pages are experimental. It has been tried only in Chromium.
 
-**A question for the owner:** may a sheet whose dates are all written as `04 Mar 2026` start with
-month names? `2026-03-04` is the default, but then a table that left with month names would change on
-a second run. The page keeps the rule about second runs, as [The two forms](#the-two-forms) says.
-
 ## Using it
 
 Run `stet run`, and open the address that it prints. Paste some cells, drop a CSV file, or press
@@ -162,7 +158,8 @@ hint and two large batches to ask about. Choosing a form takes as long as any ot
 
 Beside the buttons that take the table, you choose whether dates leave as `2026-03-04`, which is the
 default, or as `04 Mar 2026`: a two-digit day, three letters of the English month, and the year in
-full, with single spaces. A date is *uniform* if it's written in just that way, in either form.
+full, with single spaces. A date is *uniform* if it's written in just that way, in either form. The
+owner has accepted these details.
 
 - The choice covers every converted date, settled or chosen, even one that came in the other form. It
   applies to the table as shown, searched, copied and downloaded, and to "Could be" in the exported
