@@ -226,3 +226,15 @@ test "dates with month names can be suspect beside typed ones, and leave marked"
   expect run("A,25/02/2026 | {named}", form: :month_names)
     == "A,25 Feb 2026 | {named.replace("A,", "A,[open] ")}"
 }
+
+test "a ditto mark or a formula's error under two offices is no office of its own" {
+  mark = each("”", "\u{3003}", "−", "↑", "Ditto", "idem", "n.a.", "#SPILL!", "#BEZUG!", "#NOM?")
+  expect run("Leeds,24/02/2026 | {mark},25/02/2026 | Reno,02/26/2026 | {mark},03/04/2026")
+    == "Leeds,2026-02-24 | {mark},2026-02-25 | Reno,2026-02-26 | {mark},[open] 03/04/2026"
+}
+
+test "a name in any script, or a number, is an office" {
+  name = each("東京", "Москва", "#12", "NA")
+  expect run("Leeds,24/02/2026 | {name},25/02/2026 | Reno,02/26/2026 | {name},03/04/2026")
+    == "Leeds,2026-02-24 | {name},2026-02-25 | Reno,2026-02-26 | {name},2026-04-03"
+}
