@@ -23,3 +23,33 @@ test "a spreadsheet's error is no office" {
     == ""
   expect office_of("NV") == "NV"
 }
+
+// Unicode's blocks of punctuation, arrows and mathematics, boxes and shapes, and pictures.
+type Symbol = Char
+  where it is '\u{2000}'..='\u{206f}' | '\u{2190}'..='\u{23ff}' | '\u{2500}'..='\u{26ff}'
+    | '\u{3000}'..='\u{3004}' | '\u{1f1e6}'..='\u{1f1ff}' | '\u{1f300}'..='\u{1f64f}'
+
+test "it takes a letter or a digit, in any script, to name an office" (
+  symbols: List<Symbol>,
+  marks: List<Mark>,
+) {
+  text = "{symbols.map(symbol => "{symbol}").join("")}{spelled(marks)}"
+  expect office_of(text) == ""
+  for name in ["É", "Ж", "Ω", "京", "서", "ق", "ก", "7", "٣", "७", "７", "Ⅳ", "①"] {
+    expect office_of("{name}{text}") != ""
+  }
+}
+
+test "a formula's error is no office in any language" (word: Text) {
+  expect office_of(" #{word}{each("!", "?")} ") == ""
+  expect office_of(each("#{word}1", "1{word}!", "1{word}?")) != ""
+}
+
+test "a word for a ditto mark is no office in any case" (capitals: [Bool; 5]) {
+  var word = ""
+  for i, letter in each("ditto", "idem", "n.a.").bytes {
+    word.add(if capitals[i] { "{Char(letter)}".upper_ascii() } else { "{Char(letter)}" })
+  }
+
+  expect office_of(word) == "" and office_of("{word}s") != ""
+}
