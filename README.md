@@ -255,8 +255,12 @@ The brief leaves these open, so they're this page's own decisions, which the own
 
 - **An office keeps to one format** for its numbers, one for its month names and one for its day
   counts. So one mistyped row can mislead, if no other contradicts it. **Mixes formats** has an
-  office's dates judged alone. So are rows that name no office, or have only a placeholder such as
-  `-`, `?`, `unknown` or `#N/A`.
+  office's dates judged alone. So are rows that name no office.
+- **A cell names no office** if it has no letter or digit in any script, as `-`, `”` and `〃` don't, or
+  if it starts with `#` and ends with `!` or `?`. Nor does a placeholder, in any case and with any ASCII
+  punctuation around it: `n/a`, `n.a.`, `none`, `null`, `tbd`, `tbc`, `tba`, `unknown`, `blank`,
+  `ditto`, `idem`, or one of the errors in offices.stet, such as `#NV`. **Any other word is taken for an
+  office,** even `same` or `dito`.
 - **A majority doesn't win.** If an office's clues contradict each other or your answer, the evidence
   converts only those of its dates that have one meaning on the calendar.
 - **No century is assumed.** A two-digit year is 19xx or 20xx, and like a day count it isn't settled

@@ -6,9 +6,12 @@ import ./sheet { Sheet }
 const punctuation = ascii_set_where(c => c is not 'a'..='z' | 'A'..='Z' | '0'..='9')
 
 // "NA" is left out, since it may well be North America.
-const placeholders = ["n/a", "none", "null", "tbd", "tbc", "tba", "unknown", "blank"]
+const placeholders = [
+  "n/a", "none", "null", "tbd", "tbc", "tba", "unknown", "blank", "ditto", "idem",
+]
 
-// A formula that fails leaves one of these after a #. "nv" and "n/d" are "n/a" in other languages.
+// A formula that fails leaves a # and a word, and most such words end in ! or ?. These count with
+// any ending. "nv" and "n/d" are "n/a" in other languages.
 const errors = ["ref", "value", "name", "div/0", "num", "error", "nv", "n/d"]
 
 // A row that names no office gets the empty name. Two other rows can get the same name only if
@@ -57,7 +60,13 @@ pub fn office_names(sheet: Sheet, offices: Offices) -> List<Text> {
 fn names_no_office(text: Str) -> Bool {
   name = unicode.trim(text).lower_ascii()
   word = name.trim_chars(punctuation)
-  word.chars.all(c => c is '–' | '—' | '…')
+  not name.chars.any(c => is_letter_or_digit(c))
     or placeholders.has(word)
-    or (name.starts_with("#") and errors.has(word))
+    or (word == "n.a" and name.contains("n.a."))
+    or (name.starts_with("#") and (name.ends_with("!") or name.ends_with("?") or errors.has(word)))
+}
+
+// Offices may be numbered Ⅳ or ①, too.
+fn is_letter_or_digit(c: Char) -> Bool {
+  unicode.is_letter(c) or unicode.category(c) is :decimal_number | :letter_number | :other_number
 }

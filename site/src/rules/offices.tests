@@ -7,14 +7,22 @@ fn office_of(text: Str) -> Text {
 }
 
 test "punctuation doesn't make an office of a placeholder" (before: List<Mark>, after: List<Mark>) {
-  for word in ["", "—", "––", "…", "N/A", "None", "NULL", "tbd", "TBC", "tba", "Unknown", "blank"] {
+  for word in [
+    "", "—", "––", "…", "🇬🇧", "N/A", "N.A.", "None", "NULL", "tbd", "TBC", "tba", "Unknown",
+    "blank", "Ditto", "idem",
+  ] {
     expect office_of("{spelled(before)}{word}{spelled(after)}") == ""
   }
 }
 
-test "punctuation doesn't make a placeholder of an office" (before: List<Mark>, after: List<Mark>) {
-  for word in ["Leeds", "3", "NA", "N.A", "東京", "🇬🇧", "Blankenese"] {
-    expect office_of("{spelled(before)}{word}{spelled(after)}") != ""
+test "punctuation makes a placeholder of an office only as in #Leeds! or N.A." (
+  before: List<Mark>,
+  after: List<Mark>,
+) {
+  for word in ["Leeds", "3", "NA", "N.A", "東京", "Blankenese"] {
+    text = "{spelled(before)}{word}{spelled(after)}"
+    is_error = text.trim().bytes is ['#', .., '!' | '?']
+    expect (office_of(text) == "") == (is_error or text.contains("N.A."))
   }
 }
 
