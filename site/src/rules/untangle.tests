@@ -238,3 +238,16 @@ test "a name in any script, or a number, is an office" {
   expect run("Leeds,24/02/2026 | {name},25/02/2026 | Reno,02/26/2026 | {name},03/04/2026")
     == "Leeds,2026-02-24 | {name},2026-02-25 | Reno,2026-02-26 | {name},2026-04-03"
 }
+
+test "a marked date settles no new row" {
+  left = "A,2026-02-25 | A,2026-02-26 | A,[open] Wed 03/04/2026 | A,[open] 05/06/2026"
+  expect run("A,25/02/2026 | A,26/02/2026 | A,Wed 03/04/2026 | A,05/06/2026") == left
+  expect run("{left} | A,07/08/2026") == "{left} | A,[open] 07/08/2026"
+}
+
+test "unmarked dates are evidence beside marked ones, unless those disagree" {
+  start = "A,25/02/2026 | A,[open] 05/06/2026 | A,07/08/2026"
+  expect run(start) == "A,2026-02-25 | A,[open] 05/06/2026 | A,2026-08-07"
+  expect run("{start} | A,[open] Wed 03/04/2026")
+    == "A,2026-02-25 | A,[open] 05/06/2026 | A,[open] 07/08/2026 | A,[open] Wed 03/04/2026"
+}

@@ -171,3 +171,21 @@ test "on a phone, the question about a batch has the width of its card" {
   button = tab.bounding_box("Take back: Leeds, day counts in Date")
   expect text.width == choices.width and button.y >= text.y + text.height
 }
+
+test "a table that's pasted back is offered both formats, though a marked date fits only one" {
+  first = open_sheet(
+    "Office\tDate\nLeeds\t25/02/2026\nLeeds\t26/02/2026\nLeeds\tWed 03/04/2026\nLeeds\t05/06/2026"
+  )
+  first.click("Copy the table")
+  tab = open_sheet("{first.copied() else ""}Leeds\t07/08/2026")
+  expect dates(tab) == dates(first) + ["[open] 07/08/2026"]
+  expect tab.texts(css(".habit .outcome b")) == ["Still tangled"]
+  expect tab.texts(css("#cases tbody tr:nth-child(2) .dates button"))
+    == ["5 Jun 2026", "6 May 2026", "More…"]
+  expect tab.texts(css(".questions .choice > b")) == ["Day first", "Month first"]
+  expect tab.texts(css(".questions .total")) == ["Converts 2 dates.", "Converts 3 dates."]
+
+  tab.click(choice("day_first"))
+  expect dates(tab)[2..] == ["[open] Wed 03/04/2026", "2026-06-05", "2026-08-07"]
+  expect tab.has_text(css(".dispute"), "Not day first. Row 4 has Wed 03/04/2026")
+}
