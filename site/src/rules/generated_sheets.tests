@@ -278,3 +278,28 @@ test "a cell leaves marked exactly when its date wasn't converted" (
     expect text.starts_with("[") == (it.outcome.date() is none)
   }
 }
+
+// Each row has its own writer, so a marked row may fit any format, or go against the others.
+test "marked rows take no reading from another row, and change it only by a dispute" (
+  sales: List<(Sale, Office, Bool)>,
+  knows: (Bool, Bool),
+) {
+  mark = each("[open] ", "[rejected] ")
+  var all = List<List<Text>>(), unmarked = List<List<Text>>()
+  for (sale, writer, is_marked) in sales {
+    [office, ordered, shipped] = sale.row(writer) else panic("a row has three cells")
+    all.push(
+      if is_marked { [office, "{mark}{ordered}", "{mark}{shipped}"] } else { sale.row(writer) }
+    )
+    unmarked.push(if is_marked { [office, "", ""] } else { sale.row(writer) })
+  }
+
+  settings = told(knows.0, knows.1)
+  findings = untangle(sheet_of(all), settings)
+  for without in untangle(sheet_of(unmarked), settings).verdicts {
+    verdict = findings.verdict_at(without.entry.place) else panic("each date has a verdict")
+    expect without.entry.survivors.all(reading => verdict.entry.survivors.has(reading))
+    expect verdict.entry.is_disputed
+      or (verdict.outcome, verdict.settled_at()) == (without.outcome, without.settled_at())
+  }
+}

@@ -249,6 +249,28 @@ pub proof fn a_lone_date_is_never_guessed(
   }
 }
 
+// Where a date's own row leaves a reading standing, only an unmarked date can take it away.
+pub proof fn a_marked_date_rules_out_no_format(sheet: Sheet, settings: Settings, form: Form?) {
+  require settings.fits(sheet)
+  claim if untangle(sheet, settings, chosen_form: form) returns findings {
+    every verdict in findings.verdicts {
+      every it in verdict.entry.struck {
+        has_grounds_in_row(it, verdict.entry, settings.years, settings.hints)
+          or is_opposed_by_unmarked(it, verdict.entry.office, sheet, settings)
+      }
+    }
+  }
+}
+
+spec fn is_opposed_by_unmarked(struck: Struck, office: Str, sheet: Sheet, settings: Settings) -> Bool {
+  struck.reading.format is some(format) and any witness: Entry {
+    is_from(witness, sheet, settings)
+      and witness.office == office
+      and not cell.is_marked(witness.text)
+      and habits.speaks_against(witness, format)
+  }
+}
+
 fn rewritten(sheet: Sheet, verdicts: [Verdict], form: Form) -> List<List<Text>> {
   proved require are_in_order(verdicts)
   claim every it in verdicts {
