@@ -62,6 +62,9 @@ mistake in one can give a wrong date, or miss one, with every proof still true:*
   names or day counts). That date's row has to leave it no reading in that format, and a real one in
   another. Nothing is ruled out for an office that mixes formats or whose clues were found to disagree,
   or for rows that were found to name no office.
+- Proved: a marked date never rules out a format for its office. It still counts toward finding that
+  the clues disagree, with each other or with your answer. A hint works within its row, so it can
+  strike a reading of an unmarked date there, and that date is then evidence like any other.
 - Proved: each hint that's used follows from yours. If a whole row can be read so that it keeps them,
   they strike none of those readings. Dates that share a format have to be read in the same one, and
   telling whether a row's dates share one is only tested.

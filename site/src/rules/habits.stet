@@ -1,5 +1,9 @@
 // The evidence in neighboring rows: a format that can't be right for one of an office's dates is
 // ruled out for all of them.
+//
+// A marked date can show that the clues disagree, but rules nothing out. The rows that contradicted
+// it may have been converted since, so a sheet that's pasted back has only its side of the story.
+import ./cell
 import ./entry { Entry, Stage, Struck, latest }
 import ./formats { Family, Format }
 
@@ -23,6 +27,8 @@ pub type Habit {
       and it.witness.family == @family
       and speaks_against(it.witness, it.format)
   }
+  // A marked date is named only as one side of a dispute, where nothing is ruled out.
+  claim @is_disputed() or every it in @exclusions { not cell.is_marked(it.witness.text) }
 
 // The date has no reading left in this format, but has a real one that the user hasn't corrected.
 pub spec fn speaks_against(entry: Entry, format: Format) -> Bool {
@@ -48,43 +54,53 @@ pub fn Habit.new(family: Family, entries: [Entry], is_shared: Bool) -> Habit {
     any entry in entries { identical(entry, it.witness) }
   }
 
-  // No date is overlooked, or it could be outvoted.
+  // No unmarked date is overlooked, or it could be outvoted.
   claim every format: Format {
     if is_shared
         and format.family == family
-        and (any entry in entries { speaks_against(entry, format) }) {
+        and (any it in entries { speaks_against(it, format) and not cell.is_marked(it.text) }) {
       result.excludes(format)
     }
   }
 
-  exclusions = if is_shared {
-    family.formats().filter_map(format => exclusion(format, entries))
-  } else {
-    []
+  // The clues disagree unless some format fits the answer and every date, marked or not.
+  claim if is_shared and not result.is_disputed() {
+    any format: Format {
+      format.family == family
+        and (result.answer is none or result.answer == format)
+        and every it in entries { not speaks_against(it, format) }
+    }
   }
 
-  Habit {
-    office: entries[0].office,
-    family,
-    is_shared,
-    answer: entries[0].answer.format,
-    exclusions,
+  (office, answer) = (entries[0].office, entries[0].answer.format)
+  formats = if is_shared { family.formats() } else { [] }
+  opposed = formats.filter_map(format => exclusion(format, entries, counts_marked: true))
+  exclusions = if disagree(family, answer, opposed) {
+    opposed
+  } else {
+    formats.filter_map(format => exclusion(format, entries))
   }
+
+  Habit { office, family, is_shared, answer, exclusions }
 }
 
-fn exclusion(format: Format, entries: [Entry]) -> Exclusion? {
+fn exclusion(format: Format, entries: [Entry], counts_marked: Bool = false) -> Exclusion? {
   claim if result is none {
-    every entry in entries { not speaks_against(entry, format) }
+    every it in entries {
+      if speaks_against(it, format) { cell.is_marked(it.text) and not counts_marked }
+    }
   }
 
   claim if result is some(it) {
     it.format == format
       and speaks_against(it.witness, format)
+      and (counts_marked or not cell.is_marked(it.witness.text))
       and any entry in entries { identical(entry, it.witness) }
   }
 
   var earliest: (Stage, Size)? = none, rows = Set<Size>()
   for index, entry in entries {
+    if not counts_marked and cell.is_marked(entry.text) { continue }
     stage = stage_against(format, entry) else continue
     rows.add(entry.place.row)
     if earliest is some((known, _)) and Int(known) <= Int(stage) { continue }
@@ -104,11 +120,11 @@ fn stage_against(format: Format, entry: Entry) -> Stage? {
   latest(entry.struck_in(format).map(it => it.reason.stage()))
 }
 
-// The formats that no date has ruled out by the end of a stage.
-pub fn Habit.standing(self, after: Stage = :answers) -> List<Format> {
-  @family.formats().filter(
-    format => not @exclusions.any(it => it.format == format and Int(it.stage) <= Int(after))
-  )
+// The formats that no date has ruled out.
+pub fn Habit.standing(self) -> List<Format> { formats_left(@family, @exclusions) }
+
+fn formats_left(family: Family, exclusions: [Exclusion]) -> List<Format> {
+  family.formats().filter(format => not exclusions.any(it => it.format == format))
 }
 
 // Whether the clues leave no format at all, or go against the user's answer.
@@ -118,7 +134,12 @@ pub fn Habit.is_disputed(self) -> Bool {
     == (leaves_none
       or (@answer is some(format) and (format.family != @family or @excludes(format))))
 
-  @standing().is_empty() or (@answer is some(format) and not @standing().has(format))
+  disagree(@family, @answer, @exclusions)
+}
+
+fn disagree(family: Family, answer: Format?, exclusions: [Exclusion]) -> Bool {
+  left = formats_left(family, exclusions)
+  left.is_empty() or (answer is some(format) and not left.has(format))
 }
 
 // The office's one format, if the evidence or the user has named it.

@@ -262,7 +262,12 @@ pub proof fn a_marked_date_rules_out_no_format(sheet: Sheet, settings: Settings,
   }
 }
 
-spec fn is_opposed_by_unmarked(struck: Struck, office: Str, sheet: Sheet, settings: Settings) -> Bool {
+spec fn is_opposed_by_unmarked(
+  struck: Struck,
+  office: Str,
+  sheet: Sheet,
+  settings: Settings,
+) -> Bool {
   struck.reading.format is some(format) and any witness: Entry {
     is_from(witness, sheet, settings)
       and witness.office == office
