@@ -251,3 +251,24 @@ test "unmarked dates are evidence beside marked ones, unless those disagree" {
   expect run("{start} | A,[open] Wed 03/04/2026")
     == "A,2026-02-25 | A,[open] 05/06/2026 | A,[open] 07/08/2026 | A,[open] Wed 03/04/2026"
 }
+
+test "two days of March are rejected, and are no evidence" {
+  days = each("Mar 10/11, 2026", "Mar 10/11 2026", "Mar 10, 11, 2026", "Mar 2/3, 2026")
+  expect run("Reno\t{days} | Reno\t03/04/2026") == "Reno,[rejected] {days} | Reno,[open] 03/04/2026"
+}
+
+test "Mar is a Tuesday before three numbers that are joined up" {
+  tuesday = each("mar 10/11/2026", "mar. 10.11.2026", "Tue 10/11, 2026")
+  expect run("Reno\t{tuesday} | Reno\t03/04/2026") == "Reno,2026-11-10 | Reno,2026-04-03"
+}
+
+test "the second of two days isn't taken for a year" {
+  wide = Settings { ..plain, years: Years { first: 2000, last: 2027 } }
+  for days in ["March 10/11", "Apr 10/11", "mar. 24/02"] {
+    expect run("A\t{days}", settings: wide) == "A,[rejected] {days}"
+  }
+
+  for date in ["Mar 10, 26", "Mar/10/26", "Mar-10-26", "Mar 10/2026"] {
+    expect run("A\t{date}", settings: wide) == "A,2026-03-10"
+  }
+}
