@@ -18,6 +18,6 @@ test "a column that has been through the page is found again" {
 }
 
 test "a cell that's rejected for what else it could mean still counts as a date" {
-  text = each("03/04/2026 (FR)", "3/24-26")
+  text = each("03/04/2026 (FR)", "3/24-26", "Mar 10/11, 2026", "March 10.11", "Apr 11-10")
   expect guessed("Lyon\t{text}") == Settings { has_headings: false, date_columns: [1] }
 }

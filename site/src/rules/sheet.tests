@@ -201,6 +201,11 @@ test "text that starts with a date is one column, wherever that has a comma and 
   expect read(write(rows, :tab)).rows == rows
 }
 
+test "a column that starts with two days of a month isn't cut at its commas either" {
+  first = each("Mar 10/11, 2026", "Mar 10, 11, 2026", "Tue, March 10/11")
+  expect read("{first}\nApril 5, 2026").rows == [[first], ["April 5, 2026"]]
+}
+
 test "any other comma in the first line separates columns" {
   text = each(
     "25/02/2026,10:00\n26/02/2026,11:00",

@@ -1,4 +1,5 @@
 import time
+import ./readings
 
 fn full(value: Int) -> Number { Number { value, digits: 4 } }
 
@@ -94,6 +95,40 @@ test "a range of days has no reading, though its numbers do when they're written
     }
 
     expect parse("{days}{dash}{number}") is not none and parse("{name}{dash}{days}") is not none
+  }
+}
+
+type Day = Int where 1 <= it <= 31
+
+fn has_readings(text: Str) -> Bool {
+  parse(text) is some(found) and not readings.readings_of(found.shape).is_empty()
+}
+
+test "two days after a month's name have no reading, however they're joined" (
+  first: Day,
+  second: Day,
+  month: time.Month,
+) {
+  (full, space) = (time.month_names[month - 1], each(" ", "\u{a0}"))
+  for name in [full, full[..3], "Mar", "MAR", "mar.", "mar.,", "März", "Tue {full}"] {
+    for joiner in ["/", ".", "-", "–", " / ", "./", "th/"] {
+      days = "{name}{space}{first}{joiner}{second.zero_pad(2)}"
+      expect ["", ".", " 2026", ", 2026", ",26", " '26"].all(
+        year => not has_readings("{days}{year}")
+      )
+    }
+
+    expect not has_readings("{name} {first}, {second}, 2026")
+  }
+}
+
+test "a month's name, a day and a year are still read, and so is mar before a date" (day: Day) {
+  for date in ["Mar _, 26", "Mar _ 26", "Mar _., 26", "Mar. _ '26", "Mar._.26", "Mar _.2026"] {
+    expect has_readings(date.replace("_", "{day}"))
+  }
+
+  for date in ["mar., _/11/26", "Mar 2026-11-_", "mar _ nov 26", "mardi _ 11 26", "_ 11 26 mar"] {
+    expect parse(date.replace("_", "{day}"))?.weekdays == [2]
   }
 }
 
