@@ -132,8 +132,8 @@ This is only tested.
 - Blank rows are dropped below the table, and empty lines above one that has several columns.
 
 **A single column isn't cut at its commas.** Text with no tab is one column if its first filled line
-reads as one date, and each comma in that line has a space after it. So `March 3, 2026` is one cell,
-and `25/02/2026,10:00` is two. This is only tested.
+reads as one date or as two days of a month, and each comma in that line has a space after it. So
+`March 3, 2026` is one cell, and `25/02/2026,10:00` is two. This is only tested.
 
 **Years that leave a date out can get it misread.** With 2026 to 2026, `26/12/25` leaves as
 2026-12-25, with no mark. So give years that cover every date. The offers are only tested.
@@ -150,6 +150,11 @@ and `25/02/2026,10:00` is two. This is only tested.
 - Three numbers with a slash, then a dash, then two digits are a date only if they make a real one
   day first, as `24/3-26` and `3/4-26` do. `3/24-26` may be a range, so it's rejected, and is no
   evidence. So is `2026/03-24`, but `3/24-2026` is a date.
+- Before a date in three numbers, `Mar` is Tuesday only if there's no space or comma between them, as
+  in `mar 10/11/2026`. `Mar 10/11, 2026` may be two days in March, so it's rejected, and is no evidence.
+- So is a month's name, a space, and two numbers of one or two digits that are joined by a slash, a dot
+  or a dash, as in `March 10/11` and `mar. 24/02`. A weekday, a time, a `th` or spaces around the slash
+  make no difference. `Mar 10, 26`, `Mar-10-26` and `Mar 10/2026` are dates.
 - `a. m.` and `p. m.` are accepted wherever AM and PM are, and leave as they came. So does
   `10:00-11:00`. `24:00` and unlisted zones are rejected.
 - `NA` is an office, since it may be North America.

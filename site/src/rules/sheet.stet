@@ -1,5 +1,6 @@
 // A table as it's pasted from a spreadsheet, or read from a CSV file.
 import csv
+import ./cell
 import ./dittos
 import ./entry { Entry }
 
@@ -134,7 +135,7 @@ fn is_one_column(text: Str) -> Bool {
 // A person puts a space after a comma, and a CSV file doesn't, as in "25/02/2026,10:00".
 fn is_one_date(line: Str) -> Bool {
   line.count(",") == line.count(", ") + line.count(",\u{a0}") + line.count(",\u{202f}")
-    and not Entry(line).survivors.is_empty()
+    and (not Entry(line).survivors.is_empty() or cell.parse(line)?.shape is :two_days)
 }
 
 // Each possible separator in the first row that isn't inside a quoted cell.

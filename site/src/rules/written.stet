@@ -7,16 +7,18 @@ import ./names
 // The count of digits matters, since "04" may be a year and "4" may not.
 pub data Number { value: Int, digits: Int }
 
+// Two days have no reading, but still show that their column holds dates.
 pub type Shape =
   | numbers(first: Number, second: Number, third: Number)  // 03/04/26
   | around_name(first: Number, month: Int, last: Number)   // 03-Apr-26
   | in_known_order(year: Number, month: Int, day: Number)  // April 3, 26 or 2026/04/03
   | day_count(days: DayCount)                              // 46115
+  | two_days                                               // April 3/4 or Mar 3/4, 2026
 
 pub fn Shape.has_full_year(self) -> Bool {
   match self {
     :numbers(_, _, year) | :in_known_order(year, _, _) => year.digits == 4
-    :around_name(_, _, _) | :day_count(_) => false
+    :around_name(_, _, _) | :day_count(_) | :two_days => false
   }
 }
 
@@ -31,22 +33,48 @@ type Token = number(Number) | word(Text)
 const digits = ascii_set("0123456789")
 const non_digits = ascii_set_where(c => c is not '0'..='9')
 const letters = ascii_set_where(c => c is 'a'..='z' | 'A'..='Z')
+const non_letters = ascii_set_where(c => c is not 'a'..='z' | 'A'..='Z')
 const punctuation = ascii_set(" \t/\\-.,'()")
 
 // Reads a date that has no time of day after it. Returns none if the text isn't shaped like one.
 pub fn parse(text: Str) -> Written? {
   simple = simplify(text)
-  found = try from_tokens(try tokenize(simple))
+  tokens = try tokenize(simple)
+  found = try from_tokens(tokens)
   is_range = starts_with_range(simple, found.shape) or may_end_in_range(simple)
-  if is_range or is_amount(simple, found) { none } else { found }
+  if is_range or is_amount(simple, found) { return none }
+  is_two_days = has_days_and_year(simple, tokens) or has_days_alone(simple, found.shape)
+  if is_two_days { Written { ..found, shape: :two_days } } else { found }
 }
+
+// "Mar 10/11, 2026" may be two days in March, though "mar 10/11/2026" is a Tuesday.
+fn has_days_and_year(text: Str, tokens: [Token]) -> Bool {
+  [:word(name), :number(_), :number(_), :number(_)] = tokens else return false
+  month_called(name) is not none and has_any(text.trim_chars(non_digits), " \t,")
+}
+
+// The 11 in "March 10/11" may be a day, though it's a year in "March 10, 11" and "Mar/10/11". A
+// short year's place is known only if the date starts with its month's name.
+fn has_days_alone(text: Str, shape: Shape) -> Bool {
+  :in_known_order(year, _, day) = shape else return false
+  if year.digits > 2 or day.digits > 2 { return false }
+  name = text.cut_in(digits).0
+  after_name = name[name.trim_end_chars(non_letters).size..]
+  between = text.trim_chars(non_digits)
+  has_any(after_name, " \t")
+    and not has_any(after_name, "/-")
+    and has_any(between, "/.-")
+    and not has_any(between, ",'")
+}
+
+fn has_any(text: Str, marks: [u8]) -> Bool { marks.any(mark => text.has(mark)) }
 
 // Whether the only dash comes between two days in rising order, as in "March 24-26" or "10-12/03".
 fn starts_with_range(text: Str, shape: Shape) -> Bool {
   is_rising = match shape {
     :numbers(from, to, _) => from.value < to.value
     :in_known_order(to, _, from) => to.digits == 2 and from.value < to.value
-    :around_name(_, _, _) | :day_count(_) => false
+    :around_name(_, _, _) | :day_count(_) | :two_days => false
   }
 
   (before, some(after)) = text.cut('-') else return false
