@@ -110,3 +110,22 @@ test "a date that isn't converted keeps its text in either form" (form: Form) {
   expect rewrite("[open] {text}", :open, form: form) == "[open] {text}"
   expect rewrite("31 Apr 2026", :rejected, form: form) == "[rejected] 31 Apr 2026"
 }
+
+const february_25 = Date { year: 2026, month: 2, day: 25 }
+
+test "a mended cell loses a time that has other text before it" {
+  text = each(
+    "25/02/2026 PM 2:30",
+    "PM 25/02/2026 2:30",
+    "2026. 2. 25. 오후 2:30",
+    "25/02/2026 9am - 5:30",
+    "25/02/2026 EST 14:30",
+  )
+  expect parse(text) is none and rewrite(text, :chosen(february_25)) == "2026-02-25"
+}
+
+test "a mended cell keeps a time that follows an impossible date, a wrong weekday or no year" {
+  expect rewrite("31/02/2026 2:30 PM", :chosen(february_25)) == "2026-02-25 2:30 PM"
+  expect rewrite(each("Mon 25/02/2026 14:30", "25-Feb 14:30"), :chosen(february_25))
+    == "2026-02-25 14:30"
+}

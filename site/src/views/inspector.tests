@@ -30,6 +30,18 @@ test "a rejected date can be mended" {
   expect dates(tab) == ["2026-04-30"]
 }
 
+test "mending a date doesn't move its afternoon to the morning" {
+  tab = open_sheet("Due\n25/02/2026\n25/02/2026 PM 2:30\n31/02/2026 2:30 PM")
+  for row in 3..=4 {
+    tab.click("Look into row {row}, Due")
+    tab.type("Or give the right date", "2026-02-25")
+    tab.click("Use 25 Feb 2026")
+    tab.click("Close")
+  }
+
+  expect dates(tab) == ["2026-02-25", "2026-02-25", "2026-02-25 2:30 PM"]
+}
+
 test "a date that's typed and abandoned is used nowhere" {
   tab = open_sheet("Due\n31/04/2026\n31/06/2026")
   tab.click("Look into row 2, Due")
