@@ -129,3 +129,56 @@ test "a mended cell keeps a time that follows an impossible date, a wrong weekda
   expect rewrite(each("Mon 25/02/2026 14:30", "25-Feb 14:30"), :chosen(february_25))
     == "2026-02-25 14:30"
 }
+
+// Each of these is no more than a date and its weekday.
+const bare_dates = [
+  "25/02/2026", "31/02/26", "99/99/9999", "25/02/202", "0001-01-01", "2026-02-30", "20260230",
+  "46078", "30 February 2026", "Feb 30, 26", "25-Feb", "Feb 9", "the 32nd of MÄRZ", "25.02.",
+  "Mon 25/02/2026", "25/02/2026 (Mon)", "lun. 23/02", "mar. 24/02", "25 Feb, Th", "Wednesday",
+]
+
+test "a mended cell keeps its time exactly when only a date and its weekday come before it" (
+  note: Ending,
+  gap: Gap,
+  form: Form,
+) {
+  (mark, clock) = each(("", " 2:30"), ("[rejected] ", " 2:30 PM CET"))
+  given = Date { year: 2031, month: 7, day: 19 }
+  (outcome, alone) = (Outcome.chosen(given), form.write(given))
+
+  // "ST" is passed over, as it is in "1ST".
+  words = if note == :filler {
+    ["오후", "下午", "SA", "before", "9am -", "Mon-Fri"]
+  } else {
+    [note.text; 6]
+  }
+
+  for date in bare_dates {
+    for joiner in ["", ",", " -"] {
+      expect rewrite("{mark}{date}{joiner}{clock}", outcome, form: form) == "{alone}{clock}"
+    }
+
+    for word in words {
+      for start in ["{date} {gap.text}{word}", "{word} {gap.text}{date}"] {
+        expect rewrite("{mark}{start}{clock}", outcome, form: form) == alone
+      }
+    }
+  }
+}
+
+type Hour = Int where 0 <= it <= 23
+
+test "a mended cell never keeps just the end of a range of hours" (start: Hour) {
+  given = Date { year: 2031, month: 7, day: 19 }
+  for date in bare_dates {
+    for dash in [" -", "-", " –", " to"] {
+      expect rewrite("{date} {start}{dash} 5:30", :chosen(given)) == "2031-07-19"
+    }
+  }
+}
+
+test "a year before a dash isn't taken for an hour, if the date that leaves is read from it" {
+  date = Date { year: 2012, month: each(2, 3), day: each(2, 3) }
+  expect rewrite("{date.day} {date.month} 12 - 5:30", :chosen(date)) == "{date} 5:30"
+  expect rewrite("2 Mar 12 - 5:30", :chosen(Date { ..date, month: 2, day: 3 })) == "2012-02-03 5:30"
+}
