@@ -90,8 +90,8 @@ mistake in one can give a wrong date, or miss one, with every proof still true:*
   checked on every call, and a cell that fails is rejected.
 - Proved: every date that leaves marked is among the open cases to export. A cell with a digit in it
   is never passed over as having no date.
-- Only tested: that a time leaves as it came, the cases that are odd for their year or their order,
-  and the exported list's text.
+- Only tested: that a time leaves meaning what it meant or doesn't leave at all, the cases that are odd
+  for their year or their order, and the exported list's text.
 - Only tested: that a date which came in the table's form is never rejected. If one were, it could
   leave with no mark.
 
@@ -283,6 +283,10 @@ The brief leaves these open, so they're this page's own decisions, which the own
 - **A time runs from 0:00 to 23:59,** and may have seconds, AM or PM, `h`, `hrs` or `Uhr`, one of the
   zones in time_of_day.stet, and an offset. Only a weekday may follow it. Anything else gets the
   cell rejected, and if you then give it a date, that replaces all of it, time included.
+- **A mended cell keeps its time only if no more than a date and its weekday come before it.** That date
+  may be impossible, or have no year, as in `25-Feb 14:30`. With any other text there, as in
+  `25/02/2026 PM 2:30`, your date replaces the whole cell. The 10 in `Feb 25, 10 - 5:30` may be an hour
+  or a year, so that time stays only if the cell leaves as one of its own readings.
 - **What could be a range or an amount is rejected,** as `March 24-26`, `10-12/03` and `(46115)` are.
 - **A year before 1000 is rejected,** even in a date that looks uniform, such as `0001-01-01`.
 - **Picking one date says nothing about its neighbors,** but correcting one withdraws its evidence.

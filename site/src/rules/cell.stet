@@ -111,10 +111,26 @@ pub fn rewrite(text: Str, outcome: Outcome, form: Form = :iso) -> Text {
   if is_marked(text) and outcome is not :chosen(_) { return text }
   if is_in_form(text, form) and outcome is :settled(_) | :rejected { return text }
   match outcome {
-    :settled(date) | :chosen(date) => in_form(date, time_of_day.split(unmarked(text)).1, form)
+    :settled(date) => in_form(date, time_of_day.split(unmarked(text)).1, form)
+    :chosen(date) => in_form(date, time_kept(text, date), form)
     :open => "{open_mark}{text}"
     :rejected => "{rejected_mark}{text}"
   }
+}
+
+// A date that the user gives replaces all that comes before the time. If that's more than a date,
+// it replaces the time too.
+fn time_kept(text: Str, date: SheetDate) -> Text {
+  claim time_of_day.is_suffix(result)
+
+  clock = time_of_day.split(unmarked(text)).1
+  if clock.is_empty() or can_mean(text, date) { return clock }
+  if time_of_day.follows_only_a_date(unmarked(text)) { clock } else { "" }
+}
+
+fn can_mean(text: Str, date: SheetDate) -> Bool {
+  found = parse(text) else return false
+  readings.readings_of(found.shape).any(it => it.date() == date or it.twin()?.date() == date)
 }
 
 fn in_form(date: SheetDate, clock: Str, form: Form) -> Text {

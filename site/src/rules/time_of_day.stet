@@ -126,6 +126,16 @@ pub fn split(text: Str) -> (Text, Text) {
   if is_suffix(found.1) { found } else { (text, "") }
 }
 
+// Whether nothing before a cell's time could change what it means, as "PM" or "9am -" would.
+pub fn follows_only_a_date(text: Str) -> Bool {
+  before = match text.cut(':') {
+    (start, some(_)) => start.trim_end_chars(digits).trim_suffix("T")
+    else => text.cut_in(decimal_marks).0
+  }
+
+  written.is_date_at_most(before)
+}
+
 fn split_clock_time(text: Str) -> (Text, Text)? {
   (before_colon, some(_)) = text.cut(':') else return none
   start = try Size.of(before_colon.trim_end_chars(digits).size - 1)
