@@ -1,6 +1,6 @@
 #!/usr/bin/env node
-// Puts three large sheets through the built page in Chromium, answers their questions, and checks every
-// row that comes out, in both forms. It also prints how long each step took.
+// Puts long sheets and wide ones through the built page in Chromium, answers their questions, and checks
+// every row that comes out, in both forms. It also prints how long each step took.
 import assert from "node:assert/strict";
 import { spawn, spawnSync } from "node:child_process";
 import { once } from "node:events";
@@ -56,6 +56,20 @@ function swappedSheet() {
 function secondRun() {
   const written = withNames(mixedSheet().expected);
   return { written, expected: written, buttons: [] };
+}
+
+// A spreadsheet has saved 25 dates with commas out to its last column. Each step takes under a second,
+// so the limit leaves room for a slow machine.
+function paddedSheet(width) {
+  const padding = ",".repeat(width - 2);
+  const sheet = (date) => `Office,Date${padding}\n${`Leeds,${date}${padding}\n`.repeat(25)}`;
+  return { written: sheet("25/02/2026"), expected: sheet("2026-02-25"), buttons: [], limitMs: 10_000 };
+}
+
+// This runs in the page, and returns how long after a reload the table showed.
+async function timeToShow() {
+  while (!document.querySelector("#table .date")) await new Promise((resume) => setTimeout(resume, 10));
+  return Math.round(performance.now());
 }
 
 // This runs in the page.
@@ -150,17 +164,27 @@ const browser = spawn(chromium, flags, { stdio: ["ignore", "ignore", "ignore", "
 const send = connect(browser);
 try {
   const url = await serve(process.env.SITE);
-  for (const { expected, ...job } of [mixedSheet(), swappedSheet(), secondRun()]) {
+  const sheets = [mixedSheet(), swappedSheet(), secondRun(), paddedSheet(1024), paddedSheet(16_384)];
+  for (const { expected, limitMs, ...job } of sheets) {
     const { targetId } = await send("Target.createTarget", { url: "about:blank" });
     const { sessionId } = await send("Target.attachToTarget", { targetId, flatten: true });
-    await send("Page.navigate", { url }, sessionId);
+    const visitAndRun = async (run) => {
+      await send("Page.navigate", { url }, sessionId);
+      const expression = `(${run})(${JSON.stringify(job)})`;
+      const reply = await send("Runtime.evaluate", { expression, awaitPromise: true, returnByValue: true }, sessionId);
+      assert.equal(reply.exceptionDetails, undefined);
+      return reply.result.value;
+    };
 
-    const expression = `(${untangle})(${JSON.stringify(job)})`;
-    const reply = await send("Runtime.evaluate", { expression, awaitPromise: true, returnByValue: true }, sessionId);
-    assert.equal(reply.exceptionDetails, undefined);
-    assert.equal(reply.result.value.byDefault, expected.replaceAll(",", "\t"));
-    assert.equal(reply.result.value.named, withNames(expected).replaceAll(",", "\t"));
-    console.log(`${rowCount} rows came out right. Times in ms:`, reply.result.value.times);
+    const { byDefault, named, times } = await visitAndRun(untangle);
+    assert.equal(byDefault, expected.replaceAll(",", "\t"));
+    assert.equal(named, withNames(expected).replaceAll(",", "\t"));
+    if (limitMs) {
+      times.Reload = await visitAndRun(timeToShow);
+      for (const [step, ms] of Object.entries(times)) assert.ok(ms < limitMs, `${step} took ${ms} ms`);
+    }
+    const lines = expected.trimEnd().split("\n");
+    console.log(`${lines.length - 1} rows of ${lines[0].split(",").length} came out right. Times in ms:`, times);
   }
 } finally {
   send("Browser.close");
