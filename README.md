@@ -159,6 +159,13 @@ reads as one date or as two days of a month, and each comma in that line has a s
   `10:00-11:00`. `24:00` and unlisted zones are rejected.
 - `NA` is an office, since it may be North America.
 
+**A sheet may have up to 256 columns with something in them,** even if that's only a heading. This is
+only tested.
+- Wholly empty columns don't count. They aren't shown or offered, and they leave as they came.
+- If empty columns make it wider than 256, its rows times its columns can't pass 20 million. That's
+  1,220 rows of 16,384 columns.
+- A sheet that's past either limit is refused with the reason, as soon as it has been read.
+
 A script puts 20,000 rows through the built page, where a change took about 0.7 s, or 1.1 s with a
 hint and two large batches to ask about. Choosing a form takes as long as any other change.
 

@@ -66,6 +66,13 @@ function paddedSheet(width) {
   return { written: sheet("25/02/2026"), expected: sheet("2026-02-25"), buttons: [], limitMs: 10_000 };
 }
 
+// As many filled columns as the page accepts, padded to nearly as many cells.
+function widestSheet() {
+  const line = (office, date) => `${office},${date}${",x".repeat(254)}${",".repeat(16_384 - 256)}\n`;
+  const sheet = (date) => line("Office", "Date") + line("Leeds", date).repeat(1219);
+  return { written: sheet("25/02/2026"), expected: sheet("2026-02-25"), buttons: [] };
+}
+
 // This runs in the page, and returns how long after a reload the table showed.
 async function timeToShow() {
   while (!document.querySelector("#table .date")) await new Promise((resume) => setTimeout(resume, 10));
@@ -139,7 +146,9 @@ function connect(browser) {
   const waiting = new Map();
   let unread = "";
   browser.stdio[4].setEncoding("utf8").on("data", (chunk) => {
-    const messages = (unread + chunk).split("\0");
+    unread += chunk;
+    if (!chunk.includes("\0")) return;
+    const messages = unread.split("\0");
     unread = messages.pop();
     for (const { id, result, error } of messages.map((text) => JSON.parse(text))) {
       waiting.get(id)?.(result ?? { exceptionDetails: error });
@@ -164,7 +173,7 @@ const browser = spawn(chromium, flags, { stdio: ["ignore", "ignore", "ignore", "
 const send = connect(browser);
 try {
   const url = await serve(process.env.SITE);
-  const sheets = [mixedSheet(), swappedSheet(), secondRun(), paddedSheet(1024), paddedSheet(16_384)];
+  const sheets = [mixedSheet(), swappedSheet(), secondRun(), paddedSheet(1024), paddedSheet(16_384), widestSheet()];
   for (const { expected, limitMs, ...job } of sheets) {
     const { targetId } = await send("Target.createTarget", { url: "about:blank" });
     const { sessionId } = await send("Target.attachToTarget", { targetId, flatten: true });

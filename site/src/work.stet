@@ -7,7 +7,7 @@ import ./report/cases { cases }
 import ./rules/forms { Form }
 import ./rules/guess
 import ./rules/settings { Settings }
-import ./rules/sheet { Sheet, read }
+import ./rules/sheet { Sheet, filled_columns, read }
 import ./rules/untangle { untangle }
 import ./sample
 
@@ -36,6 +36,9 @@ pub live headings = List.filled_by(@table.width(), column => {
   if name.is_empty() { "Column {column + 1}" } else { "{name}" }
 })
 
+// Empty columns aren't shown or offered, though they leave with the table.
+pub live columns = filled_columns(@table.rows)
+
 pub live open_cases = cases(@findings, @told, @headings)
 
 pub fn heading(column: Size) -> Text { @headings.get(column) else "" }
@@ -57,6 +60,13 @@ task guard_answers {
 
 pub fn open(pasted: Str) {
   begin(Saved { text: pasted, settings: guess.settings_for(read(pasted)) })
+}
+
+// Why the saved sheet isn't open, if there is one.
+pub fn refusal() -> Text? {
+  if @text.is_empty() { return none }
+  _ = read(@text) catch problem { return problem.message() }
+  none
 }
 
 pub fn open_sample() { begin(Saved { text: sample.text, settings: sample.told }) }

@@ -12,6 +12,12 @@ pub table Separator | byte: csv.Separator | extension: Str {
   comma             | ','                 | "csv"
 }
 
+// The time to draw the table grows with the square of the number of columns that it shows.
+const most_filled_columns = 256
+
+// A sheet can be wider than that if the rest is empty, but every row is then padded to its width.
+const most_padded_cells = 20_000_000
+
 pub data Sheet { rows: List<List<Text>>, separator: Separator }
   where every row in rows { row.size == rows[0].size }
 
@@ -20,6 +26,8 @@ pub type Problem =
   | bad_quotes(line: Int)
   | unclear_quote(line: Int)
   | too_many_cells(row: Int)
+  | too_wide(filled_columns: Int)
+  | too_much_padding(rows: Int, columns: Int)
 
 pub fn Problem.message(self) -> Text {
   match self {
@@ -29,6 +37,8 @@ pub fn Problem.message(self) -> Text {
       "Line {line} has a quote mark or a line break that can't be read as part of a table."
     :unclear_quote(line) => "Line {line} starts what could be a cell in quotes, or cells with a ditto mark (\"). Write out what the mark stands for, or take any tab or line break off the ends of that cell."
     :too_many_cells(row) => "Row {row} has more cells than the first row. A date with a comma in it needs quotes around it."
+    :too_wide(count) => "This sheet has {count.with_commas()} columns with something in them, and the page can show only {most_filled_columns}. Copy just the columns that you need."
+    :too_much_padding(rows, columns) => "This sheet has {rows.with_commas()} rows of {columns.with_commas()} columns, and the page can hold only {most_padded_cells.with_commas()} cells of a sheet that wide. Copy it without its empty columns."
   }
 }
 
@@ -48,6 +58,12 @@ pub fn read(pasted: Str) -> Sheet fails Problem {
   if rows.is_empty() { fail Problem.empty }
 
   width = rows.map(row => row.size).max() else 0
+  filled = filled_columns(rows).size
+  if filled > most_filled_columns { fail Problem.too_wide(filled) }
+  if width > most_filled_columns and rows.size > most_padded_cells / width {
+    fail Problem.too_much_padding(rows.size, width)
+  }
+
   first_width = rows[0].size
   for index, edit row in rows {
     // A tab can't have strayed into a cell, but a comma can, and would shift the columns after it.
@@ -90,6 +106,22 @@ fn plainly_written(rows: [List<Text>], separator: Separator) -> Text {
 }
 
 pub fn Sheet.width(self) -> Size { @rows.first()?.size else 0 }
+
+// A spreadsheet may save thousands of columns that have nothing in them, not even a heading.
+pub fn filled_columns(rows: [List<Text>]) -> List<Size> {
+  claim every column: Size {
+    result.has(column) == (any row in rows { column < row.size and not row[column].is_blank() })
+  }
+
+  var filled = Set<Size>()
+  for row in rows {
+    for column, text in row {
+      if not text.is_blank() { filled.add(column) }
+    }
+  }
+
+  filled.keys().sorted()
+}
 
 pub fn Sheet.cell(self, row: Size, column: Size) -> Str { @rows[row][column] }
 

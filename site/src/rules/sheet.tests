@@ -223,3 +223,13 @@ test "two columns that would read as one date are written so that they stay two"
   rows: List<List<Text>> = [["2026-02-25", " 10:00"], ["2026-02-26", " 11:00"]]
   expect read(write(rows, :comma)).rows == rows
 }
+
+test "a sheet may have 256 filled columns, in any rows, and any number of empty ones" {
+  headings = "x, ,,".repeat(255)
+  expect filled_columns(read("{headings}x").rows).size == 256
+  expect read("{headings}x\n,,y") fails :too_wide(257)
+}
+
+test "short lines aren't padded to more cells than the page can hold" {
+  expect read("a{",".repeat(16_383)}\n{"b\n".repeat(1_220)}") fails :too_much_padding(1_221, 16_384)
+}

@@ -37,9 +37,9 @@ view OfficeColumn() {
       on.change={work.change(it => it.set_offices(offices_for(value)))}
     >
       <option value="">"Choose a column…"</option>
-      for column, heading in work.headings key column {
-        if not work.told.date_columns.has(Size(column)) {
-          <option value="{column}">{heading}</option>
+      for column in work.columns {
+        if not work.told.date_columns.has(column) {
+          <option value="{column}">{work.heading(column)}</option>
         }
       }
       <option value="one">"None: it's all one office"</option>
@@ -59,15 +59,15 @@ view DateColumns() {
   <div class="part" role="group" aria-label="Date columns">
     <h3>"Which columns hold dates?"</h3>
     <div class="chips">
-      for column, heading in work.headings key column {
+      for column in work.columns {
         if work.told.offices == :named_in(column) { continue }
         <label class="chip">
           <input
             type="checkbox"
-            checked={work.told.date_columns.has(Size(column))}
+            checked={work.told.date_columns.has(column)}
             on.change={work.change(it => it.set_date_column(column, checked))}
           />
-          {heading}
+          {work.heading(column)}
         </label>
       }
     </div>

@@ -12,12 +12,12 @@ import ./takeaway { Takeaway }
 data Line { row: Size, words: Text }
 Line is fields.Fields
 
-fn columns_for(headings: [Text]) -> List<data_table.Column> {
+fn columns_for(shown: [Size], headings: [Text]) -> List<data_table.Column> {
   var columns: List<data_table.Column> = [
     data_table.column("row", "Row", width: 72, also_shows: ["words"]),
   ]
-  for index, heading in headings {
-    columns.push(data_table.column("{index}", heading, has_data: false))
+  for index in shown {
+    columns.push(data_table.column("{index}", headings[index], has_data: false))
   }
 
   columns
@@ -38,7 +38,7 @@ fn lines_of(rows: [List<Text>], written: [List<Text>], first_row: Size) -> List<
 }
 
 pub view Result() {
-  live columns = columns_for(work.headings)
+  live columns = columns_for(work.columns, work.headings)
   live lines = lines_of(work.findings.rows, work.table.rows, work.told.first_row())
   live table = data_table.table(@lines, line => "{line.row}", @columns)
 
