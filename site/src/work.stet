@@ -7,7 +7,7 @@ import ./report/cases { cases }
 import ./rules/forms { Form }
 import ./rules/guess
 import ./rules/settings { Settings }
-import ./rules/sheet { Sheet, filled_columns, read }
+import ./rules/sheet { Sheet, read }
 import ./rules/untangle { untangle }
 import ./sample
 
@@ -37,7 +37,7 @@ pub live headings = List.filled_by(@table.width(), column => {
 })
 
 // Empty columns aren't shown or offered, though they leave with the table.
-pub live columns = filled_columns(@table.rows)
+pub live columns = @table.filled_columns()
 
 pub live open_cases = cases(@findings, @told, @headings)
 

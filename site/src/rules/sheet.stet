@@ -38,7 +38,7 @@ pub fn Problem.message(self) -> Text {
     :unclear_quote(line) => "Line {line} starts what could be a cell in quotes, or cells with a ditto mark (\"). Write out what the mark stands for, or take any tab or line break off the ends of that cell."
     :too_many_cells(row) => "Row {row} has more cells than the first row. A date with a comma in it needs quotes around it."
     :too_wide(count) => "This sheet has {count.with_commas()} columns with something in them, and the page can show only {most_filled_columns}. Copy just the columns that you need."
-    :too_much_padding(rows, columns) => "This sheet has {rows.with_commas()} rows of {columns.with_commas()} columns, and the page can hold only {most_padded_cells.with_commas()} cells of a sheet that wide. Copy it without its empty columns."
+    :too_much_padding(rows, columns) => "This sheet has {rows.with_commas()} rows of {columns.with_commas()} columns, and the page can hold only {most_padded_cells.with_commas()} cells of a sheet that wide. Copy just the columns that you need."
   }
 }
 
@@ -58,8 +58,6 @@ pub fn read(pasted: Str) -> Sheet fails Problem {
   if rows.is_empty() { fail Problem.empty }
 
   width = rows.map(row => row.size).max() else 0
-  filled = filled_columns(rows).size
-  if filled > most_filled_columns { fail Problem.too_wide(filled) }
   if width > most_filled_columns and rows.size > most_padded_cells / width {
     fail Problem.too_much_padding(rows.size, width)
   }
@@ -74,7 +72,10 @@ pub fn read(pasted: Str) -> Sheet fails Problem {
     row.grow_by(width - row.size, "")
   }
 
-  Sheet { rows, separator }
+  sheet = Sheet { rows, separator }
+  filled = sheet.filled_columns().size
+  if filled > most_filled_columns { fail Problem.too_wide(filled) }
+  sheet
 }
 
 pub fn write(rows: [List<Text>], separator: Separator) -> Text {
@@ -108,19 +109,13 @@ fn plainly_written(rows: [List<Text>], separator: Separator) -> Text {
 pub fn Sheet.width(self) -> Size { @rows.first()?.size else 0 }
 
 // A spreadsheet may save thousands of columns that have nothing in them, not even a heading.
-pub fn filled_columns(rows: [List<Text>]) -> List<Size> {
+pub fn Sheet.filled_columns(self) -> List<Size> {
   claim every column: Size {
-    result.has(column) == (any row in rows { column < row.size and not row[column].is_blank() })
+    result.has(column) == (any row in @rows { column < row.size and not row[column].is_blank() })
   }
 
-  var filled = Set<Size>()
-  for row in rows {
-    for column, text in row {
-      if not text.is_blank() { filled.add(column) }
-    }
-  }
-
-  filled.keys().sorted()
+  columns: List<Size> = List.filled_by(@width(), column => column)
+  columns.filter(column => @rows.any(row => not row[column].is_blank()))
 }
 
 pub fn Sheet.cell(self, row: Size, column: Size) -> Str { @rows[row][column] }

@@ -226,7 +226,7 @@ test "two columns that would read as one date are written so that they stay two"
 
 test "a sheet may have 256 filled columns, in any rows, and any number of empty ones" {
   headings = "x, ,,".repeat(255)
-  expect filled_columns(read("{headings}x").rows).size == 256
+  expect read("{headings}x").filled_columns().size == 256
   expect read("{headings}x\n,,y") fails :too_wide(257)
 }
 
