@@ -62,9 +62,9 @@ mistake in one can give a wrong date, or miss one, with every proof still true:*
   names or day counts). That date's row has to leave it no reading in that format, and a real one in
   another. Nothing is ruled out for an office that mixes formats or whose clues were found to disagree,
   or for rows that were found to name no office.
-- Proved: a marked date never rules out a format for its office. It still counts toward finding that
-  the clues disagree, with each other or with your answer. A hint works within its row, so it can
-  strike a reading of an unmarked date there, and that date is then evidence like any other.
+- Proved: a marked date never rules out a format for its office. If it's consulted, it still counts
+  toward finding that the clues disagree, with each other or with your answer. Hints still work within
+  its row, so an unmarked date there can lose a reading to it, and is then evidence like any other.
 - Proved: each hint that's used follows from yours. If a whole row can be read so that it keeps them,
   they strike none of those readings. Dates that share a format have to be read in the same one, and
   telling whether a row's dates share one is only tested.
@@ -167,14 +167,14 @@ only tested.
 - A sheet that's past either limit is refused with the reason, as soon as it has been read.
 
 A script puts 20,000 rows through the built page, where a change took about 0.7 s, or 1.1 s with a
-hint and two large batches to ask about. Choosing a form takes as long as any other change.
+hint and two large batches to ask about. Choosing a form takes as long as any other change. 25 rows
+padded to 16,384 columns opened in 0.6 s, and a sheet at both limits in about 8 s.
 
 ## The two forms
 
 Beside the buttons that take the table, you choose whether dates leave as `2026-03-04`, which is the
 default, or as `04 Mar 2026`: a two-digit day, three letters of the English month, and the year in
-full, with single spaces. A date is *uniform* if it's written in just that way, in either form. The
-owner has accepted these details.
+full, with single spaces. A date is *uniform* if it's written in just that way, in either form.
 
 - The choice covers every converted date, settled or chosen, even one that came in the other form. It
   applies to the table as shown, searched, copied and downloaded, and to "Could be" in the exported

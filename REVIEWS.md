@@ -1,5 +1,8 @@
 # Reviews
 
+The four bugs below have been mended, and so have the second review's points 1 and 3 for the owner.
+The other points stand.
+
 ## 2027-01-08, at 67e0350
 
 Everything below was seen in the built page, in Chromium. Sheets are pasted with tabs, under the
