@@ -1,5 +1,5 @@
 import test_tabs { css, open_tab }
-import ./helpers { dates, open_sample, open_sheet }
+import ./helpers { copied, dates, open_sample, open_sheet }
 
 with test_tabs
 
@@ -87,17 +87,14 @@ test "ditto marks keep their rows beside a note of two lines, or a short line" {
 
   ditto = `""""`
   output = "{start}2026-02-25{leaves_as}\n{ditto}\t2026-02-26\tx\n{ditto}\t2026-02-27\ty\nReno\t2026-02-28\tz\n"
-  first.click("Copy the table")
-  expect first.copied() == output
+  expect copied(first) == output
   second = open_sheet(output)
-  second.click("Copy the table")
-  expect second.copied() == output
+  expect copied(second) == output
 }
 
 test "a single column with no heading isn't cut at its commas" {
   tab = open_sheet("March 3, 2026\nMarch 14, 2026\nApril 5, 2026")
-  tab.click("Copy the table")
-  expect tab.copied() == "2026-03-03\n2026-03-14\n2026-04-05\n"
+  expect copied(tab) == "2026-03-03\n2026-03-14\n2026-04-05\n"
 }
 
 test "FR gets its cell rejected, and Fr settles its office" {

@@ -19,16 +19,26 @@ pub fn open_one_office(text: Str) -> BrowserTab {
   tab
 }
 
+pub fn open_in_2026(text: Str) -> BrowserTab {
+  tab = open_sheet(text)
+  set_years(tab, "2026", "2026")
+  tab
+}
+
+pub fn set_years(tab: BrowserTab, first: Str, last: Str) {
+  tab.type("First year", first)
+  tab.type("Last year", last)
+  tab.click("Set the years")
+}
+
 // The four counts in the top bar.
 pub fn tally(tab: BrowserTab) -> Text { tab.texts(css(".counts > span")).join(", ") }
 
 // The dates on the table's first page, as they'll leave.
 pub fn dates(tab: BrowserTab) -> List<Text> { tab.texts(css("#table .date")) }
 
-pub fn open_in_2026(text: Str) -> BrowserTab {
-  tab = open_sheet(text)
-  tab.type("First year", "2026")
-  tab.type("Last year", "2026")
-  tab.click("Set the years")
-  tab
+// Presses "Copy the table" or "Copy the open cases", and returns what that copied.
+pub fn copied(tab: BrowserTab, what: Str = "the table") -> Text {
+  tab.click("Copy {what}")
+  tab.copied() else panic("nothing was copied")
 }

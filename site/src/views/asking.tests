@@ -1,5 +1,5 @@
 import test_tabs { css }
-import ../helpers { open_in_2026, open_one_office, dates, open_sample, open_sheet, tally }
+import ../helpers { copied, dates, open_in_2026, open_one_office, open_sample, open_sheet, tally }
 
 with test_tabs
 
@@ -111,11 +111,9 @@ test "a batch's answer can be changed, undone and taken back, and outlasts a rel
 test "a marked table is asked about again, and a repaired one isn't" {
   first =
     open_sheet(leeds("25/02/2026,2026-03-04 09:30,2026-05-04,2026-06-04,2026-10-04,2026-01-05"))
-  first.click("Copy the table")
-  marked = first.copied() else panic("nothing was copied")
+  marked = copied(first)
   first.click(swap("swapped"))
-  first.click("Copy the table")
-  repaired = first.copied() else panic("nothing was copied")
+  repaired = copied(first)
   expect open_sheet(repaired).count(css(".swap")) == 0
 
   second = open_sheet(marked)
@@ -123,8 +121,7 @@ test "a marked table is asked about again, and a repaired one isn't" {
   expect second.texts(css(".swap header p"))
     == ["An earlier run left 5 such dates marked, and 5 could be either way round."]
   second.click(swap("swapped"))
-  second.click("Copy the table")
-  expect second.copied() == repaired and second.count(css("#cases")) == 0
+  expect copied(second) == repaired and second.count(css("#cases")) == 0
 }
 
 test "a batch that isn't suspect has a question only while it's answered" {
@@ -176,8 +173,7 @@ test "a table that's pasted back is offered both formats, though a marked date f
   first = open_sheet(
     "Office\tDate\nLeeds\t25/02/2026\nLeeds\t26/02/2026\nLeeds\tWed 03/04/2026\nLeeds\t05/06/2026"
   )
-  first.click("Copy the table")
-  tab = open_sheet("{first.copied() else ""}Leeds\t07/08/2026")
+  tab = open_sheet("{copied(first)}Leeds\t07/08/2026")
   expect dates(tab) == dates(first) + ["[open] 07/08/2026"]
   expect tab.texts(css(".habit .outcome b")) == ["Still tangled"]
   expect tab.texts(css("#cases tbody tr:nth-child(2) .dates button"))

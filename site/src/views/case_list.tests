@@ -1,5 +1,5 @@
 import test_tabs { BrowserTab, css }
-import ../helpers { open_one_office, dates, open_sample, open_sheet, tally }
+import ../helpers { copied, dates, open_one_office, open_sample, open_sheet, set_years, tally }
 
 with test_tabs
 
@@ -36,9 +36,7 @@ test "a converted date that goes against a hint or the years is listed as odd" {
   )
   expect tab.is_visible("Every date is converted, and no case is open.")
   tab.type("Add a hint", "Ordered before Shipped")
-  tab.type("First year", "2026")
-  tab.type("Last year", "2026")
-  tab.click("Set the years")
+  set_years(tab, "2026", "2026")
   expect whys(tab) == ["It's before the Ordered date", "2062 is outside the sheet's years"]
 }
 
@@ -64,8 +62,7 @@ test "a hint that overrules an answer makes its dates odd, whichever came first"
   shipped =
     "Your answer of month first would give 4 Feb 2026. But that would be before the Ordered date"
   expect whys(tab) == [ordered, shipped] and tab.texts(css("#cases .badge")) == ["odd", "odd"]
-  tab.click("Copy the open cases")
-  expect (tab.copied() else "").lines()[1..] == [
+  expect copied(tab, what: "the open cases").lines()[1..] == [
     "2\tOrdered\tNo office\t“05/03/2026”\todd\t{ordered}\t2026-03-05 or 2026-05-03",
     "2\tShipped\tNo office\t“02/04/2026”\todd\t{shipped}\t2026-04-02 or 2026-02-04",
   ]

@@ -1,5 +1,5 @@
 import test_tabs { BrowserTab, css, role }
-import ../helpers { dates, open_sample, open_sheet, tally }
+import ../helpers { dates, open_sample, open_sheet, set_years, tally }
 
 with test_tabs
 
@@ -26,9 +26,7 @@ test "a column and a first row that were guessed wrong can be put right" {
 
 test "the years count only when both are given, in order, and set" {
   tab = open_sheet("Due\n13/04/26")
-  tab.type("First year", "2020")
-  tab.type("Last year", each("", "2019"))
-  tab.click("Set the years")
+  set_years(tab, "2020", each("", "2019"))
   expect tab.is_visible("Give both years with the earlier first, or neither.")
   tab.type("Last year", "2026")
   expect dates(tab) == ["[open] 13/04/26"]
@@ -92,13 +90,10 @@ test "they're offered if they leave none out" {
 
 test "years that are typed are used, whatever is offered" {
   tab = leeds_and_reno("26/12/25")
-  tab.type("First year", "2025")
-  tab.type("Last year", "2026")
-  tab.click("Set the years")
+  set_years(tab, "2025", "2026")
   expect dates(tab) == ["2026-01-14", "[open] 26/12/25"]
   expect tab.texts(css("#cases .dates button")) == ["26 Dec 2025", "25 Dec 2026", "More…"]
-  tab.type("First year", "2026")
-  tab.click("Set the years")
+  set_years(tab, "2026", "2026")
   expect dates(tab) == ["2026-01-14", "2026-12-25"]
 }
 

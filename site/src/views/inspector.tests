@@ -1,5 +1,5 @@
 import test_tabs { css }
-import ../helpers { open_in_2026, open_one_office, dates, open_sheet, tally }
+import ../helpers { dates, open_in_2026, open_one_office, open_sheet, set_years, tally }
 
 with test_tabs
 
@@ -55,9 +55,7 @@ test "a date that's typed and abandoned is used nowhere" {
 
 test "a likely slip is explained, and each objection is given once" {
   tab = open_sheet("Due\n31/04/26")
-  tab.type("First year", "2000")
-  tab.type("Last year", "2040")
-  tab.click("Set the years")
+  set_years(tab, "2000", "2040")
   tab.click("[open] 31/04/26")
   expect tab.is_visible("Open. It may be a slip, since April 2026 has only 30 days.")
   expect tab.texts(css("dialog li small")) == [

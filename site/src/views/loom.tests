@@ -1,5 +1,5 @@
 import test_tabs { BrowserTab, css }
-import ../helpers { open_one_office, dates, open_sample, open_sheet }
+import ../helpers { dates, open_one_office, open_sample, open_sheet }
 
 with test_tabs
 

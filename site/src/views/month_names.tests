@@ -1,6 +1,6 @@
 // The choice of how dates leave, from the paste to the table that's taken.
 import test_tabs { BrowserTab, css, role, wait }
-import ../helpers { dates, open_in_2026, open_sample, open_sheet, tally }
+import ../helpers { copied, dates, open_in_2026, open_sample, open_sheet, tally }
 
 with test_tabs
 
@@ -10,11 +10,6 @@ const named = "04 Mar 2026"
 const offices = "Office,Date\nLeeds,25/02/2026\nLeeds,03/09/2026\nReno,2026-03-04\nReno,46078\nBerlin,3. März 2026"
 
 fn choose(tab: BrowserTab, example: Str) { tab.type("Dates leave as", example) }
-
-fn copied(tab: BrowserTab, what: Str = "the table") -> Text {
-  tab.click("Copy {what}")
-  tab.copied() else panic("nothing was copied")
-}
 
 test "the form covers the table as it's shown, copied, downloaded and searched" {
   tab = open_in_2026(offices)

@@ -1,5 +1,5 @@
 import test_tabs { BrowserTab, css }
-import ../helpers { dates, open_sample, open_sheet }
+import ../helpers { copied, dates, open_sample, open_sheet }
 
 with test_tabs
 
@@ -15,8 +15,7 @@ test "the table is copied with tabs, and downloaded as it came" {
   tab.type("Search the table", "leeds")
   test_tabs.wait(1s)
   expect dates(tab) == ["2026-04-13"]
-  tab.click("Copy the table")
-  expect tab.copied() == expected.replace(";", "\t")
+  expect copied(tab) == expected.replace(";", "\t")
   tab.click("Download the table")
   expect tab.downloads().map(it => (it.name, it.body))
     == [("untangled.csv", "\u{feff}{expected}".bytes.list())]
@@ -24,28 +23,24 @@ test "the table is copied with tabs, and downloaded as it came" {
 
 test "the open cases leave with their reasons, less those that are answered" {
   tab = open_sheet(orders)
-  tab.click("Copy the open cases")
-  expect (tab.copied() else "").lines()[1..] == [
+  expect copied(tab, what: "the open cases").lines()[1..] == [
     "3\tDue\tYork\t“03/04/2026”\topen\tIt can be read in 2 ways\t2026-04-03 or 2026-03-04",
     "4\tDue\tYork\t“31/04/2026”\trejected\tApril 2026 has only 30 days\t",
   ]
   tab.click("3 Apr 2026 for row 3, Due")
-  tab.click("Copy the open cases")
-  expect (tab.copied() else "").lines().size == 2
+  expect copied(tab, what: "the open cases").lines().size == 2
 }
 
 test "the sample's output goes through the page again unchanged" {
   first = open_sample()
   if each(false, true) { first.click("3 Feb 2026 for row 6, Ordered") }
-  first.click("Copy the table")
-  output = first.copied() else panic("nothing was copied")
+  output = copied(first)
 
   second = open_sheet(output)
   second.click("Use 2026")
   second.type("Add a hint", "Ordered before Shipped")
   second.click("Copy the open cases")
-  second.click("Copy the table")
-  expect second.copied() == output
+  expect copied(second) == output
 }
 
 // A page can't tell a reload from a close, and a test can still look at it after a reload.

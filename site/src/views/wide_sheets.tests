@@ -1,6 +1,6 @@
 // What the page draws mustn't grow with a sheet's width, or a small file could freeze it.
 import test_tabs { css, open_tab }
-import ../helpers { open_sheet, tally }
+import ../helpers { copied, open_sheet, tally }
 
 with test_tabs
 
@@ -32,8 +32,7 @@ test "empty columns add nothing to the page, and leave as they came" {
   // Each control still acts on its own column.
   wide.type("Office column", "Note")
   wide.click(css(".chip", text: "Office"))
-  wide.click("Copy the table")
-  expect wide.copied()
+  expect copied(wide)
     == text
       .replace(",", "\t")
       .replace("25/02/2026", "2026-02-25")
