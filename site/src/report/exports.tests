@@ -4,6 +4,7 @@ import ../rules/clues { Years }
 import ../rules/formats { Format }
 import ../rules/hints { Hint }
 import ../rules/readings { SheetDate }
+import ../rules/small_sheets { findings_for, in_2026, suspect_counts }
 
 table Sample    | text: Str {
   either_way    | "03/04/2026"
@@ -150,23 +151,17 @@ test "a date isn't odd if the answer gives it, or gives no real date in the year
 }
 
 const leeds_counts = Batch { office: "Leeds", column: 1, kind: :counts }
-const suspect = "25/02/2026,14/03/2026,46116,46085,46146,46177,46299,46027"
+const by_office = Settings { ..in_2026, has_headings: true }
 
-const by_office = Settings {
-  offices: :named_in(0),
-  date_columns: [1],
-  years: Years { first: 2026, last: 2026 },
-}
-
-// The exported lines for a column of Leeds's dates.
-fn listed(cells: Str, settings: Settings) -> List<Text> {
-  table = sheet.read("Office,Date\nLeeds,{cells.replace(",", "\nLeeds,")}")
-  text = cases_text(cases(untangle(table, settings), settings, table.rows[0]), :tab, :iso)
+// The exported lines for a column of dates.
+fn listed(rows: Str, settings: Settings) -> List<Text> {
+  findings = findings_for("Office= Date | {rows}", settings: settings)
+  text = cases_text(cases(findings, settings, findings.rows[0]), :tab, :iso)
   sheet.read(text).rows[1..].map(line => line.join("|"))
 }
 
 test "a date in question is exported with its reading, and then the twin" {
-  lines = listed(suspect, by_office)
+  lines = listed(suspect_counts, by_office)
   why = "A spreadsheet may have swapped its day and month"
   expect lines.size == 5 and lines[0] == "5|Date|Leeds|“46085”|open|{why}|2026-03-04 or 2026-04-03"
 }
@@ -177,7 +172,7 @@ test "a day above 12 is odd only in a batch that was swapped, and only until it'
   settings.answer_swap(leeds_counts, swap)
 
   // 46368 is 12 December.
-  cells = "{suspect},46078,46368"
+  cells = "{suspect_counts} | 46078 | 46368"
   odd = listed(cells, settings).filter(line => line.contains("|odd|")).join("\n")
   why = "It can't have been swapped, since there is no month 25"
   expect odd == if swap == :swapped { "10|Date|Leeds|“46078”|odd|{why}|2026-02-25" } else { "" }
@@ -189,7 +184,7 @@ test "a day above 12 is odd only in a batch that was swapped, and only until it'
 test "repairing marked dates doesn't make their unmarked neighbors odd" {
   var settings = by_office
   settings.answer_swap(Batch { ..leeds_counts, kind: :year_first, is_marked: true }, :swapped)
-  expect listed("2026-02-25,[open] 2026-03-04 09:30,[open] 2026-05-04", settings) == []
+  expect listed("2026-02-25 | [open] 2026-03-04 09:30 | [open] 2026-05-04", settings) == []
 }
 
 test "a repaired date is odd if its weekday overruled the format answer" {

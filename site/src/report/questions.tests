@@ -1,10 +1,9 @@
 import ../rules/settings { Settings }
-import ../rules/sheet
-import ../rules/untangle { untangle }
+import ../rules/small_sheets { findings_for, plain }
 
-fn findings_for(cells: [Text], years: Years?) -> Findings {
-  table = sheet.read("Due\n{cells.join("\n")}")
-  untangle(table, Settings { date_columns: [0], years })
+// Each date is judged alone.
+fn judged(cells: [Text], years: Years?) -> Findings {
+  findings_for(cells.join(" | "), settings: Settings { ..plain, offices: :unknown, years })
 }
 
 type Style = day_first | month_first | day_then_name | name_first | count
@@ -33,8 +32,8 @@ test "the years in full are offered just when they hold the true date, which the
   truth = Date { year: 2000 + year, month, day }
   in_full = Years { first: 2000 + min(ends.0, ends.1), last: 2000 + max(ends.0, ends.1) }
   cells = [style.write(truth), "1 May {in_full.first}", "1 May {in_full.last}"]
-  offer = years_written(findings_for(cells, none))
-  expect findings_for(cells, offer).verdicts[0].choices().has(truth)
+  offer = years_written(judged(cells, none))
+  expect judged(cells, offer).verdicts[0].choices().has(truth)
   expect offer == if in_full.first <= truth.year <= in_full.last { some(in_full) } else { none }
 }
 
@@ -49,8 +48,8 @@ test "the offer is held back by a real date with its year last, or by a count fr
     ("1 May 1850", true),
     ("soon", true),
   )
-  offer = years_written(findings_for([text, "14 Jan 2026"], none))
+  offer = years_written(judged([text, "14 Jan 2026"], none))
   expect offer?.label() == if is_offered { some("2026") } else { none }
 }
 
-expect years_written(findings_for(["13/04/99", "1 May 1999"], none))?.label() == "1999"
+expect years_written(judged(["13/04/99", "1 May 1999"], none))?.label() == "1999"

@@ -72,7 +72,7 @@ fn Sale.row(self, writer: Office) -> List<Text> {
   ]
 }
 
-fn sheet_of(take rows: List<List<Text>>) -> Sheet {
+fn with_headings(take rows: List<List<Text>>) -> Sheet {
   rows.insert(0, ["Office", "Ordered", "Shipped"])
   Sheet { rows, separator: :tab }
 }
@@ -84,7 +84,7 @@ test "a date is converted to the truth, or left open with the truth among its ch
   knows_years: Bool,
   knows_order: Bool,
 ) {
-  table = sheet_of(sales.map(sale => sale.row(if sale.is_north { north } else { south })))
+  table = with_headings(sales.map(sale => sale.row(if sale.is_north { north } else { south })))
   findings = untangle(table, told(knows_years, knows_order))
   expect findings.verdicts.size == 2 * sales.size
   expect not findings.habits.any(habit => habit.is_disputed())
@@ -109,7 +109,7 @@ test "the text that leaves is the same after a second run, whatever that run is 
 ) {
   var rows = sales.map(((sale, writer)) => sale.row(writer))
   rows.push(["North", "31/04/12 9:30", junk])
-  first = sheet_of(rows)
+  first = with_headings(rows)
   output = sheet.write(untangle(first, told(knows.0, knows.1), chosen_form: form).rows, separator)
 
   second = sheet.read(output)
@@ -131,7 +131,7 @@ test "where each cell may be in its own format, the truth still survives" (
   })
 
   mixed = Settings { ..told(knows.0, knows.1), mixed_offices: ["North"] }
-  for verdict in untangle(sheet_of(rows), mixed).verdicts {
+  for verdict in untangle(with_headings(rows), mixed).verdicts {
     truth = sales[verdict.entry.place.row - 1].0.dates()[verdict.entry.place.column - 1]
     expect verdict.outcome == :settled(truth)
       or (verdict.outcome == :open and verdict.choices().has(truth))
@@ -155,11 +155,13 @@ test "an office's dates don't depend on other offices, the order of its rows, or
   }
 
   rows = sales.map(((sale, writer)) => sale.row(writer))
-  together = untangle(sheet_of(rows), settings).rows.filter(row => row[0] == "North")
+  together = untangle(with_headings(rows), settings).rows.filter(row => row[0] == "North")
 
   north = rows.filter(row => row[0] == "North").reversed()
-  alone =
-    untangle(sheet_of(north + north[..if repeats { north.size / 2 } else { 0 }]), settings).rows
+  alone = untangle(
+    with_headings(north + north[..if repeats { north.size / 2 } else { 0 }]),
+    settings,
+  ).rows
   expect alone[1..1 + north.size].reversed() == together
 }
 
@@ -178,9 +180,9 @@ test "a time changes no verdict, and leaves as it came" (
   }
 
   settings = told(knows.0, knows.1)
-  without = untangle(sheet_of([row]), settings).rows[1][1]
+  without = untangle(with_headings([row]), settings).rows[1][1]
   expected = if without.starts_with("[open]") { "[open] {timed}" } else { "{without}{suffix}" }
-  expect untangle(sheet_of([[row[0], timed, row[2]]]), settings).rows[1][1] == expected
+  expect untangle(with_headings([[row[0], timed, row[2]]]), settings).rows[1][1] == expected
 }
 
 test "a uniform date is settled as itself, whatever is around it" (
@@ -190,7 +192,7 @@ test "a uniform date is settled as itself, whatever is around it" (
   knows: (Bool, Bool),
 ) {
   row = sale.row(writer)
-  findings = untangle(sheet_of([[row[0], "{date}", row[2]], row]), told(knows.0, knows.1))
+  findings = untangle(with_headings([[row[0], "{date}", row[2]], row]), told(knows.0, knows.1))
   expect findings.verdicts[0].outcome == if date.year < 1000 { :rejected } else { :settled(date) }
 }
 
@@ -246,11 +248,11 @@ test "once a settled date is overruled, the other dates come out as if its cell 
     ["North", drawn.0.text(), drawn.1.text()],
     ["North", drawn.2.text(), ""],
   ]
-  table = sheet_of(rows)
+  table = with_headings(rows)
   rows[0][column] = ""
 
   var settings = told(false, true)
-  without = untangle(sheet_of(rows), settings).rows
+  without = untangle(with_headings(rows), settings).rows
   entry = untangle(table, settings).verdicts[column - 1].entry
   for struck in entry.struck {
     if entry.survivors.any(it => it.date() == struck.reading.date()) { continue }
@@ -272,7 +274,7 @@ test "a cell leaves marked exactly when its date wasn't converted" (
     ["South", "{d}/{m}/{y}", "{y}{m}{d}"],
   ]
 
-  findings = untangle(sheet_of(rows), told(knows_years, false))
+  findings = untangle(with_headings(rows), told(knows_years, false))
   for it in findings.verdicts {
     text = findings.rows[it.entry.place.row][it.entry.place.column]
     expect text.starts_with("[") == (it.outcome.date() is none)
@@ -295,8 +297,8 @@ test "marked rows take no reading from another row, and change it only by a disp
   }
 
   settings = told(knows.0, knows.1)
-  findings = untangle(sheet_of(all), settings)
-  for without in untangle(sheet_of(unmarked), settings).verdicts {
+  findings = untangle(with_headings(all), settings)
+  for without in untangle(with_headings(unmarked), settings).verdicts {
     verdict = findings.verdict_at(without.entry.place) else panic("each date has a verdict")
     expect without.entry.survivors.all(reading => verdict.entry.survivors.has(reading))
     expect verdict.entry.is_disputed

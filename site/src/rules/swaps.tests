@@ -5,32 +5,12 @@ import ./clues { Years }
 import ./entry { Place }
 import ./hints { Hint }
 import ./settings { Settings }
-import ./sheet { Sheet }
-import ./untangle { Findings, untangle }
-
-const in_2026 = Settings {
-  has_headings: false,
-  offices: :named_in(0),
-  date_columns: [1],
-  years: Years { first: 2026, last: 2026 },
+import ./small_sheets {
+  findings_for, five_twins, five_uniform_twins, in_2026, plain, run, sheet_of, suspect_counts,
+  suspect_orders,
 }
 
-const no_years = Settings { ..in_2026, years: none }
-const hinted = Settings { ..in_2026, date_columns: [1, 2], hints: [Hint { earlier: 1, later: 2 }] }
-
-// Rows are separated by " | ", and cells by "; ". A row is Leeds's unless it starts as "Reno= "
-// does.
-fn sheet_of(text: Str) -> Sheet {
-  rows = text.split_text(" | ").map(row => if row.has('=') { "{row}" } else { "Leeds= {row}" })
-  sheet.read(rows.join("\n").replace("= ", "\t").replace("; ", "\t"))
-}
-
-fn findings_for(text: Str, settings: Settings) -> Findings { untangle(sheet_of(text), settings) }
-
-// The dates as they leave, without their offices.
-fn run(text: Str, settings: Settings) -> Text {
-  findings_for(text, settings).rows.map(row => row[1..].join("; ")).join(" | ")
-}
+const hinted_in_2026 = Settings { ..in_2026, hints: [Hint { earlier: 1, later: 2 }] }
 
 // Answers for one of Leeds's batches in the first date column.
 fn answered(take settings: Settings, kind: Kind, swap: Swap?, is_marked: Bool = false) -> Settings {
@@ -41,15 +21,18 @@ fn answered(take settings: Settings, kind: Kind, swap: Swap?, is_marked: Bool = 
 test "Swapped repairs its own kind, and checks a weekday against the date as written" {
   text = "Wednesday, March 4, 2026 | Friday, March 4, 2026 | 04-May-26 | 46085"
   start = "2026-04-03 | [rejected] Friday, March 4, 2026"
-  expect run(text, answered(in_2026, :names, :swapped)) == "{start} | 2026-04-05 | 2026-03-04"
-  expect run(text, answered(no_years, :names, :swapped))
+  expect run(text, settings: answered(in_2026, :names, :swapped))
+    == "{start} | 2026-04-05 | 2026-03-04"
+  expect run(text, settings: answered(plain, :names, :swapped))
     == "{start} | [open] 04-May-26 | [open] 46085"
 }
 
 test "an answer reaches no other office or column, and no marked or typed date" {
-  settings = answered(Settings { ..hinted, hints: [] }, :counts, :swapped)
-  expect run("46085; 46085 | Reno= 46085; 46085 | [open] 46085; - | Wed 3/4/2026; -", settings)
-    == "2026-04-03; 2026-03-04 | 2026-03-04; 2026-03-04 | [open] 46085; - | 2026-03-04; -"
+  settings = answered(in_2026, :counts, :swapped)
+  expect run(
+    "46085; 46085 | Reno= 46085; 46085 | [open] 46085; - | Wed 3/4/2026; -",
+    settings: settings,
+  ) == "2026-04-03; 2026-03-04 | Reno= 2026-03-04; 2026-03-04 | [open] 46085; - | 2026-03-04; -"
 }
 
 test "an answer is forgotten with its column, or with the offices" {
@@ -68,9 +51,10 @@ test "an answer is forgotten with its column, or with the offices" {
 test "a repaired date keeps its time, and it alone counts as chosen" {
   settings = answered(answered(in_2026, :counts, :swapped), :year_first, :swapped)
   text = "46085.75 | 2026-03-04T09:30:00Z | 46116 | 46078"
-  expect run(text, settings)
+  expect run(text, settings: settings)
     == "2026-04-03 18:00:00 | 2026-04-03T09:30:00Z | 2026-04-04 | 2026-02-25"
-  expect findings_for(text, settings).verdicts.map(it => (it.outcome.kind(), it.is_swapped_back()))
+  expect findings_for(text, settings: settings).verdicts
+      .map(it => (it.outcome.kind(), it.is_swapped_back()))
     == [(:chosen, true), (:chosen, true), (:settled, false), (:settled, false)]
 }
 
@@ -81,7 +65,7 @@ test "a twin is in place before any hint is used" {
     (:swapped, "2026-04-05; [open] 06/04/2026"),
     (:some_of_each, "[open] 46146; [open] 06/04/2026"),
   )
-  expect run("46146; 06/04/2026", answered(hinted, :counts, swap)) == leaves_as
+  expect run("46146; 06/04/2026", settings: answered(hinted_in_2026, :counts, swap)) == leaves_as
 }
 
 test "an answer takes the mark off only a cell that had a twin, and has one date left" {
@@ -91,36 +75,35 @@ test "an answer takes the mark off only a cell that had a twin, and has one date
     (Swap.some_of_each, "[open] 46085"),
   )
   rest = "[open] 46116 | [open] 46078 | [rejected] Fri 46085"
-  expect run("[open] 46085 | {rest}", answered(in_2026, :counts, swap, is_marked: true))
+  expect run("[open] 46085 | {rest}", settings: answered(in_2026, :counts, swap, is_marked: true))
     == "{first} | {rest}"
 }
 
 test "a day count with one reading left waits for the years, or for its format" {
   is_marked = each(false, true)
   text = if is_marked { "[open] Wed 46085" } else { "Wed 46085" }
-  var settings = answered(no_years, :counts, :swapped, is_marked: is_marked)
-  expect run(text, settings) == "[open] Wed 46085"
+  var settings = answered(plain, :counts, :swapped, is_marked: is_marked)
+  expect run(text, settings: settings) == "[open] Wed 46085"
   settings.answer_format("Leeds", :counts, :from_1900)
-  expect run(text, settings) == "2026-04-03"
+  expect run(text, settings: settings) == "2026-04-03"
 }
 
-const five = "46085 | 46146 | 46177 | 46299 | 46027"
 const five_open = "[open] 46085 | [open] 46146 | [open] 46177 | [open] 46299 | [open] 46027"
 const five_as_written = "2026-03-04 | 2026-05-04 | 2026-06-04 | 2026-10-04 | 2026-01-05"
 const five_repaired = "2026-04-03 | 2026-04-05 | 2026-04-06 | 2026-04-10 | 2026-05-01"
 
-const leeds = "25/02/2026 | 14/03/2026 | 46116 | {five} | Reno= 46085"
+const two_offices = "{suspect_counts} | Reno= 46085"
 
-fn leeds_with(middle: Str) -> Text {
-  "2026-02-25 | 2026-03-14 | 2026-04-04 | {middle} | 2026-03-04"
+fn leaving_with(middle: Str) -> Text {
+  "2026-02-25 | 2026-03-14 | 2026-04-04 | {middle} | Reno= 2026-03-04"
 }
 
 fn suspect_count(text: Str, settings: Settings = in_2026) -> Int {
-  findings_for(text, settings).suspects.size
+  findings_for(text, settings: settings).suspects.size
 }
 
 fn choices_at(text: Str, settings: Settings, row: Size) -> Text {
-  findings = findings_for(text, settings)
+  findings = findings_for(text, settings: settings)
   verdict = findings.verdict_at(Place { row, column: 1 }) else panic("the row has no date")
   verdict.choices().map(date => "{date}").join(" ")
 }
@@ -133,75 +116,78 @@ test "a suspect batch's twins wait for its answer, which changes no other cell" 
     (:some_of_each, five_open),
   )
   settings = answered(in_2026, :counts, swap)
-  expect run(leeds, settings) == leeds_with(middle)
-  expect suspect_count(leeds, settings: settings) == 1
+  expect run(two_offices, settings: settings) == leaving_with(middle)
+  expect suspect_count(two_offices, settings: settings) == 1
 }
 
 test "a pick says nothing about its batch, and stands against the answer" {
   var settings = in_2026
   settings.answer_date(Place { row: 3, column: 1 }, Date.of(2026, 3, 4))
-  expect run(leeds, settings) == leeds_with(five_open.replace("[open] 46085", "2026-03-04"))
-  expect run(leeds, answered(settings, :counts, :swapped))
-    == leeds_with(five_repaired.replace("2026-04-03", "2026-03-04"))
+  expect run(two_offices, settings: settings)
+    == leaving_with(five_open.replace("[open] 46085", "2026-03-04"))
+  expect run(two_offices, settings: answered(settings, :counts, :swapped))
+    == leaving_with(five_repaired.replace("2026-04-03", "2026-03-04"))
 }
 
 test "a batch is suspect only with five twins, and nine in ten on each side" {
   (text, count) = each(
-    (leeds.replace(" | 46027", ""), 0),
-    ("{leeds} | 05/03/2026", 0),
-    ("{leeds} | 05/03/2026{" | 25/02/2026".repeat(6)}", 0),
-    ("{leeds} | 05/03/2026{" | 25/02/2026".repeat(7)}", 1),
-    ("{leeds} | 46078", 0),
-    ("{leeds} | 46078{" | 46116".repeat(2)}", 0),
-    ("{leeds} | 46078{" | 46116".repeat(3)}", 1),
+    (two_offices.replace(" | 46027", ""), 0),
+    ("{two_offices} | 05/03/2026", 0),
+    ("{two_offices} | 05/03/2026{" | 25/02/2026".repeat(6)}", 0),
+    ("{two_offices} | 05/03/2026{" | 25/02/2026".repeat(7)}", 1),
+    ("{two_offices} | 46078", 0),
+    ("{two_offices} | 46078{" | 46116".repeat(2)}", 0),
+    ("{two_offices} | 46078{" | 46116".repeat(3)}", 1),
   )
   expect suspect_count(text) == count
-  expect run(text, in_2026).contains("2026-03-04 | 2026-05-04 | 2026-06-04") == (count == 0)
+  expect run(text, settings: in_2026).contains("2026-03-04 | 2026-05-04 | 2026-06-04")
+    == (count == 0)
 }
 
 test "marked cells, other offices and dates with no real reading aren't counted" {
   other = each("[open] 25/02/2026", "Reno= 25/02/2026", "31/04/2026", "Mon 25/02/2026", "soon")
-  expect suspect_count("{five} | {other}") == 0
-  expect suspect_count("{leeds} | [open] 05/03/2026 | [open] 46078 | Mon 46078 | Mon 5/3/2026") == 1
+  expect suspect_count("{five_twins} | {other}") == 0
+  expect suspect_count(
+    "{two_offices} | [open] 05/03/2026 | [open] 46078 | Mon 46078 | Mon 5/3/2026"
+  ) == 1
 }
 
 test "rows with no office are one office here, and so is an office that mixes formats" {
-  expect run(leeds, Settings { ..in_2026, mixed_offices: ["Leeds"] }) == leeds_with(five_open)
-  expect suspect_count("?= 25/02/2026 | -= {five.replace("| ", "| n/a= ")}") == 1
+  expect run(two_offices, settings: Settings { ..in_2026, mixed_offices: ["Leeds"] })
+    == leaving_with(five_open)
+  expect suspect_count("?= 25/02/2026 | -= {five_twins.replace("| ", "| n/a= ")}") == 1
 }
 
 test "a format answer doesn't settle a date that's in question" {
-  var settings = each(in_2026, no_years)
+  var settings = each(in_2026, plain)
   settings.answer_format("Leeds", :counts, :from_1900)
-  expect run(leeds, settings).contains(five_open)
-  expect choices_at(leeds, settings, 3).starts_with("2026-03-04 2026-04-03")
+  expect run(two_offices, settings: settings).contains(five_open)
+  expect choices_at(two_offices, settings, 3).starts_with("2026-03-04 2026-04-03")
 }
 
 test "a twin goes with its reading when the office's format is ruled out" {
   wide = Settings { ..in_2026, years: Years { first: 2026, last: 2030 } }
-  expect choices_at(leeds, wide, 2) == "2026-04-04 2030-04-05 2030-05-04"
+  expect choices_at(two_offices, wide, 2) == "2026-04-04 2030-04-05 2030-05-04"
 
   // 47485 is 2 January 2030, and in 2034 if it's counted from 1904.
-  expect run("{leeds} | 47485", wide).contains("2026-04-04 | {five_open}")
+  expect run("{two_offices} | 47485", settings: wide).contains("2026-04-04 | {five_open}")
 }
 
 test "uniform dates that are suspect leave marked, and can be repaired on a later run" {
-  text = "25/02/2026 | 2026-03-04 09:30 | 2026-05-04 | 2026-06-04 | 2026-10-04 | 2026-01-05"
+  text = "25/02/2026 | {five_uniform_twins}"
   marked = text.replace("25/02/2026", "2026-02-25").replace("| ", "| [open] ")
   repaired = "2026-02-25 | 2026-04-03 09:30 | 2026-04-05 | 2026-04-06 | 2026-04-10 | 2026-05-01"
-  expect run(text, no_years) == marked
-  expect run(text, answered(no_years, :year_first, :swapped)) == repaired
-  expect run(marked, no_years) == marked and suspect_count(marked, settings: no_years) == 1
-  expect run(repaired, no_years) == repaired and suspect_count(repaired, settings: no_years) == 0
+  expect run(text, settings: plain) == marked
+  expect run(text, settings: answered(plain, :year_first, :swapped)) == repaired
+  expect run(marked, settings: plain) == marked and suspect_count(marked, settings: plain) == 1
+  expect run(repaired, settings: plain) == repaired
+    and suspect_count(repaired, settings: plain) == 0
 
-  later = answered(no_years, :year_first, :swapped, is_marked: true)
-  expect run(marked, later) == repaired
-  expect run("{marked} | 2026-03-05", no_years) == "{marked} | 2026-03-05"
-  expect run("{marked} | 2026-03-05", later) == "{repaired} | 2026-03-05"
+  later = answered(plain, :year_first, :swapped, is_marked: true)
+  expect run(marked, settings: later) == repaired
+  expect run("{marked} | 2026-03-05", settings: plain) == "{marked} | 2026-03-05"
+  expect run("{marked} | 2026-03-05", settings: later) == "{repaired} | 2026-03-05"
 }
-
-const orders = "25/02/2026; 27/02/2026 | 46085; 14/04/2026 | 46146; 15/04/2026 | 46177; 16/04/2026"
-  + " | 46299; 17/04/2026 | 46027; 13/05/2026"
 
 test "the hints choose between a reading and its twin only after Some of each" {
   (swap, ordered) = each<(Swap?, Str)>(
@@ -209,51 +195,56 @@ test "the hints choose between a reading and its twin only after Some of each" {
     (:some_of_each, "[open] 46085 | 2026-04-05 | 2026-04-06 | 2026-04-10 | [open] 46027"),
     (:swapped, five_repaired),
   )
-  rows = findings_for(orders, answered(hinted, :counts, swap)).rows
+  rows = findings_for(suspect_orders, settings: answered(hinted_in_2026, :counts, swap)).rows
   expect rows[1..].map(row => row[1]).join(" | ") == ordered
-  expect choices_at(orders, hinted, 2) == "2026-05-04 2026-04-05"
+  expect choices_at(suspect_orders, hinted_in_2026, 2) == "2026-05-04 2026-04-05"
 }
 
 test "the hints allow for a twin that's in question" {
-  mixed = Settings { ..hinted, mixed_offices: ["Leeds"] }
-  text = "{orders} | 46146; 06/04/2026"
-  expect run(text, mixed).ends_with("[open] 46146; [open] 06/04/2026")
-  expect run(text, answered(mixed, :counts, :as_written)).ends_with("2026-05-04; 2026-06-04")
+  mixed = Settings { ..hinted_in_2026, mixed_offices: ["Leeds"] }
+  text = "{suspect_orders} | 46146; 06/04/2026"
+  expect run(text, settings: mixed).ends_with("[open] 46146; [open] 06/04/2026")
+  expect run(text, settings: answered(mixed, :counts, :as_written))
+    .ends_with("2026-05-04; 2026-06-04")
 }
 
 // Year first, these are 26 March 2004 and a slip for 30 February 2005.
 test "a date in question stays open even if the hints strike both its reading and the twin" {
   (text, choices) =
     each(("04-Mar-26", "2026-03-04 2026-04-03 2004-03-26"), ("05-Feb-30", "2030-02-05 2030-05-02"))
-  wide = Settings { ..hinted, years: Years { first: 2000, last: 2030 } }
+  wide = Settings { ..hinted_in_2026, years: Years { first: 2000, last: 2030 } }
   rows = "{"{text}; 20/02/2026 | ".repeat(5)}25/02/2026; -"
-  expect run(rows, wide).starts_with("[open] {text};") and choices_at(rows, wide, 0) == choices
+  expect run(rows, settings: wide).starts_with("[open] {text};")
+    and choices_at(rows, wide, 0) == choices
 }
 
 // How many rows of the first column's day counts would break a hint, as written and if swapped.
 fn out_of_order(text: Str, settings: Settings) -> List<Int> {
   batch = Batch { office: "Leeds", column: 1, kind: :counts }
-  findings = findings_for(text, settings)
+  findings = findings_for(text, settings: settings)
   [Swap.as_written, Swap.swapped].map(
     swap => findings.rows_out_of_order(batch, swap, sheet_of(text), settings)
   )
 }
 
 test "only a batch's own rows are counted as out of order" {
-  expect out_of_order("{orders} | Reno= 46146; 15/04/2026 | 4 May 2026; 15/04/2026", hinted)
-    == [3, 0]
-  expect out_of_order("{orders} | 46116; 14/03/2026 | 46085; 14/03/2026", hinted) == [4, 2]
+  expect out_of_order(
+    "{suspect_orders} | Reno= 46146; 15/04/2026 | 4 May 2026; 15/04/2026",
+    hinted_in_2026,
+  ) == [3, 0]
+  expect out_of_order("{suspect_orders} | 46116; 14/03/2026 | 46085; 14/03/2026", hinted_in_2026)
+    == [4, 2]
 }
 
 test "a picked date is counted as it was picked, under either answer" {
   (month, day, counts) = each((5, 4, [3, 1]), (4, 5, [2, 0]))
-  var settings = hinted
+  var settings = hinted_in_2026
   settings.answer_date(Place { row: 2, column: 1 }, Date.of(2026, month, day))
-  expect out_of_order(orders, settings) == counts
+  expect out_of_order(suspect_orders, settings) == counts
 }
 
 // 46086 is 5 March or 3 May, and 46085 is 4 March or 3 April.
 test "the counts allow for the twins of another batch that's in question" {
-  expect out_of_order("46086; [open] 46085", hinted) == [0, 1]
-  expect out_of_order("46086; 46085", hinted) == [1, 1]
+  expect out_of_order("46086; [open] 46085", hinted_in_2026) == [0, 1]
+  expect out_of_order("46086; 46085", hinted_in_2026) == [1, 1]
 }

@@ -2,84 +2,77 @@ import time { Date }
 import ./clues { Years }
 import ./hints { Hint }
 import ./settings { DateAnswer, FormatAnswer }
-
-const plain = Settings { has_headings: false, offices: :named_in(0), date_columns: [1, 2] }
-const hinted = Settings { ..plain, hints: [Hint { earlier: 1, later: 2 }] }
-
-// Takes and returns a table whose rows are separated by " | ".
-fn run(text: Str, settings: Settings = plain, form: Form? = none) -> Text {
-  table = sheet.read(text.replace(" | ", "\n"))
-  date_columns = settings.date_columns.filter(column => column < table.width())
-  untangle(table, Settings { ..settings, date_columns }, chosen_form: form).rows
-    .map(row => row.join(","))
-    .join(" | ")
-}
+import ./small_sheets { findings_for, hinted, in_2026, plain, run }
 
 test "an impossible month settles its own office, and no other" {
-  expect run("A,03/04/2026 | B,03/04/2026 | a ,13/04/2026")
-    == "A,2026-04-03 | B,[open] 03/04/2026 | a ,2026-04-13"
+  expect run("03/04/2026 | York= 03/04/2026 | leeds = 13/04/2026")
+    == "2026-04-03 | York= [open] 03/04/2026 | leeds = 2026-04-13"
 }
 
 test "a weekday settles its office" {
-  expect run("A,05/06/2026 | A,Wed 03/04/2026") == "A,2026-05-06 | A,2026-03-04"
+  expect run("05/06/2026 | Wed 03/04/2026") == "2026-05-06 | 2026-03-04"
 }
 
 test "a hint settles its office" {
-  text = "A,09/02/2026,03/03/2026 | A,01/02/2026,"
-  expect run(text, settings: hinted) == "A,2026-02-09,2026-03-03 | A,2026-02-01,"
-  expect run(text) == "A,[open] 09/02/2026,2026-03-03 | A,[open] 01/02/2026,"
+  text = "09/02/2026; 03/03/2026 | 01/02/2026"
+  expect run(text, settings: hinted) == "2026-02-09; 2026-03-03 | 2026-02-01"
+  expect run(text) == "[open] 09/02/2026; 2026-03-03 | [open] 01/02/2026"
 }
 
 test "rows with no office are no evidence for each other" {
-  expect run(",13/04/2026 | ,03/04/2026") == ",2026-04-13 | ,[open] 03/04/2026"
+  expect run("= 13/04/2026 | = 03/04/2026") == "= 2026-04-13 | = [open] 03/04/2026"
 }
 
 test "a placeholder names no office, but NA does" {
   nobody = each(" ", "-", "N/A", "none", "tbd")
-  expect run("{nobody},13/04/2026 | {nobody},03/04/2026").ends_with(",[open] 03/04/2026")
-  expect run("NA,13/04/2026 | NA,03/04/2026") == "NA,2026-04-13 | NA,2026-04-03"
+  expect run("{nobody}= 13/04/2026 | {nobody}= 03/04/2026").ends_with("= [open] 03/04/2026")
+  expect run("NA= 13/04/2026 | NA= 03/04/2026") == "NA= 2026-04-13 | NA= 2026-04-03"
 }
 
 test "a sheet is one office only if the user says so" {
-  expect run("A,13/04/2026 | B,03/04/2026", settings: Settings { ..plain, offices: :unknown })
-    == "A,2026-04-13 | B,[open] 03/04/2026"
-  expect run("A,13/04/2026 | B,03/04/2026", settings: Settings { ..plain, offices: :just_one })
-    == "A,2026-04-13 | B,2026-04-03"
+  expect run("13/04/2026 | York= 03/04/2026", settings: Settings { ..plain, offices: :unknown })
+    == "2026-04-13 | York= [open] 03/04/2026"
+  expect run("13/04/2026 | York= 03/04/2026", settings: Settings { ..plain, offices: :just_one })
+    == "2026-04-13 | York= 2026-04-03"
 }
 
 test "dates in other families, and impossible ones, are no evidence" {
   neighbor = each("13 April 2026", "2026-04-13", "31/04/2026", "Tue 13/04/2026")
-  expect run("A,03/04/2026 | A,{neighbor}").starts_with("A,[open] 03/04/2026")
+  expect run("03/04/2026 | {neighbor}").starts_with("[open] 03/04/2026")
 }
 
 test "a majority doesn't outvote one contradiction" {
-  expect run("A,13/04/2026 | A,14/04/2026 | A,04/15/2026 | A,03/04/2026")
-    == "A,2026-04-13 | A,2026-04-14 | A,2026-04-15 | A,[open] 03/04/2026"
+  expect run("13/04/2026 | 14/04/2026 | 04/15/2026 | 03/04/2026")
+    == "2026-04-13 | 2026-04-14 | 2026-04-15 | [open] 03/04/2026"
 }
 
 test "a clue that contradicts its office doesn't settle even its own date" {
-  text = "A,13/04/2026 | A,Wed 03/04/2026"
-  expect run(text) == "A,2026-04-13 | A,[open] Wed 03/04/2026"
-  expect run(text, settings: Settings { ..plain, mixed_offices: ["A"] })
-    == "A,2026-04-13 | A,2026-03-04"
+  text = "13/04/2026 | Wed 03/04/2026"
+  expect run(text) == "2026-04-13 | [open] Wed 03/04/2026"
+  expect run(text, settings: Settings { ..plain, mixed_offices: ["Leeds"] })
+    == "2026-04-13 | 2026-03-04"
 }
 
 test "31 April is rejected in a day-first office, and isn't read as 2031" {
   wide = Settings { ..plain, years: Years { first: 2000, last: 2040 } }
-  expect run("A,13/04/2026 | A,31/04/26", settings: wide) == "A,2026-04-13 | A,[rejected] 31/04/26"
+  expect run("13/04/2026 | 31/04/26", settings: wide) == "2026-04-13 | [rejected] 31/04/26"
 }
 
 test "without the years, a mistake can't choose a century or where days are counted from" {
   // 13 April was a Tuesday in 1926, and 46115 is after 1 May 2026 only if it's counted from 1904.
-  expect run("A,Tue Apr 13 26") == "A,[open] Tue Apr 13 26"
-  expect run("A,May 13 26,1 May 2026", settings: hinted) == "A,[open] May 13 26,2026-05-01"
-  expect run("A,1 May 2026,46115", settings: hinted) == "A,2026-05-01,[open] 46115"
+  expect run("Tue Apr 13 26") == "[open] Tue Apr 13 26"
+  expect run("May 13 26; 1 May 2026", settings: hinted) == "[open] May 13 26; 2026-05-01"
+  expect run("1 May 2026; 46115", settings: hinted) == "2026-05-01; [open] 46115"
 }
 
 test "evidence that comes later doesn't overrule an answer" {
-  answered = Settings { ..hinted, formats: [FormatAnswer { office: "A", format: :month_first }] }
-  expect run("A,09/02/2026,3 March 2026 | A,01/02/2026,", settings: answered)
-    == "A,[open] 09/02/2026,2026-03-03 | A,2026-01-02,"
+  answered = Settings {
+    ..hinted,
+    formats: [FormatAnswer { office: "Leeds", format: :month_first }],
+  }
+
+  expect run("09/02/2026; 3 March 2026 | 01/02/2026", settings: answered)
+    == "[open] 09/02/2026; 2026-03-03 | 2026-01-02"
 }
 
 test "correcting a date withdraws its evidence, and confirming it doesn't" {
@@ -89,17 +82,17 @@ test "correcting a date withdraws its evidence, and confirming it doesn't" {
     date: Date { year: 2026, month, day: 13 },
   }
 
-  expect run("A,13/04/2026 | A,03/04/2026", settings: Settings { ..plain, dates: [answer] })
-    == "A,{answer.date} | A,{neighbor}"
+  expect run("13/04/2026 | 03/04/2026", settings: Settings { ..plain, dates: [answer] })
+    == "{answer.date} | {neighbor}"
 }
 
 test "empty cells and other columns are left alone" {
-  expect run("A,n/a,,13/04/2026") == "A,n/a,,13/04/2026"
+  expect run("n/a; ; 13/04/2026") == "n/a; ; 13/04/2026"
 }
 
 test "in an office that mixes formats, a hint doesn't take one row to be in one format" {
-  mixed = Settings { ..hinted, mixed_offices: ["A"] }
-  expect run("A,05/03/2026,04/06/2026", settings: mixed) == "A,[open] 05/03/2026,[open] 04/06/2026"
+  mixed = Settings { ..hinted, mixed_offices: ["Leeds"] }
+  expect run("05/03/2026; 04/06/2026", settings: mixed) == "[open] 05/03/2026; [open] 04/06/2026"
 }
 
 test "a date that has been corrected no longer settles its row" {
@@ -108,39 +101,39 @@ test "a date that has been corrected no longer settles its row" {
     date: Date { year: 2026, month: 3, day: 1 },
   }
 
-  expect run("A,1 April 2026,03/04/2026", settings: Settings { ..hinted, dates: [answer] })
-    == "A,2026-03-01,[open] 03/04/2026"
+  expect run("1 April 2026; 03/04/2026", settings: Settings { ..hinted, dates: [answer] })
+    == "2026-03-01; [open] 03/04/2026"
 }
 
 test "a weekday after the time is checked, and is evidence" {
   date = each("25/02/2026", "2026-02-25")
-  expect run("A,{date} 10:00 Mon") == "A,[rejected] {date} 10:00 Mon"
-  expect run("A,{date} 10:00 Wed") == "A,2026-02-25 10:00"
-  expect run("A,03/04/2026 9:00 AM Wed | A,05/06/2026") == "A,2026-03-04 9:00 AM | A,2026-05-06"
+  expect run("{date} 10:00 Mon") == "[rejected] {date} 10:00 Mon"
+  expect run("{date} 10:00 Wed") == "2026-02-25 10:00"
+  expect run("03/04/2026 9:00 AM Wed | 05/06/2026") == "2026-03-04 9:00 AM | 2026-05-06"
 }
 
 test "a date that's followed by anything but a time is rejected, and is no evidence" {
   date = each("25/02/2026", "2026-02-25")
   rest = each("10:00 - 27.02.2026", "25:99", "24:00", "10:00 or later", "10:00 March")
-  expect run("A,{date} {rest} | A,03/04/2026") == "A,[rejected] {date} {rest} | A,[open] 03/04/2026"
+  expect run("{date} {rest} | 03/04/2026") == "[rejected] {date} {rest} | [open] 03/04/2026"
 }
 
 test "a number after the time doesn't complete the date" {
-  expect run("A,25/02 10:00 - 2030") == "A,[rejected] 25/02 10:00 - 2030"
+  expect run("25/02 10:00 - 2030") == "[rejected] 25/02 10:00 - 2030"
 }
 
 test "hints reach across an empty cell" {
   chain = [Hint { earlier: 1, later: 2 }, Hint { earlier: 2, later: 3 }]
-  expect run("A,1 April 2026,,03/04/2026", settings: Settings {
+  expect run("1 April 2026; ; 03/04/2026", settings: Settings {
     ..plain,
     date_columns: [1, 2, 3],
     hints: chain,
-  }) == "A,2026-04-01,,2026-04-03"
+  }) == "2026-04-01; ; 2026-04-03"
 }
 
 test "a marked date still contradicts its office" {
-  expect run("A,13/04/2026 | A,[open] 04/13/2026 | A,03/04/2026")
-    == "A,2026-04-13 | A,[open] 04/13/2026 | A,[open] 03/04/2026"
+  expect run("13/04/2026 | [open] 04/13/2026 | 03/04/2026")
+    == "2026-04-13 | [open] 04/13/2026 | [open] 03/04/2026"
 }
 
 // The first hint holds only if the row is day first, and the second only if it's month first.
@@ -148,12 +141,12 @@ test "a row whose hints can't both be kept is no evidence, whichever was given f
   var chain: List<Hint> = [Hint { earlier: 1, later: 2 }, Hint { earlier: 2, later: 3 }]
   if each(false, true) { chain.reverse() }
   settings = Settings { ..plain, date_columns: [1, 2, 3], hints: chain }
-  expect run("A,05/03/2026,04/06/2026,09/05/2026 | A,01/02/2026,,", settings: settings)
-    == "A,[open] 05/03/2026,[open] 04/06/2026,[open] 09/05/2026 | A,[open] 01/02/2026,,"
+  expect run("05/03/2026; 04/06/2026; 09/05/2026 | 01/02/2026", settings: settings)
+    == "[open] 05/03/2026; [open] 04/06/2026; [open] 09/05/2026 | [open] 01/02/2026"
 }
 
 test "the order of the hints doesn't matter to a row that keeps them only in mixed formats" {
-  text = "A,1 April 2026,03/05/2026,1 May 2026,06/04/2026 | A,13/04/2026,,01/02/2026,"
+  text = "1 April 2026; 03/05/2026; 1 May 2026; 06/04/2026 | 13/04/2026; ; 01/02/2026"
   given = [(1, 2), (3, 4), (2, 4)].map(((earlier, later)) => Hint { earlier, later })
   settings = Settings { ..plain, date_columns: [1, 2, 3, 4], hints: given }
   expect run(text, settings: settings)
@@ -166,34 +159,33 @@ test "choosing a reading that a hint struck withdraws what the hint said of its 
     date: Date { year: 2026, month: 5, day: 3 },
   }
 
-  expect run("A,05/03/2026,04/06/2026 | A,01/02/2026,", settings: Settings {
+  expect run("05/03/2026; 04/06/2026 | 01/02/2026", settings: Settings {
     ..hinted,
     dates: [answer],
-  }) == "A,2026-05-03,[open] 04/06/2026 | A,[open] 01/02/2026,"
+  }) == "2026-05-03; [open] 04/06/2026 | [open] 01/02/2026"
 }
 
 test "rows whose office wasn't found or isn't known are no evidence for each other" {
   nobody = each("#N/A", "?", "unknown")
-  expect run("{nobody},13/04/2026 | {nobody},03/04/2026").ends_with(",[open] 03/04/2026")
+  expect run("{nobody}= 13/04/2026 | {nobody}= 03/04/2026").ends_with("= [open] 03/04/2026")
 }
 
 test "p. m. leaves as it came, on a second run too, unless its time isn't on the clock" {
-  expect run("A,{each("25/02/2026", "2026-02-25")} 2:30 p. m.") == "A,2026-02-25 2:30 p. m."
-  expect run("A,25/02/2026 2:30 p. m. (mié)") == "A,2026-02-25 2:30 p. m."
-  expect run("A,25/02/2026 14:30 p. m.") == "A,[rejected] 25/02/2026 14:30 p. m."
+  expect run("{each("25/02/2026", "2026-02-25")} 2:30 p. m.") == "2026-02-25 2:30 p. m."
+  expect run("25/02/2026 2:30 p. m. (mié)") == "2026-02-25 2:30 p. m."
+  expect run("25/02/2026 14:30 p. m.") == "[rejected] 25/02/2026 14:30 p. m."
 }
 
 test "what may be a range of days is rejected, and is no evidence" {
-  in_2026 = Settings { ..plain, years: Years { first: 2026, last: 2026 } }
-  expect run("Reno,3/24-26 | Reno,05/06/2026 | Oslo,24/3-26", settings: in_2026)
-    == "Reno,[rejected] 3/24-26 | Reno,[open] 05/06/2026 | Oslo,2026-03-24"
+  expect run("Reno= 3/24-26 | Reno= 05/06/2026 | Oslo= 24/3-26", settings: in_2026)
+    == "Reno= [rejected] 3/24-26 | Reno= [open] 05/06/2026 | Oslo= 2026-03-24"
 }
 
 test "a table that left with month names keeps them, until a form is chosen" {
-  named = "A,04 Mar 2026,25 Feb 2026 14:30:00Z | A,[open] 2026-03-04,[rejected] soon | A,n/a,"
+  named = "04 Mar 2026; 25 Feb 2026 14:30:00Z | [open] 2026-03-04; [rejected] soon | n/a"
   expect run(named, form: each(none, Form.month_names)) == named
   expect run(named, form: :iso)
-    == "A,2026-03-04,2026-02-25 14:30:00Z | A,[open] 2026-03-04,[rejected] soon | A,n/a,"
+    == "2026-03-04; 2026-02-25 14:30:00Z | [open] 2026-03-04; [rejected] soon | n/a"
 }
 
 test "one date that couldn't have left with month names brings back the default form" {
@@ -208,67 +200,67 @@ test "one date that couldn't have left with month names brings back the default 
     "31 Apr 2026",
     "soon",
   )
-  expect run("A,25 Feb 2026 | A,{other}").starts_with("A,2026-02-25 | ")
+  expect run("25 Feb 2026 | {other}").starts_with("2026-02-25 | ")
 }
 
 test "a sheet with no converted date has the default form" {
-  table = sheet.read(each("A,[open] 04 Mar 2026,n/a", "A,,"))
-  expect untangle(table, plain).form == :iso
+  expect findings_for(each("[open] 04 Mar 2026; n/a", "; ")).form == :iso
 }
 
 test "only the date columns say whether a table left with month names" {
-  text = "A,25 Feb 2026,2026-01-02"
+  text = "25 Feb 2026; 2026-01-02"
   expect run(text, settings: Settings { ..plain, date_columns: [1] }) == text
 }
 
 test "dates with month names can be suspect beside typed ones, and leave marked" {
-  named = "A,04 Mar 2026 | A,04 May 2026 | A,04 Jun 2026 | A,04 Oct 2026 | A,05 Jan 2026"
-  expect run("A,25/02/2026 | {named}", form: :month_names)
-    == "A,25 Feb 2026 | {named.replace("A,", "A,[open] ")}"
+  named = "04 Mar 2026 | 04 May 2026 | 04 Jun 2026 | 04 Oct 2026 | 05 Jan 2026"
+  expect run("25/02/2026 | {named}", form: :month_names)
+    == "25 Feb 2026 | [open] {named.replace("| ", "| [open] ")}"
 }
 
 test "a ditto mark or a formula's error under two offices is no office of its own" {
   mark = each("”", "\u{3003}", "−", "↑", "Ditto", "idem", "n.a.", "#SPILL!", "#BEZUG!", "#NOM?")
-  expect run("Leeds,24/02/2026 | {mark},25/02/2026 | Reno,02/26/2026 | {mark},03/04/2026")
-    == "Leeds,2026-02-24 | {mark},2026-02-25 | Reno,2026-02-26 | {mark},[open] 03/04/2026"
+  expect run("24/02/2026 | {mark}= 25/02/2026 | Reno= 02/26/2026 | {mark}= 03/04/2026")
+    == "2026-02-24 | {mark}= 2026-02-25 | Reno= 2026-02-26 | {mark}= [open] 03/04/2026"
 }
 
 test "a name in any script, or a number, is an office" {
   name = each("東京", "Москва", "#12", "NA")
-  expect run("Leeds,24/02/2026 | {name},25/02/2026 | Reno,02/26/2026 | {name},03/04/2026")
-    == "Leeds,2026-02-24 | {name},2026-02-25 | Reno,2026-02-26 | {name},2026-04-03"
+  expect run("24/02/2026 | {name}= 25/02/2026 | Reno= 02/26/2026 | {name}= 03/04/2026")
+    == "2026-02-24 | {name}= 2026-02-25 | Reno= 2026-02-26 | {name}= 2026-04-03"
 }
 
 test "a marked date settles no new row" {
-  left = "A,2026-02-25 | A,2026-02-26 | A,[open] Wed 03/04/2026 | A,[open] 05/06/2026"
-  expect run("A,25/02/2026 | A,26/02/2026 | A,Wed 03/04/2026 | A,05/06/2026") == left
-  expect run("{left} | A,07/08/2026") == "{left} | A,[open] 07/08/2026"
+  left = "2026-02-25 | 2026-02-26 | [open] Wed 03/04/2026 | [open] 05/06/2026"
+  expect run("25/02/2026 | 26/02/2026 | Wed 03/04/2026 | 05/06/2026") == left
+  expect run("{left} | 07/08/2026") == "{left} | [open] 07/08/2026"
 }
 
 test "unmarked dates are evidence beside marked ones, unless those disagree" {
-  start = "A,25/02/2026 | A,[open] 05/06/2026 | A,07/08/2026"
-  expect run(start) == "A,2026-02-25 | A,[open] 05/06/2026 | A,2026-08-07"
-  expect run("{start} | A,[open] Wed 03/04/2026")
-    == "A,2026-02-25 | A,[open] 05/06/2026 | A,[open] 07/08/2026 | A,[open] Wed 03/04/2026"
+  start = "25/02/2026 | [open] 05/06/2026 | 07/08/2026"
+  expect run(start) == "2026-02-25 | [open] 05/06/2026 | 2026-08-07"
+  expect run("{start} | [open] Wed 03/04/2026")
+    == "2026-02-25 | [open] 05/06/2026 | [open] 07/08/2026 | [open] Wed 03/04/2026"
 }
 
 test "two days of March are rejected, and are no evidence" {
   days = each("Mar 10/11, 2026", "Mar 10/11 2026", "Mar 10, 11, 2026", "Mar 2/3, 2026")
-  expect run("Reno\t{days} | Reno\t03/04/2026") == "Reno,[rejected] {days} | Reno,[open] 03/04/2026"
+  expect run("Reno= {days} | Reno= 03/04/2026")
+    == "Reno= [rejected] {days} | Reno= [open] 03/04/2026"
 }
 
 test "Mar is a Tuesday before three numbers that are joined up" {
   tuesday = each("mar 10/11/2026", "mar. 10.11.2026", "Tue 10/11, 2026")
-  expect run("Reno\t{tuesday} | Reno\t03/04/2026") == "Reno,2026-11-10 | Reno,2026-04-03"
+  expect run("Reno= {tuesday} | Reno= 03/04/2026") == "Reno= 2026-11-10 | Reno= 2026-04-03"
 }
 
 test "the second of two days isn't taken for a year" {
   wide = Settings { ..plain, years: Years { first: 2000, last: 2027 } }
   for days in ["March 10/11", "Apr 10/11", "mar. 24/02"] {
-    expect run("A\t{days}", settings: wide) == "A,[rejected] {days}"
+    expect run(days, settings: wide) == "[rejected] {days}"
   }
 
   for date in ["Mar 10, 26", "Mar/10/26", "Mar-10-26", "Mar 10/2026"] {
-    expect run("A\t{date}", settings: wide) == "A,2026-03-10"
+    expect run(date, settings: wide) == "2026-03-10"
   }
 }

@@ -1,5 +1,6 @@
 import test_tabs { css }
 import ../helpers { copied, dates, open_in_2026, open_one_office, open_sample, open_sheet, tally }
+import ../rules/small_sheets { five_uniform_twins, pasted, suspect_counts, suspect_orders }
 
 with test_tabs
 
@@ -73,13 +74,9 @@ test "the typical gap is the middle one" {
 
 fn swap(answer: Str, inside: Str = "") -> Text { css(".swap [data-swap={answer}] {inside}") }
 
-fn leeds(cells: Str) -> Text { "Office,Date\nLeeds,{cells.replace(",", "\nLeeds,")}" }
-
-const suspect = "25/02/2026,14/03/2026,46116,46085,46146,46177,46299,46027"
-
 test "a suspect batch is asked about, with the counts and a few dates both ways" {
-  more = "46078,46116,46116,46116,05/03/2026{",25/02/2026".repeat(9)}"
-  tab = open_in_2026("{leeds("{suspect},{more}")}\nReno,46085")
+  more = "46078 | 46116 | 46116 | 46116 | 05/03/2026{" | 25/02/2026".repeat(9)}"
+  tab = open_in_2026(pasted("Office= Date | {suspect_counts} | {more} | Reno= 46085"))
   expect tab.texts(css(".swap h3")) == ["Leeds, day counts in Date: were days and months swapped?"]
   expect tab.texts(css(".swap header p"))[0].ends_with(
     "The day is 12 or less in 9 of these 10 dates, and 5 could be either way round. "
@@ -94,7 +91,7 @@ test "a suspect batch is asked about, with the counts and a few dates both ways"
 }
 
 test "a batch's answer can be changed, undone and taken back, and outlasts a reload" {
-  tab = open_in_2026("{leeds(suspect)}\nReno,46085")
+  tab = open_in_2026(pasted("Office= Date | {suspect_counts} | Reno= 46085"))
   expect tally(tab) == "4 settled, 0 chosen, 5 open, 0 rejected"
   tab.click(swap("swapped"))
   expect tally(tab) == "4 settled, 5 chosen, 0 open, 0 rejected"
@@ -109,8 +106,7 @@ test "a batch's answer can be changed, undone and taken back, and outlasts a rel
 }
 
 test "a marked table is asked about again, and a repaired one isn't" {
-  first =
-    open_sheet(leeds("25/02/2026,2026-03-04 09:30,2026-05-04,2026-06-04,2026-10-04,2026-01-05"))
+  first = open_sheet(pasted("Office= Date | 25/02/2026 | {five_uniform_twins}"))
   marked = copied(first)
   first.click(swap("swapped"))
   repaired = copied(first)
@@ -125,7 +121,7 @@ test "a marked table is asked about again, and a repaired one isn't" {
 }
 
 test "a batch that isn't suspect has a question only while it's answered" {
-  tab = open_in_2026(leeds("{suspect},46078"))
+  tab = open_in_2026(pasted("Office= Date | {suspect_counts} | 46078"))
   expect tab.count(css(".swap")) == 0
   tab.click("2026-03-04")
   tab.click("Swapped")
@@ -138,11 +134,7 @@ test "a batch that isn't suspect has a question only while it's answered" {
 }
 
 test "the question counts the rows that couldn't keep the hints, whatever the answer is" {
-  rows = [
-    "25/02/2026,27/02/2026", "46085,14/04/2026", "46146,15/04/2026", "46177,16/04/2026",
-    "46299,17/04/2026", "46027,13/05/2026",
-  ]
-  tab = open_in_2026("Office,Ordered,Shipped\nLeeds,{rows.join("\nLeeds,")}")
+  tab = open_in_2026(pasted("Office= Ordered; Shipped | {suspect_orders}"))
   expect tab.count(css(".swap .total")) == 0
   tab.type("Add a hint", "Ordered before Shipped")
   counts: List<Text> = ["3 rows would break your hints.", "No row would break your hints."]
@@ -156,13 +148,13 @@ test "the question counts the rows that couldn't keep the hints, whatever the an
 }
 
 test "the question about a batch fits a phone" {
-  tab = open_in_2026(leeds(suspect))
+  tab = open_in_2026(pasted("Office= Date | {suspect_counts}"))
   tab.resize(360, 740)
   expect tab.count(css(".swap")) == 1 and not tab.overflows_horizontally(css("html"))
 }
 
 test "on a phone, the question about a batch has the width of its card" {
-  tab = open_in_2026(leeds(suspect))
+  tab = open_in_2026(pasted("Office= Date | {suspect_counts}"))
   tab.resize(each(360, 600), 740)
   (text, choices) = (tab.bounding_box(css(".swap hgroup")), tab.bounding_box(css(".swap .choices")))
   button = tab.bounding_box("Take back: Leeds, day counts in Date")
@@ -170,9 +162,7 @@ test "on a phone, the question about a batch has the width of its card" {
 }
 
 test "a table that's pasted back is offered both formats, though a marked date fits only one" {
-  first = open_sheet(
-    "Office\tDate\nLeeds\t25/02/2026\nLeeds\t26/02/2026\nLeeds\tWed 03/04/2026\nLeeds\t05/06/2026"
-  )
+  first = open_sheet(pasted("Office= Date | 25/02/2026 | 26/02/2026 | Wed 03/04/2026 | 05/06/2026"))
   tab = open_sheet("{copied(first)}Leeds\t07/08/2026")
   expect dates(tab) == dates(first) + ["[open] 07/08/2026"]
   expect tab.texts(css(".habit .outcome b")) == ["Still tangled"]

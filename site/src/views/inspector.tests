@@ -1,5 +1,6 @@
 import test_tabs { css }
 import ../helpers { dates, open_in_2026, open_one_office, open_sheet, set_years, tally }
+import ../rules/small_sheets { pasted }
 
 with test_tabs
 
@@ -65,9 +66,9 @@ test "a likely slip is explained, and each objection is given once" {
 }
 
 test "a batch that isn't suspect can be answered from any of its dates" {
-  cells = ["Wednesday, March 4, 2026", "Friday, March 4, 2026", "04-May-26", "46085"]
+  rows = "Wednesday, March 4, 2026 | Friday, March 4, 2026 | 04-May-26 | 46085"
   rejected = "[rejected] Friday, March 4, 2026"
-  tab = open_in_2026("Office\tDate\nLeeds\t{cells.join("\nLeeds\t")}")
+  tab = open_in_2026(pasted("Office= Date | {rows}"))
   tab.click(css("#table tr:first-child .date"))
   expect tab.is_visible("This answers for the whole batch: Leeds, dates with month names in Date.")
   tab.click("Swapped")

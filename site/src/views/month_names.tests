@@ -1,6 +1,7 @@
 // The choice of how dates leave, from the paste to the table that's taken.
 import test_tabs { BrowserTab, css, role, wait }
 import ../helpers { copied, dates, open_in_2026, open_sample, open_sheet, tally }
+import ../rules/small_sheets { five_uniform_twins, pasted }
 
 with test_tabs
 
@@ -49,8 +50,8 @@ test "open and rejected dates keep their text, and their choices have month name
 }
 
 test "a suspect batch leaves marked as it came, and has month names once it's repaired" {
-  batch = ["2026-03-04 09:30", "2026-05-04", "2026-06-04", "2026-10-04", "2026-01-05"]
-  tab = open_in_2026("Office,Date\nLeeds,25/02/2026\nLeeds,{batch.join("\nLeeds,")}")
+  batch = five_uniform_twins.split_text(" | ")
+  tab = open_in_2026(pasted("Office= Date | 25/02/2026 | {five_uniform_twins}"))
   choose(tab, named)
   expect dates(tab)[0] == "25 Feb 2026" and dates(tab)[1..] == batch.map(it => "[open] {it}")
   tab.click(css(".swap [data-swap=swapped]"))
