@@ -35,16 +35,15 @@ fn exported(table: Sheet, settings: Settings, form: Form = :iso) -> List<Text> {
   lines.map(line => "{line[0]} {line[1]}")
 }
 
-test "the exported list names each marked cell of the exported table, once and in order" (
-  samples: List<(Sample, Sample)>,
-  separator: Separator,
-  knows_more: Bool,
-  answer: Format?,
-  picks_first: Bool,
-  form: Form,
-) {
-  var rows: List<List<Text>> = [headings], settings = one_office
+fn sheet_with(samples: [(Sample, Sample)], separator: Separator) -> Sheet {
+  var rows: List<List<Text>> = [headings]
   for (left, right) in samples { rows.push([left.text, right.text]) }
+  Sheet { rows, separator }
+}
+
+// To know more is to know the years, and that Ordered comes before Shipped.
+fn settings_with(knows_more: Bool, answer: Format?) -> Settings {
+  var settings = one_office
   if knows_more {
     settings.years = Years { first: 2026, last: 2026 }
     settings.hints = [Hint { earlier: 0, later: 1 }]
@@ -54,11 +53,23 @@ test "the exported list names each marked cell of the exported table, once and i
     settings.answer_format("The whole sheet", format.family, format)
   }
 
+  settings
+}
+
+test "the exported list names each marked cell of the exported table, once and in order" (
+  samples: List<(Sample, Sample)>,
+  separator: Separator,
+  knows_more: Bool,
+  answer: Format?,
+  picks_first: Bool,
+  form: Form,
+) {
+  var settings = settings_with(knows_more, answer)
   if picks_first {
     settings.answer_date(Place { row: 1, column: 0 }, Date.of(2026, 4, 30))
   }
 
-  table = Sheet { rows, separator }
+  table = sheet_with(samples, separator)
   output = sheet.read(sheet.write(untangle(table, settings, chosen_form: form).rows, separator))
   var marked = List<Text>()
   for row, texts in output.rows {
@@ -77,21 +88,11 @@ test "the form changes no verdict or case, and each date leaves as the same day 
   swap: (Kind, Swap?),
   picked: SheetDate?,
 ) {
-  var rows: List<List<Text>> = [headings], settings = one_office
-  for (left, right) in samples { rows.push([left.text, right.text]) }
-  if knows_more {
-    settings.years = Years { first: 2026, last: 2026 }
-    settings.hints = [Hint { earlier: 0, later: 1 }]
-  }
-
-  if answer is some(format) {
-    settings.answer_format("The whole sheet", format.family, format)
-  }
-
+  var settings = settings_with(knows_more, answer)
   settings.answer_swap(Batch { office: "The whole sheet", column: 1, kind: swap.0 }, swap.1)
   settings.answer_date(Place { row: 1, column: 0 }, picked)
 
-  table = Sheet { rows, separator: :tab }
+  table = sheet_with(samples, :tab)
   iso = untangle(table, settings, chosen_form: :iso)
   named = untangle(table, settings, chosen_form: :month_names)
   expect named.verdicts == iso.verdicts
