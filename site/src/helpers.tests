@@ -1,5 +1,9 @@
 import test_tabs { BrowserTab, css, open_tab }
 
+// A paste, and its dates as they leave.
+pub const two_offices = "Office\tDue\nLeeds\t13/04/2026\nLeeds\t03/04/2026\nYork\t03/04/2026"
+pub const two_offices_leave: List<Text> = ["2026-04-13", "2026-04-03", "[open] 03/04/2026"]
+
 pub fn open_sample() -> BrowserTab {
   tab = open_tab("/")
   tab.click("Try the sample")

@@ -1,3 +1,5 @@
+import ./small_sheets { run }
+
 type Mark = u8 where it is '!'..='/' | ':'..='@' | '['..='`' | '{'..='~' | ' '
 
 fn spelled(marks: [Mark]) -> Text { marks.map(mark => "{Char(mark)}").join("") }
@@ -60,4 +62,31 @@ test "a word for a ditto mark is no office in any case" (capitals: [Bool; 5]) {
   }
 
   expect office_of(word) == "" and office_of("{word}s") != ""
+}
+
+test "rows with no office are no evidence for each other" {
+  expect run("= 13/04/2026 | = 03/04/2026") == "= 2026-04-13 | = [open] 03/04/2026"
+}
+
+test "a placeholder names no office, but NA does" {
+  nobody = each(" ", "-", "N/A", "none", "tbd")
+  expect run("{nobody}= 13/04/2026 | {nobody}= 03/04/2026").ends_with("= [open] 03/04/2026")
+  expect run("NA= 13/04/2026 | NA= 03/04/2026") == "NA= 2026-04-13 | NA= 2026-04-03"
+}
+
+test "rows whose office wasn't found or isn't known are no evidence for each other" {
+  nobody = each("#N/A", "?", "unknown")
+  expect run("{nobody}= 13/04/2026 | {nobody}= 03/04/2026").ends_with("= [open] 03/04/2026")
+}
+
+test "a ditto mark or a formula's error under two offices is no office of its own" {
+  mark = each("”", "\u{3003}", "−", "↑", "Ditto", "idem", "n.a.", "#SPILL!", "#BEZUG!", "#NOM?")
+  expect run("24/02/2026 | {mark}= 25/02/2026 | Reno= 02/26/2026 | {mark}= 03/04/2026")
+    == "2026-02-24 | {mark}= 2026-02-25 | Reno= 2026-02-26 | {mark}= [open] 03/04/2026"
+}
+
+test "a name in any script, or a number, is an office" {
+  name = each("東京", "Москва", "#12", "NA")
+  expect run("24/02/2026 | {name}= 25/02/2026 | Reno= 02/26/2026 | {name}= 03/04/2026")
+    == "2026-02-24 | {name}= 2026-02-25 | Reno= 2026-02-26 | {name}= 2026-04-03"
 }

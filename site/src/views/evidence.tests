@@ -1,5 +1,5 @@
 import test_tabs { BrowserTab, css }
-import ../helpers { open_one_office, open_sample, open_sheet }
+import ../helpers { dates, open_one_office, open_sample, open_sheet }
 
 with test_tabs
 
@@ -45,4 +45,11 @@ test "a stage says when it has nothing to go on, or can't use what it has" {
   expect tab.texts(css(".report .badge.danger"))
     == ["Disputed, so not used", "Disputed, so not used"]
   expect reasons(tab, "Hints") == [] and tab.is_visible("You haven't given any hints.")
+}
+
+test "FR gets its cell rejected, and Fr settles its office" {
+  start = "Office\tDate\nLyon\t"
+  expect dates(open_sheet("{start}03/04/2026 (FR)\nLyon\t05/06/2026"))
+    == ["[rejected] 03/04/2026 (FR)", "[open] 05/06/2026"]
+  expect dates(open_sheet("{start}Fr 03.04.2026\nLyon\t05/06/2026")) == ["2026-04-03", "2026-06-05"]
 }

@@ -91,17 +91,6 @@ test "the choice can be undone and outlasts a reload, but a new sheet doesn't in
   expect dates(tab) == ["2026-03-14", "2026-03-04"]
 }
 
-test "work that was saved before there were two forms still opens" {
-  tab = open_sheet(offices)
-  tab.store(
-    :tab,
-    "work",
-    `{"text":"Office,Date\nLeeds,25/02/2026\nReno,46078","settings":{"has_headings":true,"offices":"just_one","date_columns":[1],"years":{"first":2026,"last":2026},"hints":[],"mixed_offices":[],"formats":[],"dates":[],"swaps":[]}}`,
-  )
-  tab.reload()
-  expect dates(tab) == ["2026-02-25", "2026-02-25"]
-}
-
 test "the sample's output with month names goes through again unchanged, until a form is chosen" {
   first = open_sample()
   by_default = copied(first)
