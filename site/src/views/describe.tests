@@ -1,5 +1,6 @@
 import test_tabs { BrowserTab, css, role }
 import ../helpers { dates, open_sample, open_sheet, set_years, tally }
+import ../rules/small_sheets { pasted }
 
 with test_tabs
 
@@ -13,6 +14,18 @@ test "the office column decides whose evidence is shared" {
   expect dates(tab) == ["2026-04-13", "[open] 03/04/2026"]
   tab.type("Office column", "None: it's all one office")
   expect dates(tab) == ["2026-04-13", "2026-04-03"]
+}
+
+test "the office column is guessed in other languages, but not from Country" {
+  (heading, column, second) = each(
+    ("Büro", "0", "2026-04-03"),
+    ("Filiale", "0", "2026-04-03"),
+    ("Oficina", "0", "2026-04-03"),
+    ("Branch", "0", "2026-04-03"),
+    ("Country", "", "[open] 03.04.2026"),
+  )
+  tab = open_sheet(pasted("{heading}= Datum | Bonn= 25.02.2026 | Bonn= 03.04.2026"))
+  expect tab.value("Office column") == column and dates(tab) == ["2026-02-25", second]
 }
 
 test "a column and a first row that were guessed wrong can be put right" {

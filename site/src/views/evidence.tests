@@ -1,5 +1,6 @@
 import test_tabs { BrowserTab, css }
-import ../helpers { dates, open_one_office, open_sample, open_sheet }
+import ../helpers { dates, open_one_office, open_sample, open_sheet, set_years }
+import ../rules/small_sheets { pasted }
 
 with test_tabs
 
@@ -38,6 +39,27 @@ test "each stage names the row that ruled a format out" {
   expect reasons(tab, "Hints") == [
     "Not month first. Row 10 has 09.02.2026, and 2 Sep 2026 would be after the Shipped date. Only this row says so",
   ]
+}
+
+test "a day that no month has settles which side of a month's name the year is on" {
+  tab = open_sheet(pasted("Office= Date | Osaka= 99-Mar-04 | Osaka= 01-Feb-03 | 01-Feb-03"))
+  set_years(tab, "1999", "2004")
+  expect dates(tab) == ["1999-03-04", "2001-02-03", "[open] 01-Feb-03"]
+  expect reasons(tab, "Impossible months")
+    == ["Not day first. Row 2 has 99-Mar-04, and no month has a day 99. Only this row says so"]
+}
+
+test "a year in full shows where a short one goes, though that still needs the years" {
+  tab = open_sheet(pasted("Office= Date | 25/02/2026 | 26/12/25"))
+  set_years(tab, "2025", "2026")
+  expect dates(tab) == ["2026-02-25", "2025-12-26"]
+  expect reasons(tab, "As written") == [
+    "Not year first. Row 2 has 25/02/2026, and its year is at the other end. Only this row says so",
+  ]
+
+  set_years(tab, "", "")
+  expect dates(tab) == ["2026-02-25", "[open] 26/12/25"]
+  expect tab.texts(css("#cases td:nth-child(6)")) == ["It needs the sheet's years"]
 }
 
 test "a stage says when it has nothing to go on, or can't use what it has" {

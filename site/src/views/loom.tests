@@ -1,5 +1,6 @@
 import test_tabs { BrowserTab, css }
-import ../helpers { dates, open_one_office, open_sample, open_sheet }
+import ../helpers { copied, dates, open_one_office, open_sample, open_sheet }
+import ../rules/small_sheets { pasted }
 
 with test_tabs
 
@@ -38,6 +39,26 @@ test "an office that mixes formats has each date judged alone" {
   expect dates(tab) == ["2026-04-13", "[open] 03/04/2026"]
   tab.click("Leeds mixes formats")
   expect dates(tab) == ["2026-04-13", "2026-04-03"]
+}
+
+test "mixing formats is forgotten with the office column, and comes back with one Undo" {
+  tab = open_sheet(pasted("Office= Depot; Date | Leeds; 25/02/2026 | Leeds; 03/04/2026"))
+  tab.click("Leeds mixes formats")
+  expect dates(tab) == ["2026-02-25", "[open] 03/04/2026"]
+  tab.type("Office column", "Depot")
+  expect dates(tab) == ["2026-02-25", "2026-04-03"]
+  tab.click("Undo")
+  expect dates(tab) == ["2026-02-25", "[open] 03/04/2026"]
+}
+
+test "an office goes by its first spelling, whatever the case, spaces or typing of an accent" {
+  shouted = "KO\u{308}LN "
+  tab = open_sheet(
+    pasted("Office= Date | Köln= 25.02.2026 | {shouted}= 03.04.2026 | Koln= 03.04.2026")
+  )
+  expect tab.texts(css(".loom .office b")) == ["Köln", "Koln"]
+  expect copied(tab).lines()[1..]
+    == ["Köln\t2026-02-25", "{shouted}\t2026-04-03", "Koln\t[open] 03.04.2026"]
 }
 
 test "a long list of offices comes in batches" {

@@ -1,5 +1,6 @@
 import test_tabs { BrowserTab, css }
 import ../helpers { copied, dates, open_sample, open_sheet }
+import ../rules/sheet
 
 with test_tabs
 
@@ -29,6 +30,17 @@ test "the open cases leave with their reasons, less those that are answered" {
   ]
   tab.click("3 Apr 2026 for row 3, Due")
   expect copied(tab, what: "the open cases").lines().size == 2
+}
+
+test "an empty heading and a formula leave as they came, but not in the list of cases" {
+  tab = open_sheet("Office\t\n=Leeds\t03/04/2026")
+  tab.click("Download the table")
+  tab.click("Download the open cases")
+  [table, cases] = tab.downloads() else panic("there should be two files")
+  expect (table.name, cases.name) == ("untangled.tsv", "open-cases.tsv")
+  expect table.body == "\u{feff}Office\t\n=Leeds\t[open] 03/04/2026\n".bytes
+  expect sheet.read(cases.body.utf8_lossy()).rows[1..].map(line => line.join("|"))
+    == ["2|Column 2|'=Leeds|“03/04/2026”|open|It can be read in 2 ways|2026-04-03 or 2026-03-04"]
 }
 
 test "the sample's output goes through the page again unchanged" {
