@@ -8,7 +8,8 @@ import unicode
 import ./forms { Form }
 import ./readings { SheetDate }
 import ./time_of_day
-import ./written { Number, Written }
+import ./tokens { Number }
+import ./written { Written }
 
 const open_mark = "[open] "
 const rejected_mark = "[rejected] "

@@ -31,6 +31,11 @@ pub fn months_called(word: Str) -> List<Int> {
   if word.size < 3 { [] } else { lines_with(word, months) }
 }
 
+pub fn month_called(name: Str) -> Int? {
+  [month] = months_called(name) else return none
+  month
+}
+
 // The weekdays that a word could name, where 1 is Monday. "do" could be Donnerstag or domingo.
 pub fn weekdays_called(word: Str) -> List<Int> {
   if word.size < 2 { [] } else { lines_with(word, weekdays) }

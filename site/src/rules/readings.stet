@@ -2,7 +2,8 @@
 // thirteenth month.
 import time { Date }
 import ./formats { Format }
-import ./written { Number, Shape }
+import ./tokens { Number }
+import ./written { Shape }
 
 // `format` is none if the text means this whatever its office's format is. A twin is what was
 // meant if a spreadsheet swapped the day and month. It keeps the format of the reading as written.

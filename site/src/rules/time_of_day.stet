@@ -1,4 +1,5 @@
 // A time after a date is carried along with it. It's never evidence, and never moves the date.
+import ./tokens
 import ./written
 
 const digits = ascii_set("0123456789")
@@ -143,7 +144,7 @@ fn split_clock_time(text: Str) -> (Text, Text)? {
 
   // A weekday after the time goes with the date. Anything else may change what the time means.
   after = (try text.slice(end, text.size)).trim()
-  if not written.is_weekday_or_nothing(after) { return none }
+  if not tokens.is_weekday_or_nothing(after) { return none }
   ("{try text.slice(0, start)} {after}".trim_end_chars(joiners), try text.slice(start, end))
 }
 

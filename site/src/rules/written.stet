@@ -1,11 +1,7 @@
 // Takes a cell's text apart, without deciding which number is the day and which is the month.
-import text_search
 import time { Date }
-import unicode
-import ./names
-
-// The count of digits matters, since "04" may be a year and "4" may not.
-pub data Number { value: Int, digits: Int }
+import ./names { month_called }
+import ./tokens { Number, Token, is_weekday_or_nothing, punctuation, simplify, tokenize }
 
 // Two days have no reading, but still show that their column holds dates.
 pub type Shape =
@@ -28,13 +24,9 @@ pub type DayCount = Int where 10_000 <= it <= 99_999
 // `weekdays` has each day that the written weekday could name, and is empty if there's none.
 pub data Written { shape: Shape, weekdays: List<Int> = [], has_month_name: Bool = false }
 
-type Token = number(Number) | word(Text)
-
 const digits = ascii_set("0123456789")
 const non_digits = ascii_set_where(c => c is not '0'..='9')
-const letters = ascii_set_where(c => c is 'a'..='z' | 'A'..='Z')
 const non_letters = ascii_set_where(c => c is not 'a'..='z' | 'A'..='Z')
-const punctuation = ascii_set(" \t/\\-.,'()")
 
 // Reads a date that has no time of day after it. Returns none if the text isn't shaped like one.
 pub fn parse(text: Str) -> Written? {
@@ -112,15 +104,6 @@ fn from_tokens(tokens: [Token]) -> Written? {
     else with_weekday(try tokens.last(), tokens[..tokens.size - 1])
 }
 
-// Punctuation counts as nothing.
-pub fn is_weekday_or_nothing(text: Str) -> Bool {
-  simple = simplify(text)
-  if is_two_capitals(simple.trim_chars(punctuation)) { return false }
-  lower = simple.lower_ascii().replace("feira", "")
-  word = lower.trim_chars(punctuation)
-  word.is_empty() or not names.weekdays_called(word).is_empty()
-}
-
 // Whether the text before a time is no more than a date and its weekday. The date may be
 // impossible, or have no year.
 pub fn is_date_at_most(text: Str) -> Bool {
@@ -160,56 +143,6 @@ fn is_weekday(token: Token) -> Bool {
   token is :word(word) and not names.weekdays_called(word).is_empty()
 }
 
-// "FR" and "SA" are as likely to be countries as weekdays.
-fn is_two_capitals(word: Str) -> Bool {
-  word.size == 2 and word.bytes.all(byte => byte is 'A'..='Z')
-}
-
-// Replaces the accents, dashes and spaces that ASCII lacks, and keeps the capitals.
-fn simplify(text: Str) -> Text {
-  if text.bytes.all(byte => byte < 128) { return text }
-  var simple = ""
-  for character in unicode.nfkc(text).chars {
-    folded = text_search.fold("{character}")
-    simple.add(if unicode.is_upper(character) { folded.upper_ascii() } else { folded })
-  }
-
-  simple.replace("–", "-").replace("’", "'")
-}
-
-fn tokenize(text: Str) -> List<Token>? {
-  // Without this, a negative number would be read as a date.
-  if text.trim().starts_with("-") { return none }
-
-  var tokens = List<Token>(), at = 0
-  while at < text.size {
-    start = at
-    if digits.has(text[at]) {
-      at = text.bytes.skip(at, digits)
-      tokens.push(:number(Number { value: try text[start..at].to_int(), digits: at - start }))
-    } else if letters.has(text[at]) {
-      at = text.bytes.skip(at, letters)
-      word = text[start..at].lower_ascii()
-      if names.is_filler(word) and not is_thursday(text, start, at) { continue }
-      if is_two_capitals(text[start..at]) { return none }
-      tokens.push(:word(word))
-    } else if punctuation.has(text[at]) {
-      at += 1
-    } else {
-      return none
-    }
-  }
-
-  tokens
-}
-
-// "th" usually ends a number, but it's a weekday if it stands by itself at either end of the date.
-fn is_thursday(text: [u8], start: Size, end: Size) -> Bool {
-  if not text[start..end].equals_no_case_ascii("th") { return false }
-  text.skip(0, punctuation) == start
-    or (text.skip(end, punctuation) == text.size and not digits.has(text[start - 1]))
-}
-
 fn with_weekday(token: Token, rest: [Token]) -> Written? {
   :word(word) = token else return none
   weekdays = names.weekdays_called(word)
@@ -237,11 +170,6 @@ fn shape_of(tokens: [Token]) -> Shape? {
     [:word(name), :number(day), :number(year)] => :in_known_order(year, try month_called(name), day)
     else => none
   }
-}
-
-fn month_called(name: Str) -> Int? {
-  [month] = names.months_called(name) else return none
-  month
 }
 
 // Splits 03042026 or 20260403. No month is 19 or 20, so one can't be taken for the other.

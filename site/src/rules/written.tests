@@ -1,4 +1,5 @@
 import time
+import unicode
 import ./readings
 
 fn full(value: Int) -> Number { Number { value, digits: 4 } }
