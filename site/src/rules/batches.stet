@@ -24,6 +24,6 @@ pub fn kind_of(written: Written) -> Kind? {
     :day_count(_) => :counts
     :around_name(_, _, _) => :names
     :in_known_order(_, _, _) => if written.has_month_name { :names } else { :year_first }
-    :numbers(_, _, _) | :two_days => none
+    :numbers(_, _, _) => none
   }
 }

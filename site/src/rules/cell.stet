@@ -9,7 +9,7 @@ import ./forms { Form }
 import ./readings { SheetDate }
 import ./time_of_day
 import ./tokens { Number }
-import ./written { Written }
+import ./written { Content, Shape, Written }
 
 const open_mark = "[open] "
 const rejected_mark = "[rejected] "
@@ -52,17 +52,20 @@ pub fn parse(text: Str) -> Written? {
     result?.shape is some(:in_known_order(year, _, _)) and year.digits == 4
   }
 
+  content(text).as_date()
+}
+
+// What a cell holds, apart from its mark and its time.
+pub fn content(text: Str) -> Content {
   // A uniform date is read directly, so that it can't be taken for a typed one on a second run.
   named = uniform_date(text, :month_names)
   if (named else uniform_date(text, :iso)) is some(date) {
     (year, day) = (Number { value: date.year, digits: 4 }, Number { value: date.day, digits: 2 })
-    return Written {
-      shape: :in_known_order(year, date.month, day),
-      has_month_name: named is not none,
-    }
+    shape = Shape.in_known_order(year, date.month, day)
+    return :date(Written { shape, has_month_name: named is not none })
   }
 
-  written.parse(time_of_day.split(unmarked(text)).0)
+  written.content(time_of_day.split(unmarked(text)).0)
 }
 
 pub fn unmarked(text: Str) -> Str {

@@ -1,8 +1,8 @@
 // A first guess at which columns are which. The user sees it, and can change it. Years and hints
 // are never guessed, since those would settle dates.
 import text_search
-import unicode
 import ./cell
+import ./lookalikes
 import ./settings { Settings }
 import ./sheet { Sheet }
 
@@ -40,12 +40,8 @@ fn holds_dates(rows: [List<Text>], column: Size, heading: Str) -> Bool {
     and (mentions(heading, date_words) or not dates.all(text => is_bare_number(text)))
 }
 
-// "03/04/2026 (FR)" is rejected only for its capitals, and "3/24-26" for its slash. Each still
-// shows that its column holds dates and its row isn't headings, or it would leave with no mark.
 fn looks_like_date(text: Str) -> Bool {
-  cell.is_marked(text)
-    or cell.parse(text) is not none
-    or cell.parse(unicode.lower(text).replace("/", " ")) is not none
+  cell.is_marked(text) or lookalikes.with_near_misses(text).counts_as_date()
 }
 
 fn is_bare_number(text: Str) -> Bool { text.trim().replace(",", ".").to_float() is not none }

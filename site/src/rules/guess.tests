@@ -17,7 +17,11 @@ test "a column that has been through the page is found again" {
   expect guessed("When\n[rejected] soon\n[open] 46115\n2026-04-03").date_columns == [0]
 }
 
-test "a cell that's rejected for what else it could mean still counts as a date" {
+test "two days or a near miss still counts as a date, though it's rejected" {
   text = each("03/04/2026 (FR)", "3/24-26", "Mar 10/11, 2026", "March 10.11", "Apr 11-10")
   expect guessed("Lyon\t{text}") == Settings { has_headings: false, date_columns: [1] }
+}
+
+test "a range or an amount doesn't count as a date" {
+  expect guessed("Lyon\t{each("March 24-26", "10-12/03", "(46115)")}") == Settings {}
 }

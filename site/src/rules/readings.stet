@@ -61,7 +61,6 @@ pub fn readings_of(shape: Shape) -> List<Reading> {
       counted(:from_1900, days - offset_from_1900),
       counted(:from_1904, days - offset_from_1904),
     ]
-    :two_days => []
   }
 }
 

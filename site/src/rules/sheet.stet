@@ -2,7 +2,7 @@
 import csv
 import ./cell
 import ./dittos
-import ./entry { Entry }
+import ./readings { readings_of }
 
 const line_breaks = ascii_set("\r\n")
 
@@ -161,8 +161,13 @@ fn is_one_column(text: Str) -> Bool {
 
 // A person puts a space after a comma, and a CSV file doesn't, as in "25/02/2026,10:00".
 fn is_one_date(line: Str) -> Bool {
-  line.count(",") == line.count(", ") + line.count(",\u{a0}") + line.count(",\u{202f}")
-    and (not Entry(line).survivors.is_empty() or cell.parse(line)?.shape is :two_days)
+  spaced_commas = line.count(", ") + line.count(",\u{a0}") + line.count(",\u{202f}")
+  if spaced_commas != line.count(",") { return false }
+  match cell.content(line) {
+    :date(date) => not readings_of(date.shape).is_empty()
+    :lookalike(it) => it.keeps_commas
+    :other => false
+  }
 }
 
 // Each possible separator in the first row that isn't inside a quoted cell.
