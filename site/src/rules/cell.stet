@@ -6,6 +6,7 @@
 import time { Date }
 import unicode
 import ./forms { Form }
+import ./mending
 import ./readings { SheetDate }
 import ./time_of_day
 import ./tokens { Number }
@@ -65,7 +66,7 @@ pub fn content(text: Str) -> Content {
     return :date(Written { shape, has_month_name: named is not none })
   }
 
-  written.content(time_of_day.split(unmarked(text)).0)
+  written.content(time_of_day.split(unmarked(text)).date_text())
 }
 
 pub fn unmarked(text: Str) -> Str {
@@ -115,26 +116,11 @@ pub fn rewrite(text: Str, outcome: Outcome, form: Form = :iso) -> Text {
   if is_marked(text) and outcome is not :chosen(_) { return text }
   if is_in_form(text, form) and outcome is :settled(_) | :rejected { return text }
   match outcome {
-    :settled(date) => in_form(date, time_of_day.split(unmarked(text)).1, form)
-    :chosen(date) => in_form(date, time_kept(text, date), form)
+    :settled(date) => in_form(date, time_of_day.split(unmarked(text)).clock, form)
+    :chosen(date) => in_form(date, mending.time_kept(unmarked(text), date), form)
     :open => "{open_mark}{text}"
     :rejected => "{rejected_mark}{text}"
   }
-}
-
-// A date that the user gives replaces all that comes before the time. If that's more than a date,
-// it replaces the time too.
-fn time_kept(text: Str, date: SheetDate) -> Text {
-  claim time_of_day.is_suffix(result)
-
-  clock = time_of_day.split(unmarked(text)).1
-  if clock.is_empty() or can_mean(text, date) { return clock }
-  if time_of_day.follows_only_a_date(unmarked(text)) { clock } else { "" }
-}
-
-fn can_mean(text: Str, date: SheetDate) -> Bool {
-  found = parse(text) else return false
-  readings.readings_of(found.shape).any(it => it.date() == date or it.twin()?.date() == date)
 }
 
 fn in_form(date: SheetDate, clock: Str, form: Form) -> Text {

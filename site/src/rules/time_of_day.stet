@@ -1,6 +1,5 @@
 // A time after a date is carried along with it. It's never evidence, and never moves the date.
 import ./tokens
-import ./written
 
 const digits = ascii_set("0123456789")
 const word_characters = ascii_set_where(c => c is 'a'..='z' | 'A'..='Z' | '.')
@@ -118,34 +117,31 @@ proof fn ends_alike(text: [u8], other: [u8], start: Size, words: [Str]) {
   claim word_end(other, start, words) == word_end(text, start, words)
 }
 
-// Returns the text without its time, and the time, which is empty if there's none.
-pub fn split(text: Str) -> (Text, Text) {
-  claim is_suffix(result.1)
+// A cell's text, cut at either end of its time. With no time, all of it is `before`.
+pub data Parts { before: Text, clock: Text = "", weekday: Text = "" }
+
+// A weekday after the time goes with the date.
+pub fn Parts.date_text(self) -> Text {
+  if @clock.is_empty() { @before } else { "{@before} {@weekday}".trim_end_chars(joiners) }
+}
+
+pub fn split(text: Str) -> Parts {
+  claim is_suffix(result.clock)
 
   spaced = text.replace("\u{a0}", " ").replace("\u{202f}", " ")
-  found = split_clock_time(spaced) else split_fraction(text) else (text, "")
-  if is_suffix(found.1) { found } else { (text, "") }
+  found = split_clock_time(spaced) else split_fraction(text) else return Parts { before: text }
+  if is_suffix(found.clock) { found } else { Parts { before: text } }
 }
 
-// Whether nothing before a cell's time could change what it means, as "PM" or "9am -" would.
-pub fn follows_only_a_date(text: Str) -> Bool {
-  before = match text.cut(':') {
-    (start, some(_)) => start.trim_end_chars(digits).trim_suffix("T")
-    else => text.cut_in(decimal_marks).0
-  }
-
-  written.is_date_at_most(before)
-}
-
-fn split_clock_time(text: Str) -> (Text, Text)? {
+fn split_clock_time(text: Str) -> Parts? {
   (before_colon, some(_)) = text.cut(':') else return none
   start = try Size.of(before_colon.trim_end_chars(digits).size - 1)
   end = start + try time_size(text.bytes[start..])
 
-  // A weekday after the time goes with the date. Anything else may change what the time means.
-  after = (try text.slice(end, text.size)).trim()
-  if not tokens.is_weekday_or_nothing(after) { return none }
-  ("{try text.slice(0, start)} {after}".trim_end_chars(joiners), try text.slice(start, end))
+  // Anything but a weekday after the time may change what it means.
+  weekday = (try text.slice(end, text.size)).trim()
+  if not tokens.is_weekday_or_nothing(weekday) { return none }
+  Parts { before: try text.slice(0, start), clock: try text.slice(start, end), weekday }
 }
 
 // The size of the time that the text starts with.
@@ -227,14 +223,14 @@ fn digit_at(text: [u8], at: Int) -> Int? {
 }
 
 // A spreadsheet writes noon on day 46115 as 46115.5.
-fn split_fraction(text: Str) -> (Text, Text)? {
+fn split_fraction(text: Str) -> Parts? {
   (days, some(decimals)) = text.cut_in(decimal_marks) else return none
   if days.size != 5 or not "{days}{decimals}".bytes.all(byte => byte.is_digit()) { return none }
   fraction = try "0.{decimals}".to_float()
-  if fraction == 0.0 { return (days, "") }
+  if fraction == 0.0 { return Parts { before: days } }
 
   // Rounding stops short of midnight, which would belong to the next day.
   seconds = (fraction * F64(seconds_a_day)).round().to_int_clamped(0, seconds_a_day - 1)
   (hour, minute, second) = (seconds / 3600, seconds / 60 % 60, seconds % 60)
-  (days, " {hour.zero_pad(2)}:{minute.zero_pad(2)}:{second.zero_pad(2)}")
+  Parts { before: days, clock: " {hour.zero_pad(2)}:{minute.zero_pad(2)}:{second.zero_pad(2)}" }
 }

@@ -1,15 +1,23 @@
 import ./names
 
-expect split("3/4/26 2:30 PM") == ("3/4/26", " 2:30 PM")
-expect split("2026-04-03T14:30:00+02:00") == ("2026-04-03", "T14:30:00+02:00")
-expect split("46115.75") == ("46115", " 18:00:00")
-expect split("46115.0000116") == ("46115", " 00:00:01")
-expect split("46115,00") == ("46115", "")
-expect split("46115.9999999") == ("46115", " 23:59:59")
-expect split("03.04.2026") == ("03.04.2026", "")
-expect split("14:30") == ("14:30", "")
-expect split("due: 3/4/26") == ("due: 3/4/26", "")
-expect split("3/4/26 2:30 PM (Fri)") == ("3/4/26 (Fri)", " 2:30 PM")
+fn date_and_time(text: Str) -> (Text, Text) {
+  parts = split(text)
+  (parts.date_text(), parts.clock)
+}
+
+expect date_and_time("3/4/26 2:30 PM") == ("3/4/26", " 2:30 PM")
+expect date_and_time("2026-04-03T14:30:00+02:00") == ("2026-04-03", "T14:30:00+02:00")
+expect date_and_time("46115.75") == ("46115", " 18:00:00")
+expect date_and_time("46115.0000116") == ("46115", " 00:00:01")
+expect date_and_time("46115,00") == ("46115", "")
+expect date_and_time("46115.9999999") == ("46115", " 23:59:59")
+expect date_and_time("03.04.2026") == ("03.04.2026", "")
+expect date_and_time("14:30") == ("14:30", "")
+expect date_and_time("due: 3/4/26") == ("due: 3/4/26", "")
+expect date_and_time("3/4/26 2:30 PM (Fri)") == ("3/4/26 (Fri)", " 2:30 PM")
+
+expect split("Feb 25, 9 - 5:30 Wed")
+  == Parts { before: "Feb 25, 9 -", clock: " 5:30", weekday: "Wed" }
 
 test "a time is split off whole, in each of its usual forms" {
   time = each(
@@ -30,7 +38,7 @@ test "a time is split off whole, in each of its usual forms" {
     " 14:30:00-08",
     "T14:30+14:00",
   )
-  expect split("3/4/26{time}") == ("3/4/26", time)
+  expect date_and_time("3/4/26{time}") == ("3/4/26", time)
 }
 
 test "nothing else may follow a date" {

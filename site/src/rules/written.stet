@@ -1,7 +1,7 @@
 // Takes a cell's text apart, without deciding which number is the day and which is the month.
 import ./lookalikes { Lookalike }
 import ./names { month_called }
-import ./tokens { Number, Token, is_weekday_or_nothing, punctuation, simplify, tokenize }
+import ./tokens { Number, Token, simplify, tokenize }
 
 pub type Shape =
   | numbers(first: Number, second: Number, third: Number)  // 03/04/26
@@ -37,8 +37,6 @@ pub fn Content.counts_as_date(self) -> Bool {
   }
 }
 
-const digits = ascii_set("0123456789")
-
 // Reads text that has no time of day after it.
 pub fn content(text: Str) -> Content {
   simple = simplify(text)
@@ -56,45 +54,6 @@ fn from_tokens(tokens: [Token]) -> Written? {
   // "mar" of March.
   with_weekday(try tokens.first(), tokens[1..])
     else with_weekday(try tokens.last(), tokens[..tokens.size - 1])
-}
-
-// Whether the text before a time is no more than a date and its weekday. The date may be
-// impossible, or have no year.
-pub fn is_date_at_most(text: Str) -> Bool {
-  simple = simplify(text)
-  date = simple.trim_end_chars(punctuation)
-  is_whole = parse(date) is not none
-  (is_whole and not may_end_in_hour(simple)) or lacks_year(date) or is_weekday_or_nothing(date)
-}
-
-// The 9 in "Feb 25, 9 - 5:30" isn't a year, but the start of a range of hours.
-fn may_end_in_hour(text: Str) -> Bool {
-  start = text.trim_end().strip_suffix("-")?.trim_end() else return false
-  date = start.trim_end_chars(digits)
-  start[date.size..].to_int() is some(0..=23) and date.bytes is [.., ' ' | ','] and lacks_year(date)
-}
-
-// Whether it's a day and a month, with or without a weekday.
-fn lacks_year(text: Str) -> Bool {
-  match tokenize(text) else [] {
-    [first, second] => are_day_and_month(first, second)
-    [first, second, third] => (is_weekday(first) and are_day_and_month(second, third))
-      or (are_day_and_month(first, second) and is_weekday(third))
-    else => false
-  }
-}
-
-fn are_day_and_month(first: Token, second: Token) -> Bool {
-  match (first, second) {
-    (:number(one), :number(other)) => one.digits <= 2 and other.digits <= 2
-    (:number(day), :word(name)) | (:word(name), :number(day)) =>
-      day.digits <= 2 and month_called(name) is not none
-    else => false
-  }
-}
-
-fn is_weekday(token: Token) -> Bool {
-  token is :word(word) and not names.weekdays_called(word).is_empty()
 }
 
 fn with_weekday(token: Token, rest: [Token]) -> Written? {
