@@ -1,5 +1,6 @@
 // Tells a ditto mark from the quote that opens a cell. Taken for a quote, it would swallow the rows
-// down to the next one.
+// down to the next one. No other file judges that.
+import csv
 
 const line_breaks = ascii_set("\r\n")
 const spaces = ascii_set(" ")
@@ -26,8 +27,22 @@ data Pair {
   as_cell: Fit,
 }
 
+// Rewrites the text so that every quote either encloses a cell, or is doubled inside one.
+pub fn to_strict_csv(text: Str, separator: csv.Separator) -> Text fails Unclear {
+  if has_only_plain_quotes(text, separator) {
+    return csv.repair(text, separator, csv.Leniency { quotes: :off })
+  }
+
+  csv.repair(escape(text, separator), separator, csv.Leniency { quotes: :allow_stray })
+}
+
+// Whether strict CSV would be taken as it stands, with none of its quotes for a ditto mark.
+pub fn reads_back(strict: Str, separator: csv.Separator) -> Bool {
+  not strict.has('"') or ((to_strict_csv(strict, separator) == strict) catch _ { false })
+}
+
 // Returns the text with each ditto mark written as CSV writes a quote.
-pub fn escape(text: Str, separator: u8) -> Text fails Unclear {
+fn escape(text: Str, separator: u8) -> Text fails Unclear {
   if not text.has('"') or is_all_quoted(text, separator) { return text }
 
   var escaped = "", start: Size = 0, column = 0, width: Int? = none
@@ -52,6 +67,22 @@ pub fn quoted(cell: Str) -> Text { "\"{cell.replace(`"`, `""`)}\"" }
 // A line may end in CR, LF or both.
 pub fn lines(text: Str) -> List<Text> {
   text.replace("\r\n", "\n").split_in(line_breaks).map(line => "{line}")
+}
+
+// Whether a paste has a bare ditto mark and no cell that needs quotes, so that all its quotes are
+// text. A cell with a tab or a line break leaves uneven lines, or a quote open before some text.
+fn has_only_plain_quotes(text: Str, separator: u8) -> Bool {
+  if separator != '\t' or not text.has('"') or text.starts_with(`"`) { return false }
+  whole_lines = lines(text.trim_end_chars(line_breaks))
+  rows = whole_lines.map(line => line.split('\t').list())
+  rows.any(cells => cells.has(`"`))
+    and rows.all(
+      cells => cells.size == rows[0].size and not cells.any(cell => leaves_quote_open(cell))
+    )
+}
+
+fn leaves_quote_open(cell: Str) -> Bool {
+  cell.size > 1 and cell.starts_with(`"`) and cell.bytes.count(byte => byte == '"') % 2 == 1
 }
 
 // What the quote that starts this cell means, if one does. `width` is none in the first row.

@@ -83,8 +83,7 @@ pub fn write(rows: [List<Text>], separator: Separator) -> Text {
   first = rows.first() else return text
 
   // A table that's all in quotes has no ditto marks.
-  reads_plainly = (dittos.escape(text, separator.byte) == text) catch _ { false }
-  if not reads_plainly or has_only_plain_quotes(text, separator) {
+  if not dittos.reads_back(text, separator.byte) {
     return rows.map(row => in_quotes(row, separator)).join("")
   }
 
@@ -129,22 +128,6 @@ fn without_blank_start(pasted: Str) -> Str {
 
 fn line_at(text: Str, at: Size) -> Int { dittos.lines(text[..at]).size }
 
-// Whether a paste has a bare ditto mark and no cell that needs quotes, so that all its quotes are
-// text. A cell with a tab or a line break leaves uneven lines, or a quote open before some text.
-fn has_only_plain_quotes(text: Str, separator: Separator) -> Bool {
-  if separator != :tab or not text.has('"') or text.starts_with(`"`) { return false }
-  whole_lines = dittos.lines(text.trim_end_chars(line_breaks))
-  lines = whole_lines.map(line => line.split('\t').list())
-  lines.any(cells => cells.has(`"`))
-    and lines.all(
-      cells => cells.size == lines[0].size and not cells.any(cell => leaves_quote_open(cell))
-    )
-}
-
-fn leaves_quote_open(cell: Str) -> Bool {
-  cell.size > 1 and cell.starts_with(`"`) and cell.bytes.count(byte => byte == '"') % 2 == 1
-}
-
 fn is_blank(row: [Text]) -> Bool { row.all(cell => cell.is_blank()) }
 
 // Only the first row is asked, since the commas in a column of "March 3, 2026" separate nothing.
@@ -188,13 +171,7 @@ fn first_row_separators(text: Str) -> List<Separator> {
 }
 
 fn split(text: Str, separator: Separator) -> List<List<Text>> {
-  strict = if has_only_plain_quotes(text, separator) {
-    csv.repair(text, separator.byte, csv.Leniency { quotes: :off })
-  } else {
-    escaped = dittos.escape(text, separator.byte)
-    csv.repair(escaped, separator.byte, csv.Leniency { quotes: :allow_stray })
-  }
-
+  strict = dittos.to_strict_csv(text, separator.byte)
   var reader = csv.reader_with_blank_lines(strict, separator.byte), rows = List<List<Text>>()
   while reader.next() { rows.push(reader.row) }
   rows

@@ -106,6 +106,11 @@ test "a quote that stands alone is told by the cells around it" {
   expect read(drawn(picture)).rows.map(row => row.join("+")).join(" ") == drawn(cells)
 }
 
+test "a space before a quote is refused, unless a bare ditto mark shows that all quotes are text" {
+  expect problem_with(drawn(each("a|b/ '|1", "a|b/ 'x'|1"))) == :bad_quotes(2)
+  expect read(drawn("a|b/ '|1/'|2")).rows[1..] == [[` "`, "1"], [`"`, "2"]]
+}
+
 test "a cell whose quotes could pass for ditto marks reads back the same" {
   rows: List<List<Text>> = [["a", "b"], ["\t1\n", "2"]]
   expect read(write(rows, :tab)).rows == rows
