@@ -13,6 +13,9 @@ type Meaning = ditto | quote | unclear
 // What comes next to a quote on its inner side, apart from spaces.
 type Edge = separator | line_break | digit | text
 
+// What lies between two quotes. With both, a cell could hide whole rows.
+type Holds = neither | separator | line_break | both
+
 // How a number of cells compares with the first row's.
 type Fit = short | full | long
 
@@ -20,8 +23,7 @@ type Fit = short | full | long
 data Pair {
   first: Edge,
   last: Edge,
-  has_separator: Bool,
-  has_line_break: Bool,
+  holds: Holds,
   // How their lines fit if they're text, and how their row fits if they enclose a cell.
   as_text: Fit,
   as_cell: Fit,
@@ -109,45 +111,67 @@ fn Pair.new(inside: Str, after: Str, separator: u8, column: Int, width: Int?) ->
   Pair {
     first: edge(trimmed.first(), separator),
     last: edge(trimmed.last(), separator),
-    has_separator: inside.has(separator),
-    has_line_break: counts.size > 1,
+    holds: holds(inside.has(separator), counts.size > 1),
     as_text: fit(counts, width),
     as_cell: fit([column + 1 + cells_after], width),
   }
 }
 
 // A spreadsheet may copy a ditto mark bare, and puts quotes around a cell with a tab or a line
-// break.
+// break. Each example comes under two headings. ⇥ is a tab, and ⏎ a line break.
 fn Pair.meaning_between_tabs(self) -> Meaning {
-  if not @first.leaves_quote_alone() {
-    runs_on = @could_hide_rows() or (@has_line_break and @as_cell == :long)
-    return if runs_on and @last.leaves_quote_alone() { :unclear } else { :quote }
+  if @first is :separator | :line_break {
+    meaning_of_lone_quote(@first, @last, @holds, @as_text, @as_cell)
+  } else {
+    meaning_before_text(@last, @holds, @as_cell)
   }
+}
 
-  if @as_text == :full { return :ditto }
-  match (@first, @last) {
-    (_, :text) if not @could_hide_rows() => :quote
-    (_, last) if not @has_line_break and @as_text == :long => if last == :digit {
-      :quote
-    } else {
-      :unclear
-    }
-    // A real cell may well start and end with a line break, but hardly with a tab.
-    (:separator, :line_break) | (_, :separator) => :ditto
-    else => if @as_cell == :long { :ditto } else { :unclear }
-  }
+// The first quote has text after it. So it opens a cell, unless the second could be a ditto mark.
+table meaning_before_text(last: Edge, holds: Holds, as_cell: Fit) -> Meaning {
+  :separator or :line_break | :both       | _     => :unclear  // "Leeds⇥1⏎"⇥2
+  :separator or :line_break | :line_break | :long => :unclear  // 1⇥"urgent⏎"⇥2
+  _                         | _           | _     => :quote    // "two⏎lines"⇥1
+}
+
+table meaning_of_lone_quote(
+  first: Edge,
+  last: Edge,
+  holds: Holds,
+  as_text: Fit,
+  as_cell: Fit,
+) -> Meaning {
+  // As text, they leave every line as wide as the first row: "⇥1⏎"⇥2
+  _          | _           | _                         | :full | _     => :ditto
+  // The second follows text, and no row could be hidden between them: "⏎late"⇥1
+  _          | :text       | :separator or :line_break | _     | _     => :quote
+  // As text, they make their one line too wide. A tab may guard a number's zeros: "⇥007"⇥1
+  _          | :digit      | :separator                | :long | _     => :quote
+  // Otherwise that line may just have a cell too many: "⇥"⇥wide
+  _          | _           | :separator                | :long | _     => :unclear
+  // A real cell hardly starts with a tab and ends with a line break: "⇥1⏎short⏎"⇥2
+  :separator | :line_break | _                         | _     | _     => :ditto
+  // Nor does it end with a tab: 1⇥"⏎short⏎2⇥"
+  _          | :separator  | _                         | _     | _     => :ditto
+  // As one cell, they'd make their row too wide: 1⇥"⏎short⏎"⇥2
+  _          | _           | _                         | _     | :long => :ditto
+  // A real cell may well start and end with a line break: "⏎late⏎"⇥1
+  _          | _           | _                         | _     | _     => :unclear
 }
 
 // CSV has no bare ditto marks, but a file that was typed by hand mustn't lose its rows to them.
 // This is asked only if the first quote stands alone.
 fn Pair.meaning_in_csv(self) -> Meaning {
   could_be_text = @last != :text or @as_text == :full
-  if could_be_text and @could_hide_rows() { :unclear } else { :quote }
+  if could_be_text and @holds == :both { :unclear } else { :quote }
 }
 
-fn Pair.could_hide_rows(self) -> Bool { @has_separator and @has_line_break }
-
-fn Edge.leaves_quote_alone(self) -> Bool { self is :separator | :line_break }
+table holds(has_separator: Bool, has_line_break: Bool) -> Holds {
+  false | false => :neither
+  true  | false => :separator
+  false | true  => :line_break
+  true  | true  => :both
+}
 
 fn edge(next: u8?, separator: u8) -> Edge {
   byte = next else return :text
