@@ -18,13 +18,22 @@ Saved is Json
 // All that can be undone.
 data Said { settings: Settings, form: Form? }
 
-const no_sheet = Sheet { rows: [], separator: :tab }
+// The saved text as a sheet, which has no rows if there's no text or it's refused.
+data Opened { table: Sheet = Sheet { rows: [], separator: :tab }, refusal: Text? = none }
+
+fn try_to_open(saved_text: Str) -> Opened {
+  if saved_text.is_empty() { return Opened {} }
+  found = read(saved_text) catch problem { return Opened { refusal: problem.message() } }
+  Opened { table: found }
+}
 
 // The work outlasts a reload, but not the tab, since a sheet may well be confidential.
 live saved = storage.slot("work", Saved {}, area: :tab)
 live text = @saved.value.text
+live opened = try_to_open(@text)
 
-pub live table = read(@text) catch _ { no_sheet }
+pub live table = @opened.table
+pub live refusal = @opened.refusal
 pub live is_open = not @table.rows.is_empty()
 pub live told = if @saved.value.settings.fits(@table) { @saved.value.settings } else { Settings {} }
 live said = Said { settings: @told, form: @saved.value.form }
@@ -60,13 +69,6 @@ task guard_answers {
 
 pub fn open(pasted: Str) {
   begin(Saved { text: pasted, settings: guess.settings_for(read(pasted)) })
-}
-
-// Why the saved sheet isn't open, if there is one.
-pub fn refusal() -> Text? {
-  if @text.is_empty() { return none }
-  _ = read(@text) catch problem { return problem.message() }
-  none
 }
 
 pub fn open_sample() { begin(Saved { text: sample.text, settings: sample.told }) }

@@ -58,24 +58,29 @@ pub fn read(pasted: Str) -> Sheet fails Problem {
   if rows.is_empty() { fail Problem.empty }
 
   width = rows.map(row => row.size).max() else 0
+  check_width(rows, width, separator)
+  for edit row in rows { row.grow_by(width - row.size, "") }
+  Sheet { rows, separator }
+}
+
+// This is asked before the rows are padded to `width`, since there may be no room to pad them.
+fn check_width(rows: [List<Text>], width: Size, separator: Separator) fails Problem {
   if width > most_filled_columns and rows.size > most_padded_cells / width {
     fail Problem.too_much_padding(rows.size, width)
   }
 
-  first_width = rows[0].size
-  for index, edit row in rows {
-    // A tab can't have strayed into a cell, but a comma can, and would shift the columns after it.
-    if separator != :tab and row.size > first_width and not is_blank(row[first_width..]) {
-      fail Problem.too_many_cells(index + 1)
-    }
-
-    row.grow_by(width - row.size, "")
+  // A tab can't have strayed into a cell, but a comma can, and would shift the columns after it.
+  if separator != :tab and first_overflowing(rows) is some(index) {
+    fail Problem.too_many_cells(index + 1)
   }
 
-  sheet = Sheet { rows, separator }
-  filled = sheet.filled_columns().size
+  filled = filled_columns_of(rows, width).size
   if filled > most_filled_columns { fail Problem.too_wide(filled) }
-  sheet
+}
+
+fn first_overflowing(rows: [List<Text>]) -> Size? {
+  first_width = rows[0].size
+  rows.find_where(row => row.size > first_width and not is_blank(row[first_width..]))
 }
 
 pub fn write(rows: [List<Text>], separator: Separator) -> Text {
@@ -113,8 +118,12 @@ pub fn Sheet.filled_columns(self) -> List<Size> {
     result.has(column) == (any row in @rows { column < row.size and not row[column].is_blank() })
   }
 
-  columns: List<Size> = List.filled_by(@width(), column => column)
-  columns.filter(column => @rows.any(row => not row[column].is_blank()))
+  filled_columns_of(@rows, @width())
+}
+
+fn filled_columns_of(rows: [List<Text>], width: Size) -> List<Size> {
+  columns: List<Size> = List.filled_by(width, column => column)
+  columns.filter(column => rows.any(row => column < row.size and not row[column].is_blank()))
 }
 
 pub fn Sheet.cell(self, row: Size, column: Size) -> Str { @rows[row][column] }
