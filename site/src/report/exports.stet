@@ -3,9 +3,10 @@ import csv
 import ../rules/cell
 import ../rules/entry { Place }
 import ../rules/forms { Form }
+import ../rules/promises { is_date_cell }
 import ../rules/settings { Settings }
 import ../rules/sheet { Separator, Sheet }
-import ../rules/untangle { is_date_cell, untangle }
+import ../rules/untangle { untangle }
 import ./cases { Case, cases }
 
 pub fn unresolved(cases: [Case]) -> List<Case> { cases.filter(it => it.status != :chosen) }

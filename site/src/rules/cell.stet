@@ -138,7 +138,7 @@ fn in_form(date: SheetDate, clock: Str, form: Form) -> Text {
 }
 
 // This holds whatever the evidence makes of the cell on the second run, unless it suspects a
-// uniform date. untangle.stet proves that it doesn't.
+// uniform date. consequences.stet proves that it doesn't.
 pub proof fn a_second_run_changes_no_cell(text: Str, first: Outcome, second: Outcome, form: Form) {
   require second is not :chosen(_)
   require second != :open or is_marked(rewrite(text, first, form: form))
