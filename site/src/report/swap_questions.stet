@@ -1,7 +1,11 @@
 // The questions about batches whose days and months may have been swapped.
 import time { Date }
-import ../rules/batches { Batch }
+import ../rules/batches { Batch, Swap }
+import ../rules/by_row { judge_together, judged_by_cell }
 import ../rules/entry { Entry }
+import ../rules/hints
+import ../rules/settings { Settings }
+import ../rules/sheet { Sheet }
 import ../rules/suspicion { Suspicion }
 import ../rules/untangle { Findings }
 
@@ -55,4 +59,24 @@ fn example(entry: Entry) -> Example? {
   } else {
     Example { text: entry.text, as_written: this, swapped: other }
   }
+}
+
+// How many of a batch's rows couldn't keep their hints if it had this answer, and all else that the
+// user has said stayed as it is.
+pub fn rows_out_of_order(
+  findings: Findings,
+  batch: Batch,
+  swap: Swap,
+  sheet: Sheet,
+  take settings: Settings,
+) -> Int {
+  settings.answer_swap(batch, swap)
+  all_hints = hints.with_implied(settings.hints)
+  shares_format = settings.shares_format(batch.office)
+  findings.verdicts.count(verdict => {
+    if verdict.entry.batch() != batch { return false }
+    var dates = judged_by_cell(sheet, verdict.entry.place.row, batch.office, settings)
+    for edit entry in dates { entry.keep_only_pick() }
+    not judge_together(edit dates, findings.suspects, all_hints, shares_format)
+  })
 }

@@ -4,7 +4,7 @@ import ./cell
 import ./clues
 import ./entry { Answer, Entry, Place }
 import ./grounds { is_judged_by_row }
-import ./hints
+import ./hints { Hint }
 import ./offices { is_office_of, office_names }
 import ./promises { is_asked_fairly, is_date_cell, is_finished, is_from }
 import ./settings { Settings }
@@ -52,10 +52,7 @@ pub fn judged_by_row(sheet: Sheet, settings: Settings) -> (List<Entry>, Map<Batc
     }
 
     var dates = alone
-    add_twins(edit dates, suspects)
-    prove are_dates_of(dates, row, sheet, settings)
-    prove every it in dates { is_asked_fairly(it, suspects) }
-    _ = hints.apply(edit dates, all_hints, settings.shares_format(names[row]))
+    _ = judge_together(edit dates, suspects, all_hints, settings.shares_format(names[row]))
     prove every it in dates { is_judged_by_row(it, settings.years, settings.hints) }
     prove are_dates_of(dates, row, sheet, settings)
     prove every it in dates { is_asked_fairly(it, suspects) }
@@ -107,7 +104,18 @@ pub fn judged_by_cell(sheet: Sheet, row: Size, office: Str, settings: Settings) 
   entries
 }
 
-pub fn add_twins(edit dates: List<Entry>, suspects: Map<Batch, Suspicion>) {
+// Holds a row's dates against each other. Returns whether the row can keep its hints.
+pub fn judge_together(
+  edit dates: List<Entry>,
+  suspects: Map<Batch, Suspicion>,
+  all_hints: [Hint],
+  shares_format: Bool,
+) -> Bool {
+  add_twins(edit dates, suspects)
+  hints.apply(edit dates, all_hints, shares_format)
+}
+
+fn add_twins(edit dates: List<Entry>, suspects: Map<Batch, Suspicion>) {
   claim dates.size == old dates.size
   claim every i in 0..dates.size {
     dates[i].is_twinned(old dates[i], is_suspect(old dates[i], suspects))

@@ -126,6 +126,22 @@ pub fn Entry.new(text: Str, place: Place = Place { row: 0, column: 0 }, office: 
   }
 }
 
+// A pick stands under any answer, so it's then the cell's only reading, and is in no batch. The
+// text changes too, since an entry has only the readings of its text.
+pub fn Entry.keep_only_pick(edit self) {
+  date = @answer.date else return
+  self = Entry {
+    place: @place,
+    office: @office,
+    text: Form.iso.write(date),
+    weekdays: [],
+    family: none,
+    kind: none,
+    has_full_year: true,
+    survivors: [Reading { format: none, year: date.year, month: date.month, day: date.day }],
+  }
+}
+
 pub fn Entry.set_answer(edit self, answer: Answer) {
   require answer.swap == @answer.swap or not @allows_twins()
 

@@ -12,6 +12,7 @@ import ./untangle { Findings, untangle }
 pub const plain = Settings { has_headings: false, offices: :named_in(0), date_columns: [1, 2] }
 pub const hinted = Settings { ..plain, hints: [Hint { earlier: 1, later: 2 }] }
 pub const in_2026 = Settings { ..plain, years: Years { first: 2026, last: 2026 } }
+pub const hinted_in_2026 = Settings { ..hinted, years: in_2026.years }
 
 // A suspect batch: two typed dates, 4 April as a day count, and five day counts that have twins.
 pub const five_twins = "46085 | 46146 | 46177 | 46299 | 46027"

@@ -1,14 +1,13 @@
 // Runs every stage over a sheet. Each date is judged by its cell and its row, and then by its
 // office, which gives it a verdict. Then the table is rewritten.
-import ./batches { Batch, Swap }
+import ./batches { Batch }
 import ./by_office { habits_of, judged_by_office }
-import ./by_row { add_twins, judged_by_cell, judged_by_row }
+import ./by_row { judged_by_row }
 import ./cell
 import ./entry { Entry, Place }
 import ./forms { Form }
 import ./grounds { has_grounds_in_row }
 import ./habits { Habit }
-import ./hints
 import ./promises {
   are_in_order, is_asked_fairly, is_carried_out, is_date_cell, is_finished, is_finished_in,
   is_founded, is_from, is_judged_fairly, keeps_other_cells,
@@ -149,29 +148,4 @@ pub fn Findings.verdict_at(self, place: Place) -> read Verdict? {
   )
   found = try @verdicts.get(index)
   if found.entry.place == place { found } else { none }
-}
-
-// How many of a batch's rows couldn't keep their hints if it had this answer, and all else that the
-// user has said stayed as it is.
-pub fn Findings.rows_out_of_order(
-  self,
-  batch: Batch,
-  swap: Swap,
-  sheet: Sheet,
-  take settings: Settings,
-) -> Int {
-  settings.answer_swap(batch, swap)
-  all_hints = hints.with_implied(settings.hints)
-  @verdicts.count(verdict => {
-    if verdict.entry.batch() != batch { return false }
-    var dates = judged_by_cell(sheet, verdict.entry.place.row, batch.office, settings)
-    add_twins(edit dates, @suspects)
-
-    // A pick stands under any answer, so it's that cell's only reading.
-    for edit entry in dates {
-      if entry.answer.date is some(date) { entry = Entry("{date}", place: entry.place) }
-    }
-
-    not hints.apply(edit dates, all_hints, settings.shares_format(batch.office))
-  })
 }

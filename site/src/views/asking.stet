@@ -1,6 +1,6 @@
 // The questions about whole offices, and about batches of their dates.
 import ../report/questions { Choice, Question }
-import ../report/swap_questions { SwapQuestion, swap_questions }
+import ../report/swap_questions { SwapQuestion, rows_out_of_order, swap_questions }
 import ../report/wording
 import ../rules/batches { Batch, Swap }
 import ../rules/formats { Format }
@@ -160,7 +160,7 @@ view SwapCard(question: SwapQuestion) {
 }
 
 view BrokenHints(batch: Batch, swap: Swap) {
-  live count = work.findings.rows_out_of_order(batch, swap, work.table, work.told)
+  live count = rows_out_of_order(work.findings, batch, swap, work.table, work.told)
 
   <small class="total">
     <strong>
