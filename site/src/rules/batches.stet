@@ -1,11 +1,12 @@
 // The groups of dates whose days and months a spreadsheet may have swapped together.
 import ./written { Written }
 
-// The ways in which a spreadsheet hands on a date that it has taken.
+// The ways in which a spreadsheet hands on a date that it has taken. Unlike a Family, a kind
+// doesn't depend on how many readings a date has, since the swap came before it was written.
 pub table Kind | label: Str {
-  counts       | "day counts"
-  names        | "dates with month names"
-  year_first   | "dates that start with the year"
+  counts       | "day counts"                      // 46085
+  names        | "dates with month names"          // 04-Mar-26 or 4 March 2026
+  year_first   | "dates that start with the year"  // 2026-03-04
 }
 
 // One office's dates in one column, of one kind. Rows that name no office share the empty name.

@@ -6,7 +6,7 @@ import ./entry { Answer, Entry, Place }
 import ./grounds { is_judged_by_row }
 import ./hints { Hint }
 import ./offices { is_office_of, office_names }
-import ./promises { is_asked_fairly, is_date_cell, is_finished, is_from }
+import ./promises { is_asked_fairly, is_date_cell, could_have_left, is_from }
 import ./settings { Settings }
 import ./sheet { Sheet }
 import ./suspicion { Suspicion }
@@ -24,14 +24,14 @@ pub fn judged_by_row(sheet: Sheet, settings: Settings) -> (List<Entry>, Map<Batc
   claim entry.are_in_order(result.0)
   claim every entry in result.0 { is_judged_by_row(entry, settings.years, settings.hints) }
   claim every entry in result.0 { is_asked_fairly(entry, result.1) }
-  claim if is_finished(sheet, settings) {
+  claim if could_have_left(sheet, settings) {
     every batch, _ in result.1 { batch.is_marked }
   }
 
   all_hints = hints.with_implied(settings.hints)
   names = office_names(sheet, settings.offices)
   rows = List.filled_by(sheet.rows.size, row => judged_by_cell(sheet, row, names[row], settings))
-  prove if is_finished(sheet, settings) {
+  prove if could_have_left(sheet, settings) {
     every dates in rows {
       every it in dates { cell.is_uniform(it.text) or cell.is_marked(it.text) }
     }

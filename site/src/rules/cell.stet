@@ -1,4 +1,4 @@
-// What is written in a cell when the table leaves.
+// One cell's text: what it holds when it comes, and what is written in it when the table leaves.
 //
 // A date that wasn't converted leaves with a mark in front of it. That stops a spreadsheet from
 // guessing at it, and it's what makes a second run harmless: the evidence is different by then,
@@ -96,10 +96,12 @@ pub fn is_in_form(text: Str, form: Form) -> Bool { uniform_date(text, form) is n
 
 pub fn is_uniform(text: Str) -> Bool { is_in_form(text, :iso) or is_in_form(text, :month_names) }
 
-pub fn is_finished(text: Str, form: Form) -> Bool { is_in_form(text, form) or is_marked(text) }
+pub fn is_in_form_or_marked(text: Str, form: Form) -> Bool {
+  is_in_form(text, form) or is_marked(text)
+}
 
 pub fn rewrite(text: Str, outcome: Outcome, form: Form = :iso) -> Text {
-  claim is_finished(result, form)
+  claim is_in_form_or_marked(result, form)
   claim if is_marked(text) and outcome is not :chosen(_) { result == text }
   claim if is_in_form(text, form) and outcome is :settled(_) | :rejected { result == text }
   claim if outcome is :open and not is_marked(text) { result == "[open] {text}" }
@@ -109,7 +111,7 @@ pub fn rewrite(text: Str, outcome: Outcome, form: Form = :iso) -> Text {
   }
 
   claim if outcome is :chosen(date) { uniform_date(result, form) == date }
-  claim if outcome is :settled(date) and not is_finished(text, form) {
+  claim if outcome is :settled(date) and not is_in_form_or_marked(text, form) {
     uniform_date(result, form) == date
   }
 

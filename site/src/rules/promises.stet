@@ -44,7 +44,7 @@ pub spec fn is_carried_out(verdict: Verdict, rows: [List<Text>], form: Form) -> 
   row < rows.size
     and column < rows[row].size
     and rows[row][column] == cell.rewrite(verdict.entry.text, verdict.outcome, form: form)
-    and cell.is_finished(rows[row][column], form)
+    and cell.is_in_form_or_marked(rows[row][column], form)
 }
 
 // The table has the sheet's shape, and differs from it only in its date cells.
@@ -96,14 +96,14 @@ pub spec fn goes_against_habit(
 }
 
 // Every date is in this form or marked, as it is when a sheet leaves.
-pub spec fn is_finished_in(form: Form, sheet: Sheet, settings: Settings) -> Bool {
+pub spec fn could_have_left_in(form: Form, sheet: Sheet, settings: Settings) -> Bool {
   every place: Place {
     if is_date_cell(place, sheet, settings) {
-      cell.is_finished(sheet.rows[place.row][place.column], form)
+      cell.is_in_form_or_marked(sheet.rows[place.row][place.column], form)
     }
   }
 }
 
-pub spec fn is_finished(sheet: Sheet, settings: Settings) -> Bool {
-  is_finished_in(:iso, sheet, settings) or is_finished_in(:month_names, sheet, settings)
+pub spec fn could_have_left(sheet: Sheet, settings: Settings) -> Bool {
+  could_have_left_in(:iso, sheet, settings) or could_have_left_in(:month_names, sheet, settings)
 }

@@ -9,7 +9,7 @@ import ./forms { Form }
 import ./grounds { has_grounds_in_row }
 import ./habits { Habit }
 import ./promises {
-  are_in_order, is_asked_fairly, is_carried_out, is_date_cell, is_finished, is_finished_in,
+  are_in_order, is_asked_fairly, is_carried_out, is_date_cell, could_have_left, could_have_left_in,
   is_founded, is_from, is_judged_fairly, keeps_other_cells,
 }
 import ./settings { Settings }
@@ -37,7 +37,7 @@ pub fn untangle(sheet: Sheet, settings: Settings, chosen_form: Form? = none) -> 
   claim keeps_other_cells(result.rows, sheet, settings)
   claim every place: Place {
     if is_date_cell(place, sheet, settings) {
-      cell.is_finished(result.rows[place.row][place.column], result.form)
+      cell.is_in_form_or_marked(result.rows[place.row][place.column], result.form)
     }
   }
 
@@ -49,11 +49,11 @@ pub fn untangle(sheet: Sheet, settings: Settings, chosen_form: Form? = none) -> 
     result.form == it
   } else {
     (result.form == :month_names)
-      == (is_finished_in(:month_names, sheet, settings)
-        and not is_finished_in(:iso, sheet, settings))
+      == (could_have_left_in(:month_names, sheet, settings)
+        and not could_have_left_in(:iso, sheet, settings))
   }
 
-  claim if is_finished_in(result.form, sheet, settings) and not settings.has_answers() {
+  claim if could_have_left_in(result.form, sheet, settings) and not settings.has_answers() {
     result.rows == sheet.rows
   }
 
@@ -68,11 +68,11 @@ pub fn untangle(sheet: Sheet, settings: Settings, chosen_form: Form? = none) -> 
     }
   }
 
-  prove if is_finished(sheet, settings) and not settings.has_answers() {
+  prove if could_have_left(sheet, settings) and not settings.has_answers() {
     every it in verdicts { cell.is_marked(it.entry.text) or not it.entry.allows_twins() }
   }
 
-  prove if is_finished(sheet, settings) and not settings.has_answers() {
+  prove if could_have_left(sheet, settings) and not settings.has_answers() {
     every it in verdicts { cell.is_marked(it.entry.text) or it.outcome != :open }
   }
 
@@ -83,8 +83,8 @@ pub fn untangle(sheet: Sheet, settings: Settings, chosen_form: Form? = none) -> 
 
 // A table that left with month names keeps them, or a second run would change all of its dates.
 fn starting_form(entries: [Entry]) -> Form {
-  keeps_names = entries.all(it => cell.is_finished(it.text, :month_names))
-    and not entries.all(it => cell.is_finished(it.text, :iso))
+  keeps_names = entries.all(it => cell.is_in_form_or_marked(it.text, :month_names))
+    and not entries.all(it => cell.is_in_form_or_marked(it.text, :iso))
   if keeps_names { :month_names } else { :iso }
 }
 
@@ -95,7 +95,7 @@ fn rewritten(sheet: Sheet, verdicts: [Verdict], form: Form) -> List<List<Text>> 
     row < result.size
       and column < result[row].size
       and result[row][column] == cell.rewrite(sheet.rows[row][column], it.outcome, form: form)
-      and cell.is_finished(result[row][column], form)
+      and cell.is_in_form_or_marked(result[row][column], form)
   }
 
   claim result.size == sheet.rows.size

@@ -5,12 +5,12 @@ import ../report/wording
 import ../rules/batches { Batch, Swap }
 import ../rules/formats { Format }
 import ../work
-import ./parts { Conversion, ShowMore, Testimony, first_batch }
+import ./parts { Conversion, ShowMore, Testimony, shown_at_first }
 
 const examples_shown = 3
 
 pub view Questions() {
-  var shown = first_batch
+  var shown = shown_at_first
   live all = questions.questions(work.findings, work.told.hints)
   live waiting = questions.waiting_for_years(work.findings)
 
@@ -105,7 +105,7 @@ view Preview(choice: Choice) {
 }
 
 view SwapQuestions() {
-  var shown = first_batch
+  var shown = shown_at_first
   live all = swap_questions(work.findings)
 
   for question in @all.first_items(@shown) key question.batch { <SwapCard question={question}/> }

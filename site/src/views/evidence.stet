@@ -5,7 +5,7 @@ import ../report/wording
 import ../rules/entry { Stage }
 import ../work
 import ./loom { Loom }
-import ./parts { Conversion, ShowMore, Testimony, first_batch }
+import ./parts { Conversion, ShowMore, Testimony, shown_at_first }
 
 pub view Evidence() {
   var stage = Stage.months
@@ -29,7 +29,7 @@ pub view Evidence() {
 }
 
 view StageReport(stage: Stage) {
-  var shown = first_batch
+  var shown = shown_at_first
   live accounts = stages.accounts(work.findings, stage)
 
   <div class="report">

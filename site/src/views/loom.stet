@@ -5,10 +5,10 @@ import ../report/wording
 import ../rules/entry { Stage }
 import ../rules/habits { Habit }
 import ../work
-import ./parts { ShowMore, first_batch }
+import ./parts { ShowMore, shown_at_first }
 
 pub view Loom(selected: Stage) {
-  var shown = first_batch
+  var shown = shown_at_first
   live habits = work.findings.habits
 
   <div class="loom" style.--selected="{Int(selected)}">

@@ -61,7 +61,7 @@ test "an office goes by its first spelling, whatever the case, spaces or typing 
     == ["Köln\t2026-02-25", "{shouted}\t2026-04-03", "Koln\t[open] 03.04.2026"]
 }
 
-test "a long list of offices comes in batches" {
+test "a long list of offices is shown a few at a time" {
   tab = open_sample()
   tab.type("Office column", "Order")
   expect tab.count(css(".habit")) == 8

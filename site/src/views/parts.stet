@@ -5,9 +5,9 @@ import ../rules/cell
 import ../rules/habits { Exclusion }
 import ../work
 
-pub const first_batch = 8
+pub const shown_at_first = 8
 
-// A sheet can have thousands of offices if the wrong column is chosen, so lists come in batches.
+// A sheet can have thousands of offices if the wrong column is chosen, so a list starts short.
 pub view ShowMore(edit shown: Int, total: Int) {
   if total > @shown {
     <button class="ghost" on.click={@shown *= 3}>
