@@ -5,7 +5,7 @@ import ./rules/settings { Settings }
 
 pub const text: Str = embed "sample.csv"
 
-pub const told = Settings {
+pub const description = Settings {
   offices: :named_in(1),
   date_columns: [3, 4],
   years: Years { first: 2025, last: 2026 },

@@ -3,7 +3,7 @@ import ./rules/sheet
 import ./rules/untangle { untangle }
 
 test "every stage has something to show" {
-  verdicts = untangle(sheet.read(text), told).verdicts
+  verdicts = untangle(sheet.read(text), description).verdicts
 
   // The months settle 8 of London's, the years all 10 of Osaka's and 2 others, the weekdays 9 of
   // Chicago's, and the hint 7 of Berlin's.

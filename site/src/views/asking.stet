@@ -11,10 +11,10 @@ const examples_shown = 3
 
 pub view Questions() {
   var shown = shown_at_first
-  live all = questions.questions(work.findings, work.told.hints)
+  live all = questions.questions(work.findings, work.settings.hints)
   live waiting = questions.waiting_for_years(work.findings)
 
-  if work.told.offices == :unknown and work.findings.verdicts.any(it => it.outcome == :open) {
+  if work.settings.offices == :unknown and work.findings.verdicts.any(it => it.outcome == :open) {
     <div class="alert warning offices">
       <span>"Each date is judged alone until you say which column names the office."</span>
       <button on.click={Window.focus("office-column")}>"Choose the column"</button>
@@ -114,7 +114,7 @@ view SwapQuestions() {
 
 view SwapCard(question: SwapQuestion) {
   live subject = wording.batch(question.batch, work.heading(question.batch.column))
-  live given = work.told.swap_for(question.batch)
+  live given = work.settings.swap_for(question.batch)
 
   fn answer(swap: Swap?) { work.change(it => it.answer_swap(question.batch, swap)) }
 
@@ -151,7 +151,9 @@ view SwapCard(question: SwapQuestion) {
               date = if swap == :swapped { it.swapped } else { it.as_written }
               <span class="example"><Conversion text={it.text} date={date}/></span>
             }
-            if not work.told.hints.is_empty() { <BrokenHints batch={question.batch} swap={swap}/> }
+            if not work.settings.hints.is_empty() {
+              <BrokenHints batch={question.batch} swap={swap}/>
+            }
           }
         </button>
       }
@@ -160,7 +162,7 @@ view SwapCard(question: SwapQuestion) {
 }
 
 view BrokenHints(batch: Batch, swap: Swap) {
-  live count = rows_out_of_order(work.findings, batch, swap, work.table, work.told)
+  live count = rows_out_of_order(work.findings, batch, swap, work.table, work.settings)
 
   <small class="total">
     <strong>

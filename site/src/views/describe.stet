@@ -11,7 +11,7 @@ pub view Describe() {
   <div class="panel parts">
     <OfficeColumn/>
     <DateColumns/>
-    <YearRange key={work.told.years?.label() else ""}/>
+    <YearRange key={work.settings.years?.label() else ""}/>
     <Hints/>
   </div>
 }
@@ -22,7 +22,7 @@ fn offices_for(option: Str) -> Offices {
 }
 
 view OfficeColumn() {
-  live selected = match work.told.offices {
+  live selected = match work.settings.offices {
     :unknown => ""
     :just_one => "one"
     :named_in(column) => "{column}"
@@ -38,7 +38,7 @@ view OfficeColumn() {
     >
       <option value="">"Choose a column…"</option>
       for column in work.columns {
-        if not work.told.date_columns.has(column) {
+        if not work.settings.date_columns.has(column) {
           <option value="{column}">{work.heading(column)}</option>
         }
       }
@@ -47,7 +47,7 @@ view OfficeColumn() {
     <label>
       <input
         type="checkbox"
-        checked={work.told.has_headings}
+        checked={work.settings.has_headings}
         on.change={work.change(it => it.has_headings = checked)}
       />
       "The first row has headings"
@@ -60,11 +60,11 @@ view DateColumns() {
     <h3>"Which columns hold dates?"</h3>
     <div class="chips">
       for column in work.columns {
-        if work.told.offices == :named_in(column) { continue }
+        if work.settings.offices == :named_in(column) { continue }
         <label class="chip">
           <input
             type="checkbox"
-            checked={work.told.date_columns.has(column)}
+            checked={work.settings.date_columns.has(column)}
             on.change={work.change(it => it.set_date_column(column, checked))}
           />
           {work.heading(column)}
@@ -76,10 +76,10 @@ view DateColumns() {
 
 // The range is used only when it's sent, so that a half-typed one never settles anything.
 view YearRange() {
-  var first: Year? = work.told.years?.first
-  var last: Year? = work.told.years?.last
+  var first: Year? = work.settings.years?.first
+  var last: Year? = work.settings.years?.last
   var is_refused = false
-  live is_changed = (@first, @last) != (work.told.years?.first, work.told.years?.last)
+  live is_changed = (@first, @last) != (work.settings.years?.first, work.settings.years?.last)
 
   fn submit() {
     match (@first, @last) {
@@ -104,7 +104,7 @@ view YearRange() {
       <small class="danger" role="alert">
         "Give both years with the earlier first, or neither."
       </small>
-    } else if work.told.years is none {
+    } else if work.settings.years is none {
       <YearOffers/>
     } else {
       <small class="muted">"This places two-digit years and day counts."</small>
@@ -137,10 +137,10 @@ fn wording(hint: Hint) -> Text {
 }
 
 view Hints() {
-  live columns = work.told.date_columns
+  live columns = work.settings.date_columns
   live offered = @columns
     .flat_map(earlier => @columns.map(later => Hint { earlier, later }))
-    .filter(hint => work.told.can_add(hint))
+    .filter(hint => work.settings.can_add(hint))
 
   fn add(choice: Str) {
     hint = @offered.get(choice.to_int() else return) else return
@@ -149,7 +149,7 @@ view Hints() {
 
   <div class="part" tabindex="-1">
     <h3>"What has to come first?"</h3>
-    for hint in work.told.hints key (hint.earlier, hint.later) {
+    for hint in work.settings.hints key (hint.earlier, hint.later) {
       <div class="hint">
         <span>{wording(hint)}</span>
         <button

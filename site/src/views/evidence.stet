@@ -39,8 +39,8 @@ view StageReport(stage: Stage) {
     if @accounts.is_empty() {
       <p class="muted">
         match stage {
-          :years if work.told.years is none => "You haven't said which years the sheet covers."
-          :hints if work.told.hints.is_empty() => "You haven't given any hints."
+          :years if work.settings.years is none => "You haven't said which years the sheet covers."
+          :hints if work.settings.hints.is_empty() => "You haven't given any hints."
           else => "This stage has settled nothing."
         }
       </p>

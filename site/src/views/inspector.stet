@@ -102,7 +102,7 @@ view OtherDate() {
 }
 
 view BatchAnswer(batch: Batch) {
-  live given = work.told.swap_for(batch)
+  live given = work.settings.swap_for(batch)
 
   fn give(swap: Swap?) { work.change(it => it.answer_swap(batch, swap)) }
 

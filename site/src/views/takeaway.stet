@@ -14,7 +14,7 @@ table Export | noun: Str        | file_name: Str {
 
 pub view Takeaway() {
   live open_count = exports.unresolved(work.open_cases).size
-  live row_count = work.table.rows.size - work.told.first_row()
+  live row_count = work.table.rows.size - work.settings.first_row()
 
   <div class="takeaway">
     <label class="row">
@@ -53,9 +53,9 @@ fn text_of(what: Export, separator: Separator) -> Text {
 action copy_out(what: Export) {
   queue if running
 
-  told = work.told
+  settings = work.settings
   if await Clipboard.write(text_of(what, :tab)) {
-    if what == :rows { work.mark_taken(told) }
+    if what == :rows { work.mark_exported(settings) }
     toasts.show("Copied {what.noun}, ready to paste into a spreadsheet.", kind: :success)
   } else {
     toasts.show("This browser wouldn't copy it. Try Download.", kind: :error)
@@ -69,5 +69,5 @@ fn download(what: Export) {
     File(["\u{feff}{text_of(what, separator)}"], "{what.file_name}.{separator.extension}")
   )
 
-  if what == :rows { work.mark_taken(work.told) }
+  if what == :rows { work.mark_exported(work.settings) }
 }
