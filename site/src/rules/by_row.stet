@@ -4,7 +4,7 @@ import ./cell
 import ./clues
 import ./entry { Answer, Entry, Place }
 import ./grounds { is_judged_by_row }
-import ./hints { Hint }
+import ./hints { Hint, follows_from }
 import ./offices { is_office_of, office_names }
 import ./promises { is_asked_fairly, is_date_cell, could_have_left, is_from }
 import ./settings { Settings }
@@ -111,6 +111,13 @@ pub fn judge_together(
   all_hints: [Hint],
   shares_format: Bool,
 ) -> Bool {
+  claim every settings: Settings {
+    if (every hint in all_hints { follows_from(hint, settings.hints) })
+        and (every it in old dates { is_judged_by_row(it, settings.years, settings.hints) }) {
+      every it in dates { is_judged_by_row(it, settings.years, settings.hints) }
+    }
+  }
+
   add_twins(edit dates, suspects)
   hints.apply(edit dates, all_hints, shares_format)
 }
