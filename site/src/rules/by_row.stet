@@ -52,6 +52,7 @@ pub fn judged_by_row(sheet: Sheet, settings: Settings) -> (List<Entry>, Map<Batc
     }
 
     var dates = alone
+    prove are_dates_of(dates, row, sheet, settings)
     _ = judge_together(edit dates, suspects, all_hints, settings.shares_format(names[row]))
     prove every it in dates { is_judged_by_row(it, settings.years, settings.hints) }
     prove are_dates_of(dates, row, sheet, settings)
@@ -111,6 +112,8 @@ pub fn judge_together(
   all_hints: [Hint],
   shares_format: Bool,
 ) -> Bool {
+  claim dates.size == old dates.size
+  claim every i in 0..dates.size { dates[i].is_same_cell(old dates[i]) }
   claim every settings: Settings {
     if (every hint in all_hints { follows_from(hint, settings.hints) })
         and (every it in old dates { is_judged_by_row(it, settings.years, settings.hints) }) {
