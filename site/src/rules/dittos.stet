@@ -40,7 +40,8 @@ pub fn to_strict_csv(text: Str, separator: csv.Separator) -> Text fails Unclear 
 
 // Whether strict CSV would be taken as it stands, with none of its quotes for a ditto mark.
 pub fn reads_back(strict: Str, separator: csv.Separator) -> Bool {
-  not strict.has('"') or ((to_strict_csv(strict, separator) == strict) catch _ { false })
+  is_unchanged = (escape(strict, separator) == strict) catch _ { false }
+  is_unchanged and not has_only_plain_quotes(strict, separator)
 }
 
 // Returns the text with each ditto mark written as CSV writes a quote.

@@ -128,14 +128,14 @@ pub fn Parts.date_text(self) -> Text {
 pub fn split(text: Str) -> Parts {
   claim is_suffix(result.clock)
 
-  spaced = text.replace("\u{a0}", " ").replace("\u{202f}", " ")
-  found = split_clock_time(spaced) else split_fraction(text) else return Parts { before: text }
+  found = split_clock_time(text) else split_fraction(text) else return Parts { before: text }
   if is_suffix(found.clock) { found } else { Parts { before: text } }
 }
 
-fn split_clock_time(text: Str) -> Parts? {
-  (before_colon, some(_)) = text.cut(':') else return none
-  start = try Size.of(before_colon.trim_end_chars(digits).size - 1)
+fn split_clock_time(written: Str) -> Parts? {
+  if not written.has(':') { return none }
+  text = written.replace("\u{a0}", " ").replace("\u{202f}", " ")
+  start = try Size.of(text.cut(':').0.trim_end_chars(digits).size - 1)
   end = start + try time_size(text.bytes[start..])
 
   // Anything but a weekday after the time may change what it means.
