@@ -18,7 +18,7 @@ Saved is Json
 data Undoable { settings: Settings, form: Form? }
 
 // The saved text as a sheet, which has no rows if there's no text or it's refused.
-data Opened { table: Sheet = Sheet { rows: [], separator: :tab }, refusal: Text? = none }
+pub data Opened { table: Sheet = Sheet { rows: [], separator: :tab }, refusal: Text? = none }
 
 fn try_to_open(saved_text: Str) -> Opened {
   if saved_text.is_empty() { return Opened {} }
@@ -29,29 +29,28 @@ fn try_to_open(saved_text: Str) -> Opened {
 // The work outlasts a reload, but not the tab, since a sheet may well be confidential.
 live slot = storage.slot("work", Saved {}, area: :tab)
 live text = @slot.value.text
-live opened = try_to_open(@text)
 
-pub live table = @opened.table
-pub live refusal = @opened.refusal
-pub live is_open = not @table.rows.is_empty()
+// A separate live value for its table would make each change to a long sheet slower.
+pub live opened = try_to_open(@text)
+pub live is_open = not @opened.table.rows.is_empty()
 
-pub live settings = if @slot.value.settings.fits(@table) {
+pub live settings = if @slot.value.settings.fits(@opened.table) {
   @slot.value.settings
 } else {
   Settings {}
 }
 
 live chosen_form = @slot.value.form
-pub live findings = untangle(@table, @settings, chosen_form: @chosen_form)
+pub live findings = untangle(@opened.table, @settings, chosen_form: @chosen_form)
 
 // A column's heading, or its number if it has none.
-pub live headings = List.filled_by(@table.width(), column => {
-  name = if @settings.has_headings { @table.cell(0, column).trim() } else { "" }
+pub live headings = List.filled_by(@opened.table.width(), column => {
+  name = if @settings.has_headings { @opened.table.cell(0, column).trim() } else { "" }
   if name.is_empty() { "Column {column + 1}" } else { "{name}" }
 })
 
 // Empty columns aren't shown or offered, though they leave with the table.
-pub live columns = @table.filled_columns()
+pub live columns = @opened.table.filled_columns()
 
 pub live open_cases = cases(@findings, @settings, @headings)
 

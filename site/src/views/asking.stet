@@ -162,7 +162,7 @@ view SwapCard(question: SwapQuestion) {
 }
 
 view BrokenHints(batch: Batch, swap: Swap) {
-  live count = rows_out_of_order(work.findings, batch, swap, work.table, work.settings)
+  live count = rows_out_of_order(work.findings, batch, swap, work.opened.table, work.settings)
 
   <small class="total">
     <strong>

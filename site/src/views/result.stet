@@ -39,7 +39,7 @@ fn lines_of(rows: [List<Text>], written: [List<Text>], first_row: Size) -> List<
 
 pub view Result() {
   live columns = columns_for(work.columns, work.headings)
-  live lines = lines_of(work.findings.rows, work.table.rows, work.settings.first_row())
+  live lines = lines_of(work.findings.rows, work.opened.table.rows, work.settings.first_row())
   live table = data_table.table(@lines, line => "{line.row}", @columns)
 
   <div class="panel stack">

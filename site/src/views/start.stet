@@ -53,7 +53,7 @@ view ThreeReadings() {
 
 view PasteForm() {
   var pasted = ""
-  var problem = work.refusal
+  var problem = work.opened.refusal
 
   fn open(text: Str) {
     work.open(text) catch refusal { @problem = refusal.message() }

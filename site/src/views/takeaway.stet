@@ -14,7 +14,7 @@ table Export | noun: Str        | file_name: Str {
 
 pub view Takeaway() {
   live open_count = exports.unresolved(work.open_cases).size
-  live row_count = work.table.rows.size - work.settings.first_row()
+  live row_count = work.opened.table.rows.size - work.settings.first_row()
 
   <div class="takeaway">
     <label class="row">
@@ -64,7 +64,7 @@ action copy_out(what: Export) {
 
 // Excel needs the byte-order mark to read the file as UTF-8.
 fn download(what: Export) {
-  separator = work.table.separator
+  separator = work.opened.table.separator
   Files.download(
     File(["\u{feff}{text_of(what, separator)}"], "{what.file_name}.{separator.extension}")
   )
