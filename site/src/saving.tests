@@ -46,3 +46,14 @@ test "work that was saved before there were two forms still opens" {
   tab.reload()
   expect dates(tab) == ["2026-02-25", "2026-02-25"]
 }
+
+test "saved answers about dates with month names still open" {
+  tab = open_sheet(two_offices)
+  tab.store(
+    :tab,
+    "work",
+    `{"text":"Office,Date\nLeeds,4 March 2026\nOsaka,01-Feb-23","settings":{"has_headings":true,"offices":"just_one","date_columns":[1],"years":{"first":2000,"last":2026},"hints":[],"mixed_offices":[],"formats":[{"office":"The whole sheet","format":"year_then_name"}],"dates":[],"swaps":[{"batch":{"office":"The whole sheet","column":1,"kind":"names","is_marked":false},"swap":"swapped"}]},"form":"month_names"}`,
+  )
+  tab.reload()
+  expect dates(tab) == ["03 Apr 2026", "23 Feb 2001"]
+}
